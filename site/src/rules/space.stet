@@ -1,0 +1,27 @@
+// A point or a direction, in meters from the middle of the gap's floor.
+pub data Vec { east: F64 = 0.0, north: F64 = 0.0, up: F64 = 0.0 }
+
+pub fn Vec.plus(self, other: Vec) -> Vec {
+  Vec { east: @east + other.east, north: @north + other.north, up: @up + other.up }
+}
+
+pub fn Vec.minus(self, other: Vec) -> Vec {
+  Vec { east: @east - other.east, north: @north - other.north, up: @up - other.up }
+}
+
+pub fn Vec.times(self, factor: F64) -> Vec {
+  Vec { east: @east * factor, north: @north * factor, up: @up * factor }
+}
+
+pub fn Vec.dot(self, other: Vec) -> F64 {
+  @east * other.east + @north * other.north + @up * other.up
+}
+
+pub fn Vec.length(self) -> F64 { @dot(self).sqrt() }
+
+pub fn Vec.at_height(self, up: F64) -> Vec { Vec { ..self, up } }
+
+// The level direction that's `angle` radians clockwise from north.
+pub fn heading(angle: F64) -> Vec { Vec { east: angle.sin(), north: angle.cos() } }
+
+pub fn meters(centimeters: Int) -> F64 { F64(centimeters) / 100.0 }
