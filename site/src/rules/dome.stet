@@ -19,6 +19,7 @@ const nearest_patches: List<Int> = find_nearest_patches()
 
 // Each patch's skylight, plus every sunbeam that comes through it on each day of the year.
 pub const yearly_light: List<u32> = add_up_year()
+pub const open_field_light = yearly_light.sum(light => Int(light))
 
 // The patch that a direction points through.
 pub fn patch_at(direction: Vec) -> Int {

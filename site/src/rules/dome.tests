@@ -13,8 +13,7 @@ test "a sunbeam is counted in a patch that it really passes through" (day: sun.D
 }
 
 test "the sun gives nearly three fifths of the light, and none from the far north" {
-  total = yearly_light.sum(light => Int(light))
-  expect 100 - 100 * skylight * directions.size / total == 57
+  expect 100 - 100 * skylight * directions.size / open_field_light == 57
   for index, direction in directions {
     if direction.north > 0.45 { expect yearly_light[index] == skylight }
   }

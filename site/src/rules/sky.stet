@@ -1,0 +1,56 @@
+// The sky over one leaf. The upward view paints a Sky, and growth is fed by a Sky's light.
+import ./canopy { Canopy, Patch, Percent, filtered }
+import ./dome
+import ./sun { Beam, Day }
+import ./vines
+
+const vine_openness: Percent = 10
+
+// In thousandths of what an open field gets.
+pub type Light = Int where 0 <= it <= 1000
+
+// It has one patch for each of `dome.directions`.
+pub type Sky { pub readonly patches: List<Patch> }
+
+pub fn Sky.under(canopy: Canopy, vine_load: Percent = 0) -> Sky {
+  var patches = List<Patch>()
+  for index, direction in dome.directions {
+    patch = canopy.look(direction)
+    if vine_load >= vines.covering_loads[index] {
+      patches.push(Patch { cover: :vine, openness: filtered(patch.openness, vine_openness) })
+    } else {
+      patches.push(patch)
+    }
+  }
+
+  Sky { patches }
+}
+
+// The light of a whole year.
+pub fn Sky.light(self) -> Light {
+  share(caught(@patches, dome.yearly_light), 100 * dome.open_field_light)
+}
+
+// Each patch passes its own share of the light that's behind it.
+fn caught(patches: [Patch], behind: [u32]) -> Int {
+  require patches.size == behind.size
+  claim result == range_list(0, patches.size).sum(i => patches[i].openness * behind[i])
+
+  var total = 0
+  for index in 0..patches.size { total += patches[index].openness * Int(behind[index]) }
+  total
+}
+
+fn share(part: Int, whole: Int) -> Light { (1000 * part + whole / 2) / whole }
+
+// How much of the picture is blue sky, in thousandths.
+pub fn Sky.open_share(self) -> Light {
+  share(@patches.sum(patch => patch.openness), 100 * @patches.size)
+}
+
+pub fn Sky.patch_for(self, beam: Beam) -> Patch { @patches[dome.patch_at(beam.direction)] }
+
+// A day's sunshine, in minutes of unshaded sun. Half-shaded minutes count as halves.
+pub fn Sky.sunny_minutes(self, day: Day) -> Int {
+  sun.beams(day).sum(beam => @patch_for(beam).openness) * sun.minutes_per_beam / 100
+}
