@@ -1,0 +1,171 @@
+// One plant, and what a year does to it.
+import ./canopy { Percent }
+import ./sky { Light }
+import ./space { Vec, meters }
+import ./species { Species, habit }
+
+// A plant can live through this many hungry years in a row.
+pub const full_reserve = 3
+
+// A stem that's this tall is too stout to bend, or to stake.
+pub const stout_height = 1000
+
+// A storm snaps a young stem that leans this many degrees.
+pub const dangerous_lean = 12
+const greatest_lean = 30
+
+// A place on the floor, in centimeters from the middle of the gap.
+pub data Spot { east: Int, north: Int }
+
+pub fn Spot.point(self) -> Vec { Vec { east: meters(@east), north: meters(@north) } }
+
+// `width` is in tenths of a millimeter, and `light` is what the plant had that year.
+pub data Ring { width: Int, light: Light } where width > 0
+
+pub type Cause = shade | old_age
+
+// `year` is how many years had passed since the giant fell.
+pub data Death { year: Int, cause: Cause }
+
+// `height` and `breadth`, which is the width of the crown, are in centimeters.
+pub data Plant {
+  species: Species,
+  spot: Spot,
+  height: Int,
+  breadth: Int,
+  years_waited: Int,
+  rings: List<Ring>,
+  reserve: Int = full_reserve,
+  vines: Percent = 0,
+  lean: Percent = 0,
+  stake_years: Int = 0,
+  shock_years: Int = 0,
+  death: Death? = none,
+}
+
+// A year's growth, in centimeters.
+pub data Growth { height: Int, breadth: Int }
+
+pub fn Plant.is_alive(self) -> Bool { @death is none }
+pub fn Plant.is_stout(self) -> Bool { @height >= stout_height }
+
+pub fn Plant.could_snap(self) -> Bool {
+  @lean >= dangerous_lean and @stake_years == 0 and not @is_stout()
+}
+
+// In meters.
+pub fn Plant.trunk_radius(self) -> F64 { F64(@rings.sum(ring => ring.width)) / 10_000.0 }
+
+// What a year with this light would kill the plant by, if it would.
+pub fn Plant.doom(self, light: Light) -> Cause? {
+  if @rings.size >= @species.lifespan { return :old_age }
+  if light < @species.need and @reserve <= 0 { return :shade }
+  none
+}
+
+// All that the plant has to spend in a year with this light.
+pub fn Plant.budget(self, light: Light) -> Int {
+  claim 0 <= result <= @species.growth_in(light)
+
+  // A spindly crown has few leaves to catch light with, and a leaning one holds them badly.
+  leafiness = (60 + 100 * @breadth / @height).clamp(60, 100)
+  earned = percent_of(percent_of(@species.growth_in(light), leafiness), 100 - @lean)
+  room = habit(@species).height + habit(@species).breadth - @height - @breadth
+  min(if @shock_years > 0 { earned / 2 } else { earned }, max(0, room / 10))
+}
+
+pub fn Plant.growth(self, light: Light) -> Growth {
+  claim result.height + result.breadth == @budget(light)
+  claim result.height >= 0 and result.breadth >= 0
+
+  // Until it nears its full height, only its species and its shade decide how the budget is split.
+  spec wanted = @budget(light) * @species.height_share(light) / 100
+  claim if @height + 6 * wanted <= habit(@species).height { result.height == wanted }
+
+  budget = @budget(light)
+  headroom = max(0, (habit(@species).height - @height) / 6)
+  height = min(percent_of(budget, @species.height_share(light)), headroom)
+  Growth { height, breadth: budget - height }
+}
+
+fn percent_of(amount: Int, percent: Percent) -> Int {
+  claim if amount >= 0 { 0 <= result <= amount }
+
+  amount * percent / 100
+}
+
+// What one year brings to one plant.
+pub data Season { year: Int, light: Light, is_stormy: Bool = false, brings_vine: Bool = false }
+
+// What has to be true of any plant after a season.
+pub spec fn follows(before: Plant, after: Plant, season: Season) -> Bool {
+  if not before.is_alive() { return after == before }
+  if before.doom(season.light) is some(cause) {
+    return after == Plant { ..before, death: Death { year: season.year, cause } }
+  }
+
+  after.is_alive()
+    and after.years_waited == before.years_waited
+    and after.rings.size == before.rings.size + 1
+    and after.rings[..before.rings.size] == before.rings
+    and after.rings[before.rings.size].light == season.light
+}
+
+pub fn Plant.after(self, season: Season) -> Plant {
+  claim follows(self, result, season)
+  claim if result.is_alive() and not (season.is_stormy and @could_snap()) {
+    result.height == @height + @growth(season.light).height
+      and result.breadth == @breadth + @growth(season.light).breadth
+  }
+
+  // A staked stem never loses height, and no young plant dies while it has the light that it needs.
+  claim if @stake_years > 0 { result.height >= @height }
+  claim if @is_alive() and season.light >= @species.need and @rings.size < @species.lifespan {
+    result.is_alive()
+  }
+
+  if not @is_alive() { return self }
+  if @doom(season.light) is some(cause) {
+    return Plant { ..self, death: Death { year: season.year, cause } }
+  }
+
+  growth = @growth(season.light)
+  ring = Ring { width: 3 + (growth.height + growth.breadth) * 3 / 4, light: season.light }
+  grown = Plant {
+    ..self,
+    height: @height + growth.height,
+    breadth: @breadth + growth.breadth,
+    rings: @rings + [ring],
+    reserve: if season.light < @species.need {
+      @reserve - 1
+    } else {
+      min(@reserve + 1, full_reserve)
+    },
+    vines: @vines_after(season),
+    lean: @lean_after(growth, season),
+    stake_years: max(0, @stake_years - 1),
+    shock_years: max(0, @shock_years - 1),
+  }
+
+  if season.is_stormy and @could_snap() { grown.snapped() } else { grown }
+}
+
+// Vines love light too, so they spread fastest on the plants that are doing best.
+fn Plant.vines_after(self, season: Season) -> Percent {
+  if @vines > 0 { return min(100, @vines + 2 + min(season.light / 40, 6)) }
+  if season.brings_vine { 20 } else { 0 }
+}
+
+// A stem bends when it outruns its crown, or carries vines. Otherwise it slowly straightens.
+fn Plant.lean_after(self, growth: Growth, season: Season) -> Percent {
+  if @stake_years > 0 { return 0 }
+  if @is_stout() { return max(0, @lean - 3) }
+  stiffness = if @species.is_patient() { 20 } else { 8 }
+  strain = max(0, growth.height - growth.breadth) / stiffness + @vines / 30
+  gusts = if season.is_stormy { 4 } else { 0 }
+  (@lean + strain + gusts - 1).clamp(0, greatest_lean)
+}
+
+fn Plant.snapped(self) -> Plant {
+  Plant { ..self, height: @height - @height / 2, breadth: @breadth - @breadth / 3, lean: 0 }
+}

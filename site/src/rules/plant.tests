@@ -1,0 +1,54 @@
+fn sapling(species: Species) -> Plant {
+  spot = Spot { east: 0, north: 0 }
+  Plant { species, spot, height: 200, breadth: 100, years_waited: 0, rings: [] }
+}
+
+fn after_years(plant: Plant, years: Int, light: Light) -> Plant {
+  var older = plant
+  for year in 0..years { older = older.after(Season { year, light }) }
+  older
+}
+
+test "a year's growth, worked out by hand" {
+  // It has 90 to spare, which earns half of 125 cm, and 72% of that goes to height.
+  grown = after_years(sapling(:mahogany), 1, 125)
+  expect (grown.height, grown.breadth) == (244, 118)
+  expect grown.rings == [Ring { width: 49, light: 125 }]
+}
+
+test "a starving plant still lays down rings, until its reserve runs out" {
+  hungry = after_years(sapling(:trumpet), 3, 50)
+  expect hungry.is_alive() and hungry.rings.size == 3 and hungry.height == 200
+  dead = after_years(sapling(:trumpet), 9, 50)
+  expect dead.death == Death { year: 3, cause: :shade } and dead.rings.size == 3
+}
+
+test "in deep shade a sapodilla lives on, and grows flatter than in the sun" {
+  shaded = after_years(sapling(:sapodilla), 20, 20)
+  sunny = after_years(sapling(:sapodilla), 20, 300)
+  expect shaded.is_alive() and shaded.height < sunny.height
+  expect shaded.breadth * sunny.height > 2 * sunny.breadth * shaded.height
+}
+
+test "a trumpet tree dies of old age without reaching the roof" {
+  tree = after_years(sapling(:trumpet), 80, 1000)
+  expect tree.death == Death { year: 34, cause: :old_age } and tree.height <= 1800
+}
+
+test "a stem that bolts leans, and a storm then snaps it" {
+  leaning = after_years(sapling(:quamwood), 8, 140)
+  expect leaning.could_snap()
+  snapped = leaning.after(Season { year: 8, light: 140, is_stormy: true })
+  expect snapped.height < leaning.height * 2 / 3 and snapped.rings.size == 9
+}
+
+test "a moved plant grows at half speed until it has settled" {
+  moved = Plant { ..sapling(:mahogany), shock_years: 1 }
+  expect moved.budget(125) == 31 and after_years(moved, 1, 125).budget(125) == 62
+}
+
+test "a vine spreads faster in the sun" {
+  climbed = sapling(:mahogany).after(Season { year: 0, light: 100, brings_vine: true })
+  expect climbed.vines == 20
+  expect after_years(climbed, 2, 40).vines == 26 and after_years(climbed, 2, 400).vines == 36
+}
