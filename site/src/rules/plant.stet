@@ -150,9 +150,12 @@ pub fn Plant.after(self, season: Season) -> Plant {
   if season.is_stormy and @could_snap() { grown.snapped() } else { grown }
 }
 
-// Vines love light too, so they spread fastest on the plants that are doing best.
+// Vines love light too, so they spread on the plants that are doing best, and wither in the shade.
 fn Plant.vines_after(self, season: Season) -> Percent {
-  if @vines > 0 { return min(100, @vines + 2 + min(season.light / 40, 6)) }
+  if @vines > 0 {
+    return (@vines + min(season.light / 20, 9) - 3).clamp(0, 100)
+  }
+
   if season.brings_vine { 20 } else { 0 }
 }
 

@@ -47,8 +47,8 @@ test "a moved plant grows at half speed until it has settled" {
   expect moved.budget(125) == 31 and after_years(moved, 1, 125).budget(125) == 62
 }
 
-test "a vine spreads faster in the sun" {
+test "a vine spreads in the sun, and withers in the shade" {
   climbed = sapling(:mahogany).after(Season { year: 0, light: 100, brings_vine: true })
   expect climbed.vines == 20
-  expect after_years(climbed, 2, 40).vines == 26 and after_years(climbed, 2, 400).vines == 36
+  expect after_years(climbed, 2, 40).vines == 18 and after_years(climbed, 2, 400).vines == 32
 }

@@ -1,0 +1,39 @@
+// The old trees round the gap, whose crowns creep into it.
+import ./shape { Shape }
+import ./space { heading, meters }
+
+// In centimeters, as are a neighbor's sizes.
+const trunk_distance = 1350
+const outward_reach = 500
+const crown_half_depth = 350
+
+// `bearing` is in radians from north. `edge` is how far its crown is from the middle of the gap,
+// and `pace` is how much nearer that comes in a year.
+pub data Neighbor { bearing: F64, crown_height: Int, edge: Int, pace: u8 }
+
+pub fn Neighbor.shape(self) -> Shape {
+  outer_edge = trunk_distance + outward_reach
+  outward = heading(@bearing)
+  Shape {
+    foot: outward.times(meters(trunk_distance)),
+    center: outward.times(meters(outer_edge + @edge) / 2.0).at_height(meters(@crown_height)),
+    radius: meters(outer_edge - @edge) / 2.0,
+    half_depth: meters(crown_half_depth),
+    trunk_radius: 0.42,
+  }
+}
+
+// A crown creeps inward each year, until it touches one of the young crowns or reaches the middle.
+pub fn Neighbor.after_year(self, rivals: [Shape]) -> Neighbor {
+  claim @edge - @pace <= result.edge <= @edge
+
+  if @edge < @pace or rivals.any(rival => are_touching(@shape(), rival)) { return self }
+  Neighbor { ..self, edge: @edge - @pace }
+}
+
+// Twigs can mingle a little before either crown has to stop.
+fn are_touching(a: Shape, b: Shape) -> Bool {
+  apart = a.center.minus(b.center)
+  sideways = apart.at_height(0.0).length() / (a.radius + b.radius)
+  sideways.hypot(apart.up / (a.half_depth + b.half_depth)) < 0.92
+}

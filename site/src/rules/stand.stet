@@ -1,0 +1,120 @@
+// The whole gap in one year: twelve plants, their neighbors, and the skies that they make.
+import ./canopy { Canopy, Cover, Crown, Percent, forest_openness, roof_height }
+import ./founding { seedling_count }
+import ./neighbor { Neighbor }
+import ./plant { Plant, Season, follows }
+import ./shape { Leaf, Shape, shape_of }
+import ./sky { Light, Sky }
+import ./space { meters }
+import ./weather { Weather }
+
+pub const last_year = 80
+
+pub type Year = Int where 0 <= it <= last_year
+pub type PlantId = Int where 0 <= it < seedling_count
+
+pub type Stand {
+  pub readonly seed: Int,
+  pub readonly year: Year,
+  pub readonly plants: List<Plant>,
+  pub readonly neighbors: List<Neighbor>,
+}
+  claim @plants.size == seedling_count
+
+  // A trunk has one ring for each year that it waited, and one for each year that it has lived
+  // since.
+  claim every plant in @plants {
+    plant.rings.size == plant.years_waited + (plant.death?.year else @year)
+  }
+
+pub fn Stand.new(seed: Int) -> Stand {
+  Stand { seed, year: 0, plants: founding.seedlings(seed), neighbors: founding.neighbors(seed) }
+}
+
+pub fn Stand.is_over(self) -> Bool { @year == last_year }
+pub fn Stand.weather(self) -> Weather { weather.forecast(@seed, @year) }
+
+// Every crown that has leaves, apart from the one of the plant `except`.
+pub fn Stand.crowns(self, except: PlantId? = none) -> List<Crown> {
+  var crowns = List<Crown>()
+  for index, neighbor in @neighbors {
+    crowns.push(crown(:neighbor(index), neighbor.shape(), forest_openness))
+  }
+
+  for id, plant in @plants {
+    if not plant.is_alive() or except == id { continue }
+    crowns.push(crown(:plant(id), shape_of(plant), plant.species.openness))
+  }
+
+  crowns
+}
+
+fn crown(owner: Cover, shape: Shape, openness: Percent) -> Crown {
+  Crown {
+    owner,
+    center: shape.center,
+    radius: shape.radius,
+    half_depth: shape.half_depth,
+    openness,
+  }
+}
+
+// What you see when you look up from a leaf. A plant holds its leaves out of each other's way.
+pub fn Stand.sky_over(self, id: PlantId, leaf: Leaf) -> Sky {
+  plant = @plants[id]
+  Sky.under(Canopy.over(shape_of(plant).leaf_point(leaf), @crowns(except: id)), plant.vines)
+}
+
+pub fn Stand.light_of(self, id: PlantId) -> Light {
+  Leaf.all.sum(leaf => @sky_over(id, leaf).light()) / Leaf.all.size
+}
+
+fn Stand.season_of(self, id: PlantId) -> Season {
+  Season {
+    year: @year,
+    light: if @plants[id].is_alive() { @light_of(id) } else { 0 },
+    is_stormy: @weather().is_stormy,
+    brings_vine: @weather().vine_target == id,
+  }
+}
+
+// All the skies are read before anything grows, so no plant gains by its place in the list.
+pub fn Stand.next_year(self) -> Stand {
+  require not @is_over()
+  claim result.year == @year + 1
+  claim every id in 0..seedling_count { follows(@plants[id], result.plants[id], @season_of(id)) }
+  claim every id in 0..seedling_count { result.plants[id] == @plants[id].after(@season_of(id)) }
+
+  // The light that a plant grew on is the average of the five skies that it shows.
+  claim every id, plant in result.plants {
+    if plant.is_alive() {
+      plant.rings.last()?.light == Leaf.all.sum(leaf => @sky_over(id, leaf).light()) / 5
+    }
+  }
+
+  plants = List.filled_by(seedling_count, id => @plants[id].after(@season_of(id)))
+  rivals = plants.filter(plant => plant.is_alive()).map(shape_of)
+  neighbors = @neighbors.map(neighbor => neighbor.after_year(rivals))
+  Stand { seed: @seed, year: @year + 1, plants, neighbors }
+}
+
+pub fn is_in_roof(plant: Plant) -> Bool { plant.is_alive() and meters(plant.height) >= roof_height }
+
+// The gap goes to the broadest crown that has reached the roof. A tie goes to the earlier plant.
+pub fn Stand.closer(self) -> PlantId? {
+  claim (result is none) == not @plants.any(is_in_roof)
+  claim if result is some(winner) {
+    is_in_roof(@plants[winner]) and every rival in @plants {
+      not is_in_roof(rival) or rival.breadth <= @plants[winner].breadth
+    }
+  }
+
+  var best: PlantId? = none
+  for id, plant in @plants {
+    if not is_in_roof(plant) { continue }
+    if best is some(leader) and @plants[leader].breadth >= plant.breadth { continue }
+    best = id
+  }
+
+  best
+}
