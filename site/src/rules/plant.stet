@@ -1,4 +1,5 @@
 // One plant, and what a year does to it.
+import json { Json }
 import ./canopy { Percent }
 import ./sky { Light }
 import ./space { Vec, meters }
@@ -16,6 +17,7 @@ const greatest_lean = 30
 
 // A place on the floor, in centimeters from the middle of the gap.
 pub data Spot { east: Int, north: Int }
+pub Spot is Json
 
 pub fn Spot.point(self) -> Vec { Vec { east: meters(@east), north: meters(@north) } }
 

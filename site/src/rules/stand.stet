@@ -1,5 +1,6 @@
 // The whole gap in one year: twelve plants, their neighbors, and the skies that they make.
 import ./canopy { Canopy, Cover, Crown, Percent, forest_openness, roof_height }
+import ./chore { Chore, PlantId, Refusal }
 import ./founding { seedling_count }
 import ./neighbor { Neighbor }
 import ./plant { Plant, Season, follows }
@@ -11,13 +12,13 @@ import ./weather { Weather }
 pub const last_year = 80
 
 pub type Year = Int where 0 <= it <= last_year
-pub type PlantId = Int where 0 <= it < seedling_count
 
 pub type Stand {
   pub readonly seed: Int,
   pub readonly year: Year,
   pub readonly plants: List<Plant>,
   pub readonly neighbors: List<Neighbor>,
+  pub readonly chore_done: Chore? = none,
 }
   claim @plants.size == seedling_count
 
@@ -67,6 +68,34 @@ pub fn Stand.sky_over(self, id: PlantId, leaf: Leaf) -> Sky {
 
 pub fn Stand.light_of(self, id: PlantId) -> Light {
   Leaf.all.sum(leaf => @sky_over(id, leaf).light()) / Leaf.all.size
+}
+
+pub fn Stand.refusal(self, chore: Chore) -> Refusal? {
+  if @is_over() { return :race_over }
+  if @chore_done is not none { return :already_tended }
+  chore.obstacle(@plants)
+}
+
+pub fn Stand.tended(self, chore: Chore) -> Stand fails Refusal {
+  // There's time for exactly one chore in each of the eighty years.
+  claim succeeds == (@year < 80 and @chore_done is none and chore.obstacle(@plants) is none)
+  claim if succeeds { result.chore_done == chore and result.year == @year }
+
+  // A chore touches one plant, and never makes it bigger, older or alive again.
+  claim if succeeds {
+    every id, before in @plants {
+      after = result.plants[id]
+      (id == chore.plant or after == before)
+        and after.rings == before.rings
+        and (after.height, after.breadth, after.death)
+          == (before.height, before.breadth, before.death)
+    }
+  }
+
+  if @refusal(chore) is some(refusal) { fail refusal }
+  var plants = @plants
+  plants[chore.plant] = chore.work.done_to(@plants[chore.plant])
+  Stand { ..self, plants, chore_done: chore }
 }
 
 fn Stand.season_of(self, id: PlantId) -> Season {
