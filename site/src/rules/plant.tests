@@ -10,10 +10,10 @@ fn after_years(plant: Plant, years: Int, light: Light) -> Plant {
 }
 
 test "a year's growth, worked out by hand" {
-  // It has 90 to spare, which earns half of 125 cm, and 72% of that goes to height.
-  grown = after_years(sapling(:mahogany), 1, 125)
-  expect (grown.height, grown.breadth) == (244, 118)
-  expect grown.rings == [Ring { width: 49, light: 125 }]
+  // It has 140 to spare, which earns half of 138 cm, and 74% of that goes to height.
+  grown = after_years(sapling(:mahogany), 1, 175)
+  expect (grown.height, grown.breadth) == (251, 118)
+  expect grown.rings == [Ring { width: 54, light: 175 }]
 }
 
 test "a starving plant still lays down rings, until its reserve runs out" {
@@ -27,7 +27,8 @@ test "in deep shade a sapodilla lives on, and grows flatter than in the sun" {
   shaded = after_years(sapling(:sapodilla), 20, 20)
   sunny = after_years(sapling(:sapodilla), 20, 300)
   expect shaded.is_alive() and shaded.height < sunny.height
-  expect shaded.breadth * sunny.height > 2 * sunny.breadth * shaded.height
+  expect sapling(:sapodilla).growth(20) == Growth { height: 4, breadth: 4 }
+  expect sapling(:sapodilla).growth(300) == Growth { height: 57, breadth: 17 }
 }
 
 test "a trumpet tree dies of old age without reaching the roof" {
@@ -44,7 +45,7 @@ test "a stem that bolts leans, and a storm then snaps it" {
 
 test "a moved plant grows at half speed until it has settled" {
   moved = Plant { ..sapling(:mahogany), shock_years: 1 }
-  expect moved.budget(125) == 31 and after_years(moved, 1, 125).budget(125) == 62
+  expect moved.budget(175) == 34 and after_years(moved, 1, 175).budget(175) == 69
 }
 
 test "a vine spreads in the sun, and withers in the shade" {

@@ -6,9 +6,9 @@ import ./sky { Light }
 // its `vigor`, which is in centimeters a year. `openness` is what its crown lets through.
 pub table Species | need: Light | appetite: Int | vigor: Int | openness: Percent | lifespan: Int {
   trumpet         | 80          | 110           | 420        | 55                | 34
-  quamwood        | 60          | 150           | 230        | 45                | 110
-  mahogany        | 35          | 90            | 125        | 25                | 350
-  sapodilla       | 12          | 40            | 80         | 12                | 400
+  quamwood        | 60          | 190           | 230        | 45                | 110
+  mahogany        | 35          | 140           | 138        | 25                | 350
+  sapodilla       | 12          | 85            | 96         | 12                | 400
 }
 
 // Sizes are a grown tree's, in centimeters. The shares say how much of its growth goes to height.
@@ -16,9 +16,9 @@ pub data Habit { height: Int, breadth: Int, share_in_sun: Percent, share_in_shad
 
 pub table habit(species: Species) -> Habit {
   :trumpet   => Habit { height: 1800, breadth: 900, share_in_sun: 55, share_in_shade: 85 }
-  :quamwood  => Habit { height: 3100, breadth: 1300, share_in_sun: 62, share_in_shade: 90 }
-  :mahogany  => Habit { height: 3300, breadth: 1500, share_in_sun: 76, share_in_shade: 66 }
-  :sapodilla => Habit { height: 3100, breadth: 1500, share_in_sun: 88, share_in_shade: 50 }
+  :quamwood  => Habit { height: 3100, breadth: 1500, share_in_sun: 62, share_in_shade: 90 }
+  :mahogany  => Habit { height: 3200, breadth: 1600, share_in_sun: 76, share_in_shade: 66 }
+  :sapodilla => Habit { height: 2900, breadth: 1800, share_in_sun: 78, share_in_shade: 50 }
 }
 
 // More light than this makes no difference to a plant's shape.

@@ -93,9 +93,9 @@ pub fn Stand.tended(self, chore: Chore) -> Stand fails Refusal {
   }
 
   if @refusal(chore) is some(refusal) { fail refusal }
-  var plants = @plants
+  var plants = copy @plants
   plants[chore.plant] = chore.work.done_to(@plants[chore.plant])
-  Stand { ..self, plants, chore_done: chore }
+  Stand { ..copy self, plants, chore_done: chore }
 }
 
 fn Stand.season_of(self, id: PlantId) -> Season {
