@@ -1,0 +1,71 @@
+// One race, with every year of it kept for the replay.
+import json { Json }
+import ./chore { Chore, Refusal }
+import ./stand { Stand, Year }
+
+// A gap's number is also the seed that it grows from.
+pub type GapNumber = Int where 1 <= it <= 9999, "Choose a number from 1 to 9999."
+
+// Everyone's first gap is one where no long-lived seedling is a lost cause.
+pub const opening_gap: GapNumber = 2
+
+// All that has to be saved, since the rest follows from it.
+pub data Record { gap: GapNumber, past_chores: List<Chore?> = [], chore: Chore? = none }
+pub Record is Json
+
+// `past` has each finished year as it stood after its chore, and `untended` is this year before
+// its.
+pub type Game {
+  pub readonly gap: GapNumber,
+  past: List<Frozen<Stand>>,
+  untended: Stand,
+  pub readonly now: Stand,
+}
+  claim @past.size == @now.year and @untended.year == @now.year
+  claim every year, stand in @past { stand.year == year }
+
+pub fn Game.new(gap: GapNumber) -> Game {
+  Game { gap, past: [], untended: Stand(gap), now: Stand(gap) }
+}
+
+pub fn Game.tend(edit self, chore: Chore) fails Refusal { @now = @now.tended(chore) }
+
+pub fn Game.take_back_chore(edit self) { @now = @untended }
+
+pub fn Game.pass_year(edit self) {
+  claim @now.year == min(old @now.year + 1, 80)
+
+  // The replay is a record of what happened, and no later year rewrites it.
+  claim every year in 0..=old @now.year { identical(@stand_in(year), (old self).stand_in(year)) }
+
+  if @now.is_over() { return }
+  next = @now.next_year()
+  @past.push(Frozen.of(@now))
+  @untended = next
+  @now = next
+}
+
+// A year that hasn't come yet gives the present one.
+pub fn Game.stand_in(self, year: Year) -> Stand {
+  claim result.year == min(year, @now.year)
+
+  if year < @past.size { @past[year].value } else { @now }
+}
+
+pub fn Game.record(self) -> Record {
+  Record { gap: @gap, past_chores: @past.map(stand => stand.chore_done), chore: @now.chore_done }
+}
+
+// A record that was edited by hand is followed only as far as it keeps the rules.
+pub fn Game.restore(record: Record) -> Game {
+  var game = Game(record.gap)
+  for year, done in record.past_chores + [record.chore] {
+    if done is some(chore) {
+      game.tend(chore) catch _ { return game }
+    }
+
+    if year < record.past_chores.size { game.pass_year() }
+  }
+
+  game
+}

@@ -1,0 +1,78 @@
+import ./chore { PlantId }
+import ./plant { Spot }
+
+type Offset = Int where -700 <= it <= 700
+type Move = clear(PlantId) | stake(PlantId) | move(PlantId, Offset, Offset) | take_back | wait
+
+fn play(edit game: Game, move: Move) {
+  match move {
+    :clear(plant) => game.tend(Chore { plant, work: :clear_vines })
+    :stake(plant) => game.tend(Chore { plant, work: :stake })
+    :move(plant, east, north) => game.tend(Chore { plant, work: :transplant(Spot { east, north }) })
+    :take_back => game.take_back_chore()
+    :wait => game.pass_year()
+  }
+}
+
+test "any game comes back the same from its saved record" (gap: GapNumber, moves: [Move; 8]) {
+  set_time_limit(120s)
+  var game = Game(gap)
+  for move in moves {
+    before = copy game
+    play(edit game, move) catch _ { expect game == before }
+  }
+
+  expect Game.restore(json.decode<Record>(json.encode(game.record()))) == game
+}
+
+test "taking back a chore frees the year for another" {
+  var game = Game(1)
+  game.pass_year()
+  before = copy game
+  play(edit game, :move(0, 0, 0))
+  game.take_back_chore()
+  expect game == before
+  play(edit game, :stake(1))
+}
+
+test "a record is followed up to its first impossible chore" {
+  stake = Chore { plant: 0, work: :stake }
+  game = Game.restore(Record { gap: 1, past_chores: [stake, none, stake, none] })
+  expect game.now.year == 2 and game.now.chore_done is none
+}
+
+test "a whole race lasts eighty years, and each living trunk gains a ring in every one" {
+  var game = Game(3)
+  for _ in 0..85 { game.pass_year() }
+  expect game.now.year == 80
+  expect play(edit game, :stake(0)) fails Refusal.race_over
+  for year in 0..80 {
+    for id, plant in game.stand_in(year + 1).plants {
+      gained = plant.rings.size - game.stand_in(year).plants[id].rings.size
+      expect gained == (if plant.is_alive() { 1 } else { 0 })
+    }
+  }
+}
+
+// Stakes the favorite when it leans, and otherwise clears its vines.
+fn closer_when_favoring(gap: GapNumber, favorite: PlantId) -> PlantId? {
+  var game = Game(gap)
+  while not game.now.is_over() {
+    plant = game.now.plants[favorite]
+    needs_stake = plant.lean >= 8 and not plant.is_stout()
+    chore = Chore { plant: favorite, work: if needs_stake { :stake } else { :clear_vines } }
+    if game.now.refusal(chore) is none { game.tend(chore) }
+    game.pass_year()
+  }
+
+  game.now.closer()
+}
+
+test "in the opening gap, any seedling but a trumpet tree can be tended to a win" {
+  set_time_limit(180s)
+  for favorite, plant in Stand(opening_gap).plants {
+    if plant.species != :trumpet {
+      expect closer_when_favoring(opening_gap, favorite) == favorite
+    }
+  }
+}
