@@ -1,0 +1,100 @@
+// The upward view: one mark for each patch of a Sky. It's what you'd see if you faced north and
+// tipped your head back, so south is at the top and east is on the right.
+import browser
+import math { pi, tau }
+import ../rules/canopy { Cover, Patch, forest_openness }
+import ../rules/dome
+import ../rules/sky { Sky }
+import ../rules/space { Vec, heading }
+import ../rules/species { Species }
+import ../words
+import ./brush { Frame, Pen, Point, noise }
+import ./color { Color }
+
+// The room round the dome for the points of the compass.
+const margin = 16.0
+
+// `species` has each plant's.
+pub data Upward { sky: Sky, species: List<Species> }
+
+fn dome_radius(frame: Frame) -> F64 { max(1.0, frame.width / 2.0 - margin) }
+
+pub fn place(frame: Frame, direction: Vec) -> Point {
+  radius = dome_radius(frame)
+  Point {
+    x: frame.width / 2.0 + direction.east * radius,
+    y: frame.height / 2.0 + direction.north * radius,
+  }
+}
+
+pub fn paint(pen: Pen, frame: Frame, upward: Upward) {
+  zenith = place(frame, Vec {})
+  pen.save()
+  brush.disc(pen, zenith, dome_radius(frame), "#c4e4fa")
+  pen.clip()
+  brush.glow(pen, zenith, dome_radius(frame) * 1.6, color.hex(0x74b9f5), 1.0)
+  paint_gloom(pen, frame, upward.sky)
+  for index, patch in upward.sky.patches {
+    if patch.cover is not :open { paint_leaf(pen, frame, index, patch, upward.species) }
+  }
+
+  pen.restore()
+  brush.hoop(pen, zenith, dome_radius(frame), "#2c4a40", 4.0)
+  paint_names(pen, frame, upward)
+  for quarter, letter in ["N", "E", "S", "W"] {
+    rim = heading(F64(quarter) * tau / 4.0).times(1.0 + 10.0 / dome_radius(frame))
+    brush.label(pen, letter, place(frame, rim), tint: color.hex(0x9db8ab), size: 10)
+  }
+}
+
+// Under old trees the leaves overlap, and no blue shows between them.
+fn paint_gloom(pen: Pen, frame: Frame, sky: Sky) {
+  side = 2.0 * dome_radius(frame) / F64(dome.patches_across)
+  gloom = color.shadow.css()
+  for index, direction in dome.directions {
+    if sky.patches[index].openness > forest_openness { continue }
+    is_at_rim = direction.up < 0.3
+    brush.disc(pen, place(frame, direction), side * (if is_at_rim { 1.5 } else { 0.72 }), gloom)
+  }
+}
+
+// A leaf hides as much of its square as the patch stops of the light.
+fn paint_leaf(pen: Pen, frame: Frame, index: Int, patch: Patch, species: [Species]) {
+  side = 2.0 * dome_radius(frame) / F64(dome.patches_across)
+  is_in_gloom = patch.openness <= forest_openness
+  area = side * side * F64(100 - patch.openness) / 100.0
+  half_width = (area / pi / 1.8).sqrt()
+  direction = dome.directions[index]
+  dimness = if is_in_gloom { 0.65 - 0.6 * direction.up } else { 0.0 }
+  middle = place(frame, direction)
+  pen.fill_style =
+    tint(patch.cover, species).mixed(color.shadow, dimness + 0.35 * noise(index)).css()
+  pen.begin_path()
+  pen.ellipse(middle.x, middle.y, half_width * 1.8, half_width, pi * noise(index, 1), 0, tau)
+  pen.fill()
+}
+
+fn tint(cover: Cover, species: [Species]) -> Color {
+  match cover {
+    :plant(id) => color.foliage(species[id])
+    :neighbor(index) => color.old_leaves.mixed(color.hex(0x4f8f45), noise(index, 5))
+    :vine => color.vine
+    :forest | :open => color.old_leaves.mixed(color.shadow, 0.3)
+  }
+}
+
+// Names each rival that takes up much of the sky.
+fn paint_names(pen: Pen, frame: Frame, upward: Upward) {
+  for id in 0..upward.species.size {
+    var total = Vec {}, count = 0
+    for index, patch in upward.sky.patches {
+      if patch.cover != :plant(id) { continue }
+      total = total.plus(dome.directions[index])
+      count += 1
+    }
+
+    if count >= 40 {
+      brush.label(pen, words.name(id), place(frame, total.times(1.0 / F64(count))))
+    }
+  }
+}

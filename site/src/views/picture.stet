@@ -1,0 +1,50 @@
+// A canvas that's sharp at any size, and is painted again only when its subject changes.
+import browser
+import ../paint/brush { Frame, Pen }
+import ../paint/upward { Upward }
+
+// Each case holds all that its picture shows.
+pub type Subject = upward(Upward)
+
+fn Subject.paint(self, pen: Pen, frame: Frame) {
+  match self {
+    :upward(shown) => upward.paint(pen, frame, shown)
+  }
+}
+
+pub view Picture(subject: Subject, ...canvas) {
+  var surface: HTMLCanvasElement? = none
+  var frame = Frame {}
+
+  fn watch(canvas: HTMLCanvasElement) {
+    @surface = canvas
+    observer = ResizeObserver(_ => {
+      @frame = Frame { width: F64(canvas.client_width), height: F64(canvas.client_height) }
+    })
+
+    observer.observe(canvas)
+  }
+
+  task repaint {
+    run while @frame.width > 0.0
+    restart on subject, @frame
+
+    canvas = @surface else return
+    pen = fresh_pen(canvas, @frame) else return
+    subject.paint(pen, @frame)
+  }
+
+  <canvas role="img" ... on.mount={watch(element)}></canvas>
+}
+
+// Setting a canvas's size also wipes it.
+fn fresh_pen(canvas: HTMLCanvasElement, frame: Frame) -> Pen? {
+  density = min(window.device_pixel_ratio, 2.0)
+  canvas.width = (frame.width * density).round()
+  canvas.height = (frame.height * density).round()
+  pen = try canvas.get_context("2d")
+  pen.scale(density, density)
+  pen.line_cap = :round
+  pen.line_join = :round
+  pen
+}
