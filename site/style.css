@@ -80,8 +80,23 @@ canvas { display: block; width: 100% }
 .who p, .prospects { color: var(--muted-foreground) }
 .prospects b { color: var(--foreground) }
 
-#sky { width: min(100%, max(17rem, 100dvh - 30rem)); aspect-ratio: 1; margin-inline: auto }
+#sky { width: min(100%, max(17rem, 100dvh - 30rem)); aspect-ratio: 1; margin-inline: auto; cursor: crosshair; touch-action: pan-y }
 
 .leaves { display: grid; grid-template-columns: repeat(5, 1fr); gap: 0.25rem }
 .leaves button { display: grid; place-content: center; justify-items: center; gap: 0; padding: 0.25rem; border-radius: 0.4rem; background: var(--muted); line-height: 1.25 }
 .leaves button[aria-pressed="true"] { box-shadow: inset 0 0 0 1.5px var(--sun); color: var(--sun) }
+
+/* The sun */
+
+.stage { grid-area: stage; position: relative; display: grid; grid-template-rows: minmax(0, 1fr) auto; overflow: hidden; border-radius: 0.9rem; background: var(--card) }
+
+.sun-controls { display: grid; grid-template-columns: auto 3fr 2fr; align-items: center; gap: 0.4rem 1.2rem; padding: 0.5rem 0.9rem 0.6rem }
+.sun-controls label { gap: 0.15rem; min-width: 0; color: var(--muted-foreground); font-size: 0.82rem; font-weight: 400; white-space: nowrap }
+.sun-controls b { color: var(--foreground); font-variant-numeric: tabular-nums }
+.sun-controls label > :is(svg, input), .day::after { grid-area: 2 / 1; align-self: center }
+.hour svg, .day::after { width: calc(100% - 1rem); height: 0.55rem; margin-inline: 0.5rem; border-radius: 1rem; background: var(--border) }
+.hour svg { fill: var(--sun); shape-rendering: crispEdges }
+.day::after { content: "" }
+.sun-controls input { appearance: none; z-index: 1; width: 100%; height: 1.3rem; margin: 0; background: none; cursor: pointer }
+.sun-controls input::-webkit-slider-thumb { appearance: none; width: 1rem; height: 1rem; border: 2px solid var(--card); border-radius: 50%; background: #fffdf0 }
+.sun-controls input::-moz-range-thumb { box-sizing: border-box; width: 1rem; height: 1rem; border: 2px solid var(--card); border-radius: 50%; background: #fffdf0 }

@@ -1,10 +1,12 @@
 import ./views/lookout { Lookout }
 import ./views/roster { Roster }
+import ./views/sun_controls { SunControls }
 
 view Page() {
   <main>
     <div class="field">
       <header class="masthead"><h1>"After the Giant Falls"</h1></header>
+      <div class="stage"><SunControls/></div>
       <Roster/>
       <aside class="lookout"><Lookout/></aside>
     </div>

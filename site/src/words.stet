@@ -1,7 +1,9 @@
 // How the page names and prints things.
+import ./rules/canopy { Patch }
 import ./rules/chore { PlantId }
 import ./rules/shape { Leaf }
 import ./rules/species { Species }
+import ./rules/sun { Day, noon }
 
 const names: List<Text> = [
   "Ada", "Bo", "Cleo", "Dov", "Eli", "Faye", "Gil", "Hana", "Ivo", "Juno", "Kit", "Luz",
@@ -34,3 +36,36 @@ pub table leaf_name(leaf: Leaf) -> Str {
 pub fn percent(thousandths: Int) -> Text { "{thousandths / 10}.{thousandths % 10}%" }
 
 pub fn length(centimeters: Int) -> Text { "{centimeters / 100}.{centimeters % 100 / 10} m" }
+
+const months: List<Text> = [
+  "January", "February", "March", "April", "May", "June", "July", "August", "September", "October",
+  "November", "December",
+]
+
+const month_starts = [0, 31, 59, 90, 120, 151, 181, 212, 243, 273, 304, 334]
+
+pub fn date(day: Day) -> Text {
+  month = month_starts.count(start => start <= day) - 1
+  "{months[month]} {day - month_starts[month] + 1}"
+}
+
+pub fn clock(minute: Int) -> Text {
+  half = if minute < noon { "am" } else { "pm" }
+  "{(minute / 60 + 11) % 12 + 1}:{(minute % 60).zero_pad(2)} {half}"
+}
+
+pub fn sunshine(minutes: Int) -> Text {
+  if minutes == 0 { return "no sun" }
+  if minutes < 60 { "{minutes} min of sun" } else { "{minutes / 60} h {minutes % 60} min of sun" }
+}
+
+// What becomes of a sunbeam that comes through this patch.
+pub fn beam_fate(patch: Patch) -> Text {
+  match patch.cover {
+    :open => "full sun"
+    :plant(id) => "in {name(id)}’s shade"
+    :vine => "behind a vine"
+    :neighbor(_) => "in a neighbor’s shade"
+    :forest => "in the forest’s shade"
+  }
+}

@@ -8,6 +8,8 @@ const spring_equinox = 79
 const minutes_in_day = 1440
 
 pub const days_in_year = 365
+pub const june_solstice = 171
+pub const december_solstice = 354
 pub const noon = 720
 
 // No day of the year begins before `dawn` or ends after `dusk`.
@@ -48,3 +50,20 @@ pub fn beams(day: Day) -> List<Beam> {
 
 // What a beam gives a level leaf, from 0 at the horizon to 100 overhead.
 pub fn Beam.strength(self) -> Int { (@direction.up * 100.0).round().to_int_clamped(0, 100) }
+
+// The day and minute when the sun is nearest to a direction. The sun passes each place twice a
+// year, so this keeps to the same side of the solstices as `today`.
+pub fn nearest_time(target: Vec, today: Day) -> (Day, Int) {
+  var best = (today, noon), least = F64.infinity()
+  for day in 0..days_in_year {
+    if are_days_shortening(day) != are_days_shortening(today) { continue }
+    for beam in beams(day) {
+      miss = beam.direction.minus(target).at_height(0.0).length()
+      if miss < least { (best, least) = ((day, beam.minute), miss) }
+    }
+  }
+
+  best
+}
+
+fn are_days_shortening(day: Day) -> Bool { june_solstice <= day < december_solstice }

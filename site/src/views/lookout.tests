@@ -2,21 +2,31 @@ import test_tabs { css }
 import ../helpers { open_page, sky_color, text_of }
 import ../rules/dome
 import ../rules/game { opening_gap }
+import ../rules/space { Vec }
 import ../rules/stand { Stand }
+import ../rules/sun
 
 with test_tabs
 
 const hana = 7
 
+// The sun's paths are painted over the patches.
+fn is_on_solstice_path(direction: Vec) -> Bool {
+  beams = sun.beams(sun.june_solstice) + sun.beams(sun.december_solstice)
+  beams.any(beam => beam.direction.minus(direction).at_height(0.0).length() < 0.03)
+}
+
 test "the upward view is blue just where the sky that feeds the plant is open" {
   set_time_limit(120s)
   tab = open_page()
   tab.click("Hana")
+  tab.type("Day of the year", "354")
+  tab.type("Time of day", "320")
   sky = Stand(opening_gap).sky_over(hana, :top)
   var seen = Set<Text>()
   for index in 0..dome.directions.size by 7 {
     direction = dome.directions[index]
-    if direction.up < 0.6 { continue }
+    if direction.up < 0.6 or is_on_solstice_path(direction) { continue }
     pixel = sky_color(tab, direction)
     (kind, looks_right) = match sky.patches[index].cover {
       :open => ("sky", pixel.b > 150 and pixel.g > pixel.r - 30)

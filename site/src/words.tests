@@ -1,0 +1,9 @@
+expect [0, 31, 58, 59, 364].map(day => date(day)).join(", ")
+  == "January 1, February 1, February 28, March 1, December 31"
+
+expect [365, 719, 720, 790].map(clock).join(", ") == "6:05 am, 11:59 am, 12:00 pm, 1:10 pm"
+expect [0, 59, 125].map(sunshine).join(", ") == "no sun, 59 min of sun, 2 h 5 min of sun"
+expect percent(7) == "0.7%" and percent(1000) == "100.0%"
+
+// A tree that's short of the roof is never rounded up to it.
+expect length(2399) == "23.9 m"
