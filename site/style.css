@@ -100,3 +100,8 @@ canvas { display: block; width: 100% }
 .sun-controls input { appearance: none; z-index: 1; width: 100%; height: 1.3rem; margin: 0; background: none; cursor: pointer }
 .sun-controls input::-webkit-slider-thumb { appearance: none; width: 1rem; height: 1rem; border: 2px solid var(--card); border-radius: 50%; background: #fffdf0 }
 .sun-controls input::-moz-range-thumb { box-sizing: border-box; width: 1rem; height: 1rem; border: 2px solid var(--card); border-radius: 50%; background: #fffdf0 }
+
+/* The scene */
+
+.scenery { position: relative; min-height: 0 }
+#scene { position: absolute; inset: 0; height: 100%; cursor: grab; touch-action: pan-y }

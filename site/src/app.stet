@@ -1,3 +1,4 @@
+import ./views/clearing { Clearing }
 import ./views/lookout { Lookout }
 import ./views/roster { Roster }
 import ./views/sun_controls { SunControls }
@@ -6,7 +7,10 @@ view Page() {
   <main>
     <div class="field">
       <header class="masthead"><h1>"After the Giant Falls"</h1></header>
-      <div class="stage"><SunControls/></div>
+      <div class="stage">
+        <div class="scenery"><Clearing/></div>
+        <SunControls/>
+      </div>
       <Roster/>
       <aside class="lookout"><Lookout/></aside>
     </div>

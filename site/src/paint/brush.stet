@@ -11,6 +11,10 @@ pub data Point { x: F64, y: F64 }
 
 pub fn Point.distance_to(self, other: Point) -> F64 { (@x - other.x).hypot(@y - other.y) }
 
+pub fn Point.moved(self, angle: F64, distance: F64) -> Point {
+  Point { x: @x + distance * angle.cos(), y: @y + distance * angle.sin() }
+}
+
 // A number from 0 to 1 that looks random, but is the same in every frame.
 pub fn noise(index: Int, salt: Int = 0) -> F64 {
   wild = (F64(index) * 12.9898 + F64(salt) * 78.233 + 1.0).sin() * 43758.5453
@@ -63,4 +67,17 @@ pub fn label(pen: Pen, text: Str, at: Point, tint: Color = color.paper, size: In
   pen.stroke_text(text, at.x, at.y)
   pen.fill_style = tint.css()
   pen.fill_text(text, at.x, at.y)
+}
+
+// A pointed leaf in the pen's own color. `plumpness` is its width, for a length of 1.
+pub fn leaflet(pen: Pen, base: Point, angle: F64, length: F64, plumpness: F64) {
+  tip = base.moved(angle, length)
+  widest = base.moved(angle, length * 0.6)
+  left = widest.moved(angle + tau / 4.0, length * plumpness)
+  right = widest.moved(angle - tau / 4.0, length * plumpness)
+  pen.begin_path()
+  pen.move_to(base.x, base.y)
+  pen.quadratic_curve_to(left.x, left.y, tip.x, tip.y)
+  pen.quadratic_curve_to(right.x, right.y, base.x, base.y)
+  pen.fill()
 }

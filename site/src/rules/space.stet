@@ -25,3 +25,8 @@ pub fn Vec.at_height(self, up: F64) -> Vec { Vec { ..self, up } }
 pub fn heading(angle: F64) -> Vec { Vec { east: angle.sin(), north: angle.cos() } }
 
 pub fn meters(centimeters: Int) -> F64 { F64(centimeters) / 100.0 }
+
+// The value that's `share` of the way from one to the other.
+pub fn blend(from: F64, to: F64, share: F64) -> F64 { from + (to - from) * share }
+
+pub fn Vec.toward(self, other: Vec, share: F64) -> Vec { @plus(other.minus(self).times(share)) }

@@ -1,14 +1,19 @@
 // A canvas that's sharp at any size, and is painted again only when its subject changes.
 import browser
 import ../paint/brush { Frame, Pen }
+import ../paint/scene { Scene }
+import ../paint/stamps { Stamps }
 import ../paint/upward { Upward }
 
 // Each case holds all that its picture shows.
-pub type Subject = upward(Upward)
+pub type Subject = upward(Upward) | scene(Scene)
 
-fn Subject.paint(self, pen: Pen, frame: Frame) {
-  match self {
+var foliage = Stamps()
+
+fn paint(pen: Pen, frame: Frame, subject: Subject) {
+  match subject {
     :upward(shown) => upward.paint(pen, frame, shown)
+    :scene(shown) => scene.paint(pen, frame, shown, @foliage)
   }
 }
 
@@ -31,7 +36,7 @@ pub view Picture(subject: Subject, ...canvas) {
 
     canvas = @surface else return
     pen = fresh_pen(canvas, @frame) else return
-    subject.paint(pen, @frame)
+    paint(pen, @frame, subject)
   }
 
   <canvas role="img" ... on.mount={watch(element)}></canvas>
