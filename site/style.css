@@ -14,6 +14,7 @@
   --card: #10231e;
   --popover: #10231e;
   --muted: #173029;
+  --secondary: #21423a;
   --accent: #1d3a32;
   --muted-foreground: #a3bbaf;
   --border: #244238;

@@ -42,6 +42,10 @@ pub fn Camera.sight(self, point: Vec) -> Sighting {
   Sighting { at: Point { x, y }, scale, distance }
 }
 
+pub fn Camera.is_farther(self, point: Vec, other: Vec) -> Bool {
+  point.minus(@pose.eye).length() > other.minus(@pose.eye).length()
+}
+
 // Whether any of a ball with this radius would show.
 pub fn Camera.shows(self, seen: Sighting, radius: F64) -> Bool {
   reach = radius * seen.scale

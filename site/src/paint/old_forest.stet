@@ -25,7 +25,7 @@ pub fn paint(easel: Easel, neighbors: [Shape]) {
 
 // The air is palest at the horizon, and darkens toward the floor and the roof.
 fn paint_mist(easel: Easel) {
-  (low, low_radius) = easel.camera.circle_above(-0.2)
+  (low, low_radius) = easel.camera.circle_above(-0.1)
   (high, high_radius) = easel.camera.circle_above(0.7)
   air = easel.pen.create_radial_gradient(high.x, high.y, high_radius, low.x, low.y, low_radius)
   air.add_color_stop(0, "#0b211c")

@@ -1,17 +1,49 @@
-// The large picture of the gap.
-import ../paint/camera { Pose }
+// The large picture of the gap. A drag walks round it, and a click on a leaf looks up from there.
+import extra/gestures
+import ../paint/brush { Frame, Point }
+import ../paint/camera { Camera }
+import ../paint/poses
 import ../paint/scene { Scene }
-import ../rules/space { Vec }
+import ../paint/tableau { Tableau }
+import ../paint/tags
 import ../state/race
 import ../state/sundial
 import ./picture { Picture }
 
-const pose = Pose { eye: Vec { north: -10.0, up: 3.8 }, bearing: 0.0, pitch: 0.26, zoom: 0.52 }
+const radians_per_pixel = 0.006
+const radians_per_key = 0.15
 
 pub view Clearing() {
+  var bearing = 0.0
+  var pointers = gestures.Pointers.new()
+  live instant = Tableau.between(race.stand, race.stand, 0.0)
+  live pose = poses.from_edge(@instant.year, @bearing)
+  live shown = Scene {
+    tableau: @instant,
+    pose: @pose,
+    sun: sundial.direction,
+    chosen: race.chosen,
+    leaf: race.leaf,
+  }
+
+  fn choose_leaf(event: PointerEvent) {
+    lens = Camera(@pose, Frame { width: event.width, height: event.height })
+    (id, leaf) = tags.leaf_at(lens, @instant.figures, Point { x: event.x, y: event.y }) else return
+    race.look_from(id, leaf)
+  }
+
   <Picture
     id="scene"
-    aria-label="The gap"
-    subject={:scene(Scene { stand: race.stand, pose, sun: sundial.direction })}
+    tabindex="0"
+    aria-label="The gap. The left and right arrows walk round it."
+    subject={:scene(@shown)}
+    on.pointerdown={@pointers.press(event)}
+    on.pointermove={
+      if @pointers.move(event) is some(motion) { @bearing += motion.dx * radians_per_pixel }
+    }
+    on.pointerup={if @pointers.lift(event) { choose_leaf(event) }}
+    on.pointercancel={@pointers.cancel(event)}
+    on.keydown.left={@bearing += radians_per_key}
+    on.keydown.right={@bearing -= radians_per_key}
   />
 }
