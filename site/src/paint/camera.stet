@@ -46,6 +46,12 @@ pub fn Camera.is_farther(self, point: Vec, other: Vec) -> Bool {
   point.minus(@pose.eye).length() > other.minus(@pose.eye).length()
 }
 
+// How far clockwise something that stands upright at a point is turned in the picture.
+pub fn Camera.tilt_at(self, point: Vec) -> F64 {
+  (foot, head) = (@sight(point).at, @sight(point.plus(Vec { up: 0.1 })).at)
+  (head.x - foot.x).atan2(foot.y - head.y)
+}
+
 // Whether any of a ball with this radius would show.
 pub fn Camera.shows(self, seen: Sighting, radius: F64) -> Bool {
   reach = radius * seen.scale

@@ -42,8 +42,14 @@ pub fn Easel.paint_limb(self, limb: Limb, bark: Color) {
   @paint_strip(limb, 0.1, 0.7, bark)
 }
 
-// Fills the length of a limb between two lines, where -1 and 1 are its edges.
 pub fn Easel.paint_strip(self, limb: Limb, from_side: F64, to_side: F64, tint: Color) {
+  @outline_strip(limb, from_side, to_side)
+  @pen.fill_style = tint.css()
+  @pen.fill()
+}
+
+// Makes a path round the length of a limb between two lines, where -1 and 1 are its edges.
+pub fn Easel.outline_strip(self, limb: Limb, from_side: F64, to_side: F64) {
   var outward = List<Point>(), back = List<Point>()
   for joint in 0..=limb_joints {
     share = (F64(joint) / F64(limb_joints)).powi(2)
@@ -56,8 +62,6 @@ pub fn Easel.paint_strip(self, limb: Limb, from_side: F64, to_side: F64, tint: C
   }
 
   brush.path(@pen, outward + back.reversed())
-  @pen.fill_style = tint.css()
-  @pen.fill()
 }
 
 // A soft spot of color that lies on the floor.

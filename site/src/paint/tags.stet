@@ -32,8 +32,8 @@ pub fn paint(pen: Pen, camera: Camera, figures: [Figure], chosen: PlantId, leaf:
 }
 
 fn mark_leaf(pen: Pen, at: Point) {
-  brush.hoop(pen, at, 8.0, color.shadow.css(0.7), 5.0)
-  brush.hoop(pen, at, 8.0, "#fff", 2.0)
+  brush.hoop(pen, at, 6.5, color.shadow.css(0.5), 3.5)
+  brush.hoop(pen, at, 6.5, "#fff", 1.5)
   brush.disc(pen, at, 2.5, "#fff")
 }
 

@@ -4,7 +4,7 @@ import ../rules/sun { Day }
 
 const minutes_per_second = 75.0
 
-pub var day: Day = 79
+pub var day: Day = 109
 var exact_minute = 670.0
 
 pub live minute = @exact_minute.to_int_clamped(sun.dawn, sun.dusk)

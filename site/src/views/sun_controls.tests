@@ -5,6 +5,7 @@ with test_tabs
 
 test "the sun reaches the floor near noon in March, but not in December" {
   tab = open_page()
+  tab.type("Day of the year", "79")
 
   // The opening is about 48 degrees across, and the sun moves 15 degrees in an hour. So 19 beams
   // come straight in, and the other 52 each give two hundredths of their ten minutes.
@@ -24,6 +25,7 @@ test "the sun reaches the floor near noon in March, but not in December" {
 
 test "the sun's path is gold across the opening, and dull behind the trees" {
   tab = open_page()
+  tab.type("Day of the year", "79")
   tab.type("Time of day", "330")
   wait(500ms)
   expect sky_color(tab, sun.direction(79, 720)).r == 255
