@@ -81,7 +81,10 @@ canvas { display: block; width: 100% }
 .who p, .prospects { color: var(--muted-foreground) }
 .prospects b { color: var(--foreground) }
 
-#sky { width: min(100%, max(17rem, 100dvh - 30rem)); aspect-ratio: 1; margin-inline: auto; cursor: crosshair; touch-action: pan-y }
+.dome { position: relative; width: min(100%, max(17rem, 100dvh - 30rem)); aspect-ratio: 1; margin-inline: auto }
+.dome canvas { position: absolute; inset: 0; height: 100%; cursor: crosshair; touch-action: pan-y }
+.dome small { position: absolute; inset: 0 auto auto 0; color: var(--muted-foreground); font-size: 0.72rem; pointer-events: none }
+.dome small + small { inset: 0 0 auto auto }
 
 .leaves { display: grid; grid-template-columns: repeat(5, 1fr); gap: 0.25rem }
 .leaves button { display: grid; place-content: center; justify-items: center; gap: 0; padding: 0.25rem; border-radius: 0.4rem; background: var(--muted); line-height: 1.25 }

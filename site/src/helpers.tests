@@ -17,7 +17,7 @@ pub fn sky_position(tab: BrowserTab, direction: Vec) -> (F64, F64) {
   (middle + radius * direction.east, middle + radius * direction.north)
 }
 
-pub fn sky_color(tab: BrowserTab, direction: Vec) -> TestColor {
+pub fn sky_color(tab: BrowserTab, direction: Vec, layer: Str = "#sky") -> TestColor {
   (x, y) = sky_position(tab, direction)
-  tab.color_at(css("#sky"), x, y)
+  tab.color_at(css(layer), x, y)
 }

@@ -12,7 +12,7 @@ import ./stamps { Tone }
 const mist = color.hex(0x2e5f55)
 const soil = color.hex(0x1a2616)
 const old_bark = color.hex(0x4d5140)
-const tufts_per_crown = 44
+const tufts_per_crown = 34
 
 pub fn paint(easel: Easel, neighbors: [Shape]) {
   paint_mist(easel)
@@ -79,8 +79,8 @@ fn paint_far_trunks(easel: Easel) {
 }
 
 fn paint_roof(easel: Easel) {
-  for index in reverse 0..190 {
-    depth = (F64(index) / 190.0).pow(1.5)
+  for index in reverse 0..130 {
+    depth = (F64(index) / 130.0).pow(1.5)
     radius = 3.8 + 6.0 * depth
     point = heading(F64(index) * 2.4).times(roof_radius + 1.5 + 40.0 * depth).at_height(roof_height)
     easel.pen.global_alpha = 1.0 - 0.6 * depth

@@ -7,7 +7,6 @@ import ../rules/dome
 import ../rules/sky { Sky }
 import ../rules/space { Vec, heading }
 import ../rules/species { Species }
-import ../rules/sun { Beam, Day }
 import ../words
 import ./brush { Frame, Pen, Point, noise }
 import ./color { Color }
@@ -16,11 +15,11 @@ import ./color { Color }
 const margin = 16.0
 
 // `species` has each plant's.
-pub data Upward { sky: Sky, species: List<Species>, day: Day, minute: Int }
+pub data Upward { sky: Sky, species: List<Species> }
 
 fn dome_radius(frame: Frame) -> F64 { max(1.0, frame.width / 2.0 - margin) }
 
-fn place(frame: Frame, direction: Vec) -> Point {
+pub fn place(frame: Frame, direction: Vec) -> Point {
   radius = dome_radius(frame)
   Point {
     x: frame.width / 2.0 + direction.east * radius,
@@ -47,8 +46,6 @@ pub fn paint(pen: Pen, frame: Frame, upward: Upward) {
 
   pen.restore()
   brush.hoop(pen, zenith, dome_radius(frame), "#2c4a40", 4.0)
-  paint_solstices(pen, frame)
-  paint_sun(pen, frame, upward)
   paint_names(pen, frame, upward)
   for quarter, letter in ["N", "E", "S", "W"] {
     rim = heading(F64(quarter) * tau / 4.0).times(1.0 + 10.0 / dome_radius(frame))
@@ -106,37 +103,4 @@ fn paint_names(pen: Pen, frame: Frame, upward: Upward) {
       brush.label(pen, words.name(id), place(frame, total.times(1.0 / F64(count))))
     }
   }
-}
-
-// All year, the sun stays between its paths at the two solstices.
-fn paint_solstices(pen: Pen, frame: Frame) {
-  pen.save()
-  pen.set_line_dash([2, 5])
-  for day in [sun.june_solstice, sun.december_solstice] {
-    brush.line(
-      pen,
-      sun.beams(day).map(beam => place(frame, beam.direction)),
-      color.sunlight.css(0.6),
-      1.0,
-    )
-  }
-
-  pen.restore()
-}
-
-// Each of the day's beams is a bead, which is large and gold if the beam gets through.
-fn paint_sun(pen: Pen, frame: Frame, upward: Upward) {
-  for beam in sun.beams(upward.day) {
-    share = F64(upward.sky.patch_for(beam).openness) / 100.0
-    bead = color.hex(0x8a8a5a).mixed(color.hex(0xff9d0a), share.sqrt())
-    brush.disc(pen, place(frame, beam.direction), 1.1 + 1.6 * share, bead.css())
-  }
-
-  now = Beam { minute: upward.minute, direction: sun.direction(upward.day, upward.minute) }
-  if now.direction.up <= 0.0 { return }
-  brightness = F64(upward.sky.patch_for(now).openness) / 100.0
-  middle = place(frame, now.direction)
-  brush.glow(pen, middle, 16.0 + 20.0 * brightness, color.paper, 0.25 + 0.75 * brightness)
-  brush.disc(pen, middle, 7.0, color.hex(0xfffdf0).css(0.15 + 0.85 * brightness))
-  brush.hoop(pen, middle, 7.5, "#ffc23d", 1.5)
 }

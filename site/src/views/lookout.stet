@@ -1,11 +1,8 @@
 // The chosen plant, and the sky over one of its leaves.
-import ../paint/brush { Frame, Point }
-import ../paint/upward { Upward }
 import ../rules/shape { Leaf }
 import ../state/race
-import ../state/sundial
 import ../words
-import ./picture { Picture }
+import ./upward_view { UpwardView }
 
 pub view Lookout() {
   <header class="who">
@@ -17,35 +14,6 @@ pub view Lookout() {
   <UpwardView/>
   <Leaves/>
   <Prospects/>
-}
-
-view UpwardView() {
-  var is_dragging = false
-  live shown = Upward {
-    sky: race.sky,
-    species: race.stand.plants.map(plant => plant.species),
-    day: sundial.day,
-    minute: sundial.minute,
-  }
-
-  fn drag_sun(event: PointerEvent) {
-    if not @is_dragging { return }
-    frame = Frame { width: event.width, height: event.height }
-    sundial.move_sun_to(upward.direction_at(frame, Point { x: event.x, y: event.y }))
-  }
-
-  <Picture
-    id="sky"
-    aria-label="Looking up, {words.percent(race.sky.open_share())} of the sky is open"
-    subject={:upward(@shown)}
-    on.pointerdown={
-      @is_dragging = event.button == 0
-      drag_sun(event)
-    }
-    on.pointermove={drag_sun(event)}
-    on.pointerup={@is_dragging = false}
-    on.pointercancel={@is_dragging = false}
-  />
 }
 
 view Leaves() {

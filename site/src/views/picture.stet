@@ -3,16 +3,18 @@ import browser
 import ../paint/brush { Frame, Pen }
 import ../paint/scene { Scene }
 import ../paint/stamps { Stamps }
+import ../paint/sun_path { SunPath }
 import ../paint/upward { Upward }
 
 // Each case holds all that its picture shows.
-pub type Subject = upward(Upward) | scene(Scene)
+pub type Subject = upward(Upward) | sun_path(SunPath) | scene(Scene)
 
 var foliage = Stamps()
 
 fn paint(pen: Pen, frame: Frame, subject: Subject) {
   match subject {
     :upward(shown) => upward.paint(pen, frame, shown)
+    :sun_path(shown) => sun_path.paint(pen, frame, shown)
     :scene(shown) => scene.paint(pen, frame, shown, @foliage)
   }
 }
@@ -42,12 +44,15 @@ pub view Picture(subject: Subject, ...canvas) {
   <canvas role="img" ... on.mount={watch(element)}></canvas>
 }
 
-// Setting a canvas's size also wipes it.
 fn fresh_pen(canvas: HTMLCanvasElement, frame: Frame) -> Pen? {
   density = min(window.device_pixel_ratio, 2.0)
-  canvas.width = (frame.width * density).round()
-  canvas.height = (frame.height * density).round()
+  width = (frame.width * density).round()
+  height = (frame.height * density).round()
+  if F64(canvas.width) != width { canvas.width = width }
+  if F64(canvas.height) != height { canvas.height = height }
   pen = try canvas.get_context("2d")
+  pen.reset_transform()
+  pen.clear_rect(0, 0, width, height)
   pen.scale(density, density)
   pen.line_cap = :round
   pen.line_join = :round

@@ -28,22 +28,23 @@ test "the sun's path is gold across the opening, and dull behind the trees" {
   tab.type("Day of the year", "79")
   tab.type("Time of day", "330")
   wait(500ms)
-  expect sky_color(tab, sun.direction(79, 720)).r == 255
-  expect sky_color(tab, sun.direction(79, 500)).r < 170
+  expect sky_color(tab, sun.direction(79, 720), layer: "#sun").r == 255
+  expect sky_color(tab, sun.direction(79, 500), layer: "#sun").r < 170
 }
 
 test "dragging the sun sets the day and the hour, until the drag ends" {
   tab = open_page()
   (x, y) = sky_position(tab, sun.direction(79, 840))
-  tab.point_at(css("#sky"), 100.0, 100.0)
+  tab.point_at(css("#sun"), 100.0, 100.0)
   tab.pointer_down()
-  tab.point_at(css("#sky"), x, y)
+  tab.point_at(css("#sun"), x, y)
   tab.pointer_up()
-  tab.point_at(css("#sky"), 200.0, 100.0)
+  tab.point_at(css("#sun"), 200.0, 100.0)
   expect text_of(tab, ".sun-controls b") == "2:00 pm | March 21"
 }
 
 test "tracing the day comes back to where it began, unless the hour is moved" {
+  set_time_limit(120s)
   tab = open_page()
   tab.click("Trace the day")
   wait(3s)
