@@ -109,3 +109,18 @@ canvas { display: block; width: 100% }
 
 .scenery { position: relative; min-height: 0 }
 #scene { position: absolute; inset: 0; height: 100%; cursor: grab; touch-action: pan-y }
+
+.year { margin-inline-end: 0.5rem; color: var(--muted-foreground); font: 1.05rem var(--font-heading) }
+.year b { color: var(--sun); font-size: 1.6rem; font-weight: 500 }
+.run { min-width: 8.6rem }
+
+.bulletin { position: absolute; inset: 0.75rem auto auto 0.75rem; display: grid; justify-items: start; gap: 0.25rem; max-width: 16rem; font-size: 0.85rem; line-height: 1.4; pointer-events: none }
+.bulletin > * { padding: 0.25rem 0.65rem; border-radius: 0.5rem; background: #071613cc }
+.bulletin p { display: flex; align-items: center; gap: 0.4rem }
+.bulletin .urgent { color: var(--trouble) }
+.bulletin .welcome { padding: 0.7rem 0.9rem }
+.bulletin h2 { margin-bottom: 0.3rem; color: var(--sun); font-size: 1.25rem; line-height: 1.15 }
+
+.condition { display: flex; flex-wrap: wrap; gap: 0.25rem; margin: 0; padding: 0; list-style: none }
+.condition li { margin: 0; padding: 0.1rem 0.55rem; border-radius: 1rem; background: var(--muted); font-size: 0.78rem }
+.condition .trouble { background: #46231c; color: var(--trouble) }

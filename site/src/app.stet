@@ -1,3 +1,5 @@
+import ./views/bulletin { Bulletin }
+import ./views/calendar { Calendar }
 import ./views/clearing { Clearing }
 import ./views/lookout { Lookout }
 import ./views/roster { Roster }
@@ -6,9 +8,9 @@ import ./views/sun_controls { SunControls }
 view Page() {
   <main>
     <div class="field">
-      <header class="masthead"><h1>"After the Giant Falls"</h1></header>
+      <header class="masthead"><h1>"After the Giant Falls"</h1><Calendar/></header>
       <div class="stage">
-        <div class="scenery"><Clearing/></div>
+        <div class="scenery"><Clearing/><Bulletin/></div>
         <SunControls/>
       </div>
       <Roster/>

@@ -1,9 +1,12 @@
 // How the page names and prints things.
 import ./rules/canopy { Patch }
 import ./rules/chore { PlantId }
+import ./rules/news { News }
+import ./rules/plant { Death, Plant }
 import ./rules/shape { Leaf }
 import ./rules/species { Species }
 import ./rules/sun { Day, noon }
+import ./rules/trouble { Trouble }
 
 const names: List<Text> = [
   "Ada", "Bo", "Cleo", "Dov", "Eli", "Faye", "Gil", "Hana", "Ivo", "Juno", "Kit", "Luz",
@@ -67,5 +70,36 @@ pub fn beam_fate(patch: Patch) -> Text {
     :vine => "behind a vine"
     :neighbor(_) => "in a neighbor’s shade"
     :forest => "in the forest’s shade"
+  }
+}
+
+pub fn headline(news: News) -> Text {
+  who = name(news.plant)
+  match news.event {
+    :tended(:clear_vines) => "You cleared {who}’s vines."
+    :tended(:stake) => "You staked {who}."
+    :tended(:transplant(_)) => "You transplanted {who}."
+    :climbed_by_vine => "A vine found {who}."
+    :snapped => "The storm snapped {who}."
+    :died(:shade) => "{who} starved in the shade."
+    :died(:old_age) => "{who} died of old age."
+    :reached_roof => "{who} reached the roof."
+  }
+}
+
+pub fn warning(trouble: Trouble, plant: Plant) -> Text {
+  match trouble {
+    :starving if plant.reserve == 0 => "Will starve this year"
+    :starving => "Starving, {plant.reserve.with_noun("year", "years")} in reserve"
+    :about_to_snap => "Will snap in this year’s storm"
+    :leaning => "Leans {plant.lean}°, could snap"
+    :vines => "Vines {plant.vines}%"
+  }
+}
+
+pub fn epitaph(death: Death) -> Text {
+  match death.cause {
+    :shade => "Starved in year {death.year + 1}"
+    :old_age => "Died of old age in year {death.year + 1}"
   }
 }

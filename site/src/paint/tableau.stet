@@ -1,10 +1,11 @@
 // The gap at one instant, which may be partway through a year, so that growth looks smooth.
 import ../rules/canopy { Crown }
 import ../rules/chore { PlantId }
+import ../rules/game { Game }
 import ../rules/shape { Shape, shape_of }
 import ../rules/space { blend }
 import ../rules/species { Species }
-import ../rules/stand { Stand }
+import ../rules/stand { last_year }
 
 const years_to_rot = 5.0
 
@@ -22,8 +23,10 @@ pub data Figure {
 
 pub data Tableau { year: F64, figures: List<Figure>, neighbors: List<Shape>, crowns: List<Crown> }
 
-pub fn Tableau.between(earlier: Stand, later: Stand, share: F64) -> Tableau {
-  year = blend(F64(earlier.year), F64(later.year), share)
+pub fn Tableau.at(game: Game, year: F64) -> Tableau {
+  earlier = game.stand_in(year.floor().to_int_clamped(0, last_year))
+  later = game.stand_in(year.ceil().to_int_clamped(0, last_year))
+  share = year - year.floor()
   var figures = List<Figure>()
   for id, before in earlier.plants {
     after = later.plants[id]

@@ -1,6 +1,7 @@
 // One race, with every year of it kept for the replay.
 import json { Json }
 import ./chore { Chore, Refusal }
+import ./news { News }
 import ./stand { Stand, Year }
 
 // A gap's number is also the seed that it grows from.
@@ -68,4 +69,18 @@ pub fn Game.restore(record: Record) -> Game {
   }
 
   game
+}
+
+// Everything that has happened, in order.
+pub fn Game.journal(self) -> List<News> {
+  var entries = List<News>()
+  for year in 0..=@now.year {
+    stand = @stand_in(year)
+    if year > 0 { entries.append(news.between(@stand_in(year - 1), stand)) }
+    if stand.chore_done is some(chore) {
+      entries.push(News { year, plant: chore.plant, event: :tended(chore.work) })
+    }
+  }
+
+  entries
 }

@@ -4,6 +4,7 @@ import ./canopy { Percent }
 import ./sky { Light }
 import ./space { Vec, meters }
 import ./species { Species, habit }
+import ./trouble { troubles }
 
 // A plant can live through this many hungry years in a row.
 pub const full_reserve = 3
@@ -29,11 +30,13 @@ pub type Cause = shade | old_age
 // `year` is how many years had passed since the giant fell.
 pub data Death { year: Int, cause: Cause }
 
+pub type Height = Int where it > 0
+
 // `height` and `breadth`, which is the width of the crown, are in centimeters.
 pub data Plant {
   species: Species,
   spot: Spot,
-  height: Int,
+  height: Height,
   breadth: Int,
   years_waited: Int,
   rings: List<Ring>,
@@ -125,6 +128,11 @@ pub fn Plant.after(self, season: Season) -> Plant {
   claim if @is_alive() and season.light >= @species.need and @rings.size < @species.lifespan {
     result.is_alive()
   }
+
+  // No plant starves to death or snaps without a warning in the year that it happens.
+  spec warnings = troubles(self, season.light, season.is_stormy)
+  claim if @is_alive() and result.death?.cause == :shade { warnings.has(:starving) }
+  claim if result.height < @height { warnings.has(:about_to_snap) }
 
   if not @is_alive() { return self }
   if @doom(season.light) is some(cause) {

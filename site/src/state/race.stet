@@ -2,17 +2,55 @@
 import ../rules/chore { PlantId }
 import ../rules/game { Game, opening_gap }
 import ../rules/shape { Leaf }
+import ../rules/trouble
+
+const running_year = 450ms
 
 pub var game = Game(opening_gap)
 pub var chosen: PlantId = 2
 pub var leaf = Leaf.top
 
+// The plant for whose sake the years last stopped running.
+pub var stopped_for: PlantId? = none
+
 pub live stand = @game.now
 pub live plant = @stand.plants[@chosen]
 pub live sky = @stand.sky_over(@chosen, @leaf)
 pub live light = @stand.light_of(@chosen)
+pub live troubles = trouble.troubles(@plant, @light, @stand.weather().is_stormy)
+pub live journal = @game.journal()
 
 pub fn look_from(id: PlantId, new_leaf: Leaf = :top) {
   @chosen = id
   @leaf = new_leaf
+}
+
+pub fn pause() {
+  run_years.stop()
+  @stopped_for = none
+}
+
+pub fn next_year() {
+  pause()
+  pass_year()
+}
+
+fn pass_year() { @game.pass_year() }
+
+// Passes one year after another, until the chosen plant dies or has a new trouble.
+pub action run_years() {
+  skip if running
+
+  @stopped_for = none
+  loop {
+    (known, was_alive) = (copy @troubles, @plant.is_alive())
+    pass_year()
+    if @game.now.is_over() { return }
+    if @plant.is_alive() != was_alive or @troubles.any(it => not known.has(it)) {
+      @stopped_for = @chosen
+      return
+    }
+
+    await sleep(running_year)
+  }
 }

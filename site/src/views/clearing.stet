@@ -6,6 +6,7 @@ import ../paint/poses
 import ../paint/scene { Scene }
 import ../paint/tableau { Tableau }
 import ../paint/tags
+import ../state/glide { glide }
 import ../state/race
 import ../state/sundial
 import ./picture { Picture }
@@ -16,7 +17,8 @@ const radians_per_key = 0.15
 pub view Clearing() {
   var bearing = 0.0
   var pointers = gestures.Pointers.new()
-  live instant = Tableau.between(race.stand, race.stand, 0.0)
+  live year = glide(F64(race.stand.year), 220.0)
+  live instant = Tableau.at(race.game, @year.value)
   live pose = poses.from_edge(@instant.year, @bearing)
   live shown = Scene {
     tableau: @instant,

@@ -13,7 +13,12 @@ pub view Lookout() {
   </header>
   <UpwardView/>
   <Leaves/>
-  <Prospects/>
+  if race.plant.death is some(death) {
+    <p class="prospects">"{words.epitaph(death)}. This is the sky over where its leaves were."</p>
+  } else {
+    <Prospects/>
+    <Condition/>
+  }
 }
 
 view Leaves() {
@@ -40,4 +45,18 @@ view Prospects() {
     "This year that buys " <b>"{@growth.height} cm"</b> " of height and "
     <b>"{@growth.breadth} cm"</b> " of breadth."
   </p>
+}
+
+view Condition() {
+  <ul class="condition">
+    for trouble in race.troubles {
+      <li class="trouble">{words.warning(trouble, race.plant)}</li>
+    }
+    if race.troubles.is_empty() { <li>"Healthy"</li> }
+    if race.plant.lean > 0 and not race.plant.could_snap() { <li>"Leans {race.plant.lean}°"</li> }
+    if race.plant.stake_years > 0 {
+      <li>"Staked for {race.plant.stake_years.with_noun("year", "years")}"</li>
+    }
+    if race.plant.shock_years > 0 { <li>"Settling in, at half speed"</li> }
+  </ul>
 }

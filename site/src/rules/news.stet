@@ -1,0 +1,28 @@
+// What happened in a year.
+import ./chore { PlantId, Work }
+import ./plant { Cause, Plant }
+import ./stand { Stand, is_in_roof }
+
+pub type Event = tended(Work) | climbed_by_vine | snapped | died(Cause) | reached_roof
+
+// `year` is the first in which it could be seen.
+pub data News { year: Int, plant: PlantId, event: Event }
+
+pub fn between(earlier: Stand, later: Stand) -> List<News> {
+  var found = List<News>()
+  for id, before in earlier.plants {
+    event = change_in(before, later.plants[id]) else continue
+    found.push(News { year: later.year, plant: id, event })
+  }
+
+  found
+}
+
+fn change_in(before: Plant, after: Plant) -> Event? {
+  if not before.is_alive() { return none }
+  if after.death is some(death) { return :died(death.cause) }
+  if after.height < before.height { return :snapped }
+  if is_in_roof(after) and not is_in_roof(before) { return :reached_roof }
+  if before.vines == 0 and after.vines > 0 { return :climbed_by_vine }
+  none
+}

@@ -1,0 +1,26 @@
+// What there is to say about this year, over a corner of the scene.
+import icons { Icon }
+import ../state/race
+import ../words
+
+pub view Bulletin() {
+  <div class="bulletin" role="status">
+    if race.stand.year == 0 and race.journal.is_empty() { <Welcome/> }
+    for news in race.journal.filter(news => news.year == race.stand.year) key words.headline(news) {
+      <p>{words.headline(news)}</p>
+    }
+    if race.stand.weather().is_stormy {
+      <p class="urgent"><Icon name={icons.wind}/>"A storm is due this year."</p>
+    }
+    if race.stopped_for is some(id) {
+      <p class="urgent">"The years have stopped for {words.name(id)}."</p>
+    }
+  </div>
+}
+
+view Welcome() {
+  <div class="welcome">
+    <h2>"Twelve seedlings, one hole in the roof"</h2>
+    "Click a leaf to see its sky. You have one chore a year, and eighty years to raise the tree that closes the gap."
+  </div>
+}

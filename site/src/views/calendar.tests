@@ -1,0 +1,40 @@
+import test_tabs { css, wait }
+import ../helpers { open_page, text_of }
+
+with test_tabs
+
+test "a year gives the growth that was promised" {
+  tab = open_page()
+  expect text_of(tab, ".roster [aria-pressed=true] small") == "1.0 m"
+  expect text_of(tab, ".prospects b") == "21.9% | 59 cm | 19 cm"
+  tab.click("Next year")
+  expect text_of(tab, ".year") == "Year 1 of 80"
+  expect text_of(tab, ".roster [aria-pressed=true] small") == "1.6 m"
+}
+
+test "running years stop at Pause, and at Next year" {
+  set_time_limit(120s)
+  tab = open_page()
+  tab.click("Let years run")
+  tab.click("Pause")
+  wait(2s)
+  expect text_of(tab, ".year b") == "1"
+  tab.click("Let years run")
+  tab.click("Next year")
+  wait(2s)
+  expect text_of(tab, ".year b") == "3"
+}
+
+test "running years stop for each new trouble, and an ignored warning comes true" {
+  set_time_limit(120s)
+  tab = open_page()
+  tab.click("Bo")
+  tab.click("Let years run")
+  wait(5s)
+  expect tab.is_visible("The years have stopped for Bo.")
+  expect text_of(tab, ".condition .trouble") == "Will snap in this year’s storm"
+  expect tab.is_visible("A storm is due this year.")
+  tab.click("Next year")
+  expect tab.is_visible("The storm snapped Bo.")
+  expect not tab.is_visible("The years have stopped for Bo.")
+}
