@@ -1,6 +1,6 @@
 // The whole gap, painted from back to front.
 import ../rules/chore { PlantId }
-import ../rules/shape { Leaf }
+import ../rules/shape { Leaf, Shape }
 import ../rules/space { Vec }
 import ./brush { Frame, Pen }
 import ./camera { Camera, Pose }
@@ -27,6 +27,24 @@ pub fn paint(pen: Pen, frame: Frame, scene: Scene, stamps: Stamps) {
   floor.paint_litter(easel)
   floor.paint_undergrowth(easel, scene.tableau.year)
   sunbeams.paint_shafts(easel, rays)
-  for figure in figures { young_tree.paint(easel, figure) }
+  chosen_leaf = scene.tableau.figures[scene.chosen].shape.leaf_point(scene.leaf)
+  for figure in figures {
+    opacity = if figure.id == scene.chosen {
+      1.0
+    } else {
+      opacity_before(camera, figure.shape, chosen_leaf)
+    }
+
+    young_tree.paint(easel, figure, opacity)
+  }
+
   tags.paint(pen, camera, figures, scene.chosen, scene.leaf)
+}
+
+// A crown fades as it comes between the camera and the chosen leaf.
+fn opacity_before(camera: Camera, crown: Shape, leaf: Vec) -> F64 {
+  if camera.is_farther(crown.center, leaf) { return 1.0 }
+  seen = camera.sight(crown.center)
+  (seen.at.distance_to(camera.sight(leaf).at) / (crown.radius * seen.scale)).powi(2)
+    .clamp(0.25, 1.0)
 }

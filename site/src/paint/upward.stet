@@ -71,10 +71,10 @@ fn paint_leaf(pen: Pen, frame: Frame, index: Int, patch: Patch, species: [Specie
   area = side * side * F64(100 - patch.openness) / 100.0
   half_width = (area / pi / 1.8).sqrt()
   direction = dome.directions[index]
-  dimness = if is_in_gloom { 0.65 - 0.6 * direction.up } else { 0.0 }
+  dimness = if is_in_gloom { 0.7 - 0.5 * direction.up } else { 0.25 }
   middle = place(frame, direction)
   pen.fill_style =
-    tint(patch.cover, species).mixed(color.shadow, dimness + 0.35 * noise(index)).css()
+    tint(patch.cover, species).mixed(color.shadow, dimness + 0.25 * noise(index)).css()
   pen.begin_path()
   pen.ellipse(middle.x, middle.y, half_width * 1.8, half_width, pi * noise(index, 1), 0, tau)
   pen.fill()

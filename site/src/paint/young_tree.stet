@@ -15,11 +15,11 @@ const most_tufts = 60.0
 // One of the five leaves, or a tuft of the foliage that fills in round them.
 data Spray { point: Vec, radius: F64, is_leaf: Bool, turn: F64 }
 
-pub fn paint(easel: Easel, figure: Figure) {
+pub fn paint(easel: Easel, figure: Figure, opacity: F64) {
   if figure.soundness <= 0.0 { return }
   stem = stem_of(figure.shape)
   bark = dead_bark.mixed(living_bark.mixed(color.foliage(figure.species), 0.2), figure.greenness)
-  easel.pen.global_alpha = figure.soundness
+  easel.pen.global_alpha = figure.soundness * opacity
   if figure.is_staked { paint_stake(easel, figure.shape) }
   easel.paint_limb(stem, bark)
   paint_sprays(easel, figure, tufts_of(figure))
@@ -67,7 +67,7 @@ fn tufts_of(figure: Figure) -> List<Spray> {
     level = 1.3 * (F64(index) * 0.755).floor_mod(1.0) - 0.55
     reach = (1.0 - level * level).sqrt() * (0.3 + 0.5 * noise(index, figure.id).sqrt())
     Spray {
-      point: figure.shape.in_crown(heading(F64(index) * 2.4).times(reach).at_height(level)),
+      point: figure.shape.in_crown(heading(F64(index) * 3.58).times(reach).at_height(level)),
       radius: (0.3 + 0.24 * figure.shape.radius) * min(1.0, count - F64(index)),
       is_leaf: false,
       turn: F64(index),

@@ -9,7 +9,7 @@ pub view Bulletin() {
     for news in race.journal.filter(news => news.year == race.stand.year) key words.headline(news) {
       <p>{words.headline(news)}</p>
     }
-    if race.stand.weather().is_stormy {
+    if race.stand.weather().is_stormy and not race.stand.is_over() {
       <p class="urgent"><Icon name={icons.wind}/>"A storm is due this year."</p>
     }
     if race.stopped_for is some(id) {
