@@ -124,3 +124,24 @@ canvas { display: block; width: 100% }
 .condition { display: flex; flex-wrap: wrap; gap: 0.25rem; margin: 0; padding: 0; list-style: none }
 .condition li { margin: 0; padding: 0.1rem 0.55rem; border-radius: 1rem; background: var(--muted); font-size: 0.78rem }
 .condition .trouble { background: #46231c; color: var(--trouble) }
+
+/* Chores */
+
+.chores { display: grid; gap: 0.35rem; margin-top: auto; outline: none }
+.chores h3, .done { display: flex; align-items: center; justify-content: space-between; min-height: 1.9rem; font: italic 1.05rem var(--font-heading) }
+.done { color: var(--sun) }
+.done button { font: 0.8rem var(--font-sans) }
+.choices { display: grid; grid-template-columns: repeat(3, 1fr); gap: 0.3rem }
+.choices button { display: grid; justify-items: center; gap: 0.15rem; height: auto; padding: 0.55rem 0.2rem }
+.choices span { display: flex; align-items: center; gap: 0.35rem }
+.choices small { color: var(--muted-foreground); font-size: 0.7rem; font-weight: 400 }
+
+dialog h2 { font-size: 1.6rem }
+dialog.transplant { width: min(48rem, 100vw - 1rem); max-width: none }
+.pair { display: grid; grid-template-columns: 1fr 1fr; gap: 1rem }
+.pair canvas { aspect-ratio: 1; border-radius: 0.9rem }
+figure { margin: 0 }
+figcaption { color: var(--muted-foreground); font-size: 0.85rem; text-align: center }
+#plan { cursor: crosshair; touch-action: none }
+.verdict { flex: 1 1 15rem; align-self: center }
+.verdict b { color: var(--sun) }

@@ -1,5 +1,6 @@
 import ./views/bulletin { Bulletin }
 import ./views/calendar { Calendar }
+import ./views/chores { Chores }
 import ./views/clearing { Clearing }
 import ./views/lookout { Lookout }
 import ./views/roster { Roster }
@@ -14,7 +15,7 @@ view Page() {
         <SunControls/>
       </div>
       <Roster/>
-      <aside class="lookout"><Lookout/></aside>
+      <aside class="lookout"><Lookout/><Chores/></aside>
     </div>
   </main>
 }

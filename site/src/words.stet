@@ -1,6 +1,6 @@
 // How the page names and prints things.
 import ./rules/canopy { Patch }
-import ./rules/chore { PlantId }
+import ./rules/chore { PlantId, Refusal }
 import ./rules/news { News }
 import ./rules/plant { Death, Plant }
 import ./rules/shape { Leaf }
@@ -102,4 +102,16 @@ pub fn epitaph(death: Death) -> Text {
     :shade => "Starved in year {death.year + 1}"
     :old_age => "Died of old age in year {death.year + 1}"
   }
+}
+
+pub table excuse(refusal: Refusal) -> Str {
+  :race_over        => "The race is over"
+  :already_tended   => "Next year"
+  :dead             => "It’s dead"
+  :no_vines         => "It has none"
+  :already_staked   => "It’s staked"
+  :too_stout        => "Too stout to bend"
+  :too_tall         => "Over 4 m tall"
+  :outside_clearing => "That’s outside the clearing"
+  :crowded          => "That’s too close to a stem"
 }

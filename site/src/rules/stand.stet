@@ -3,7 +3,7 @@ import ./canopy { Canopy, Cover, Crown, Percent, forest_openness, roof_height }
 import ./chore { Chore, PlantId, Refusal }
 import ./founding { seedling_count }
 import ./neighbor { Neighbor }
-import ./plant { Plant, Season, follows }
+import ./plant { Plant, Season, Spot, follows }
 import ./shape { Leaf, Shape, shape_of }
 import ./sky { Light, Sky }
 import ./space { meters }
@@ -146,4 +146,10 @@ pub fn Stand.closer(self) -> PlantId? {
   }
 
   best
+}
+
+// The light that a plant's top leaf would have at another spot, if it stood up straight.
+pub fn Stand.light_at(self, id: PlantId, spot: Spot) -> Light {
+  top = spot.point().at_height(meters(@plants[id].height))
+  Sky.under(Canopy.over(top, @crowns(except: id)), @plants[id].vines).light()
 }

@@ -1,5 +1,5 @@
 // The race that's being run, and the leaf that's being looked up from.
-import ../rules/chore { PlantId }
+import ../rules/chore { Chore, PlantId, Work }
 import ../rules/game { Game, opening_gap }
 import ../rules/shape { Leaf }
 import ../rules/trouble
@@ -24,6 +24,13 @@ pub fn look_from(id: PlantId, new_leaf: Leaf = :top) {
   @chosen = id
   @leaf = new_leaf
 }
+
+pub fn tend(work: Work) {
+  pause()
+  @game.tend(Chore { plant: @chosen, work })
+}
+
+pub fn take_back_chore() { @game.take_back_chore() }
 
 pub fn pause() {
   run_years.stop()

@@ -1,13 +1,14 @@
 // A canvas that's sharp at any size, and is painted again only when its subject changes.
 import browser
 import ../paint/brush { Frame, Pen }
+import ../paint/floor_plan { FloorPlan }
 import ../paint/scene { Scene }
 import ../paint/stamps { Stamps }
 import ../paint/sun_path { SunPath }
 import ../paint/upward { Upward }
 
 // Each case holds all that its picture shows.
-pub type Subject = upward(Upward) | sun_path(SunPath) | scene(Scene)
+pub type Subject = upward(Upward) | sun_path(SunPath) | scene(Scene) | floor_plan(FloorPlan)
 
 var foliage = Stamps()
 
@@ -16,6 +17,7 @@ fn paint(pen: Pen, frame: Frame, subject: Subject) {
     :upward(shown) => upward.paint(pen, frame, shown)
     :sun_path(shown) => sun_path.paint(pen, frame, shown)
     :scene(shown) => scene.paint(pen, frame, shown, @foliage)
+    :floor_plan(shown) => floor_plan.paint(pen, frame, shown)
   }
 }
 

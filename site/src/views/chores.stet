@@ -1,0 +1,81 @@
+// This year's one chore.
+import icons { Icon }
+import ../rules/chore { Chore, Refusal, Work, stake_lifetime }
+import ../rules/news { News }
+import ../state/race
+import ../words
+import ./transplant { TransplantDialog }
+
+pub view Chores() {
+  <section class="chores" aria-label="This year’s chore" tabindex="-1">
+    if race.stand.chore_done is some(done) {
+      <p class="done">
+        <span>
+          {words.headline(News {
+            year: race.stand.year,
+            plant: done.plant,
+            event: :tended(done.work),
+          })}
+        </span>
+        <button class="small" on.click={race.take_back_chore()}>
+          <Icon name={icons.undo_2}/>"Take it back"
+        </button>
+      </p>
+    } else {
+      <h3>"One chore this year"</h3>
+    }
+    <Choices/>
+  </section>
+}
+
+fn refusal_of(work: Work) -> Refusal? { race.stand.refusal(Chore { plant: race.chosen, work }) }
+
+// A plant's own spot is always crowded, so any other refusal would hold for every spot.
+fn refusal_of_any_move() -> Refusal? {
+  refusal = refusal_of(:transplant(race.plant.spot))
+  if refusal == :crowded { none } else { refusal }
+}
+
+view Choices() {
+  var is_digging = false
+
+  <div class="choices">
+    <Choice
+      label="Clear vines"
+      hint="Opens its sky"
+      refusal={refusal_of(:clear_vines)}
+      on.choose={race.tend(:clear_vines)}
+    >
+      <Icon name={icons.scissors}/>
+    </Choice>
+    <Choice
+      label="Stake"
+      hint="Straight for {stake_lifetime} years"
+      refusal={refusal_of(:stake)}
+      on.choose={race.tend(:stake)}
+    >
+      <Icon name={icons.tent}/>
+    </Choice>
+    <Choice
+      label="Transplant"
+      hint="Find better light"
+      refusal={refusal_of_any_move()}
+      on.choose={
+        race.pause()
+        @is_digging = true
+      }
+    >
+      <Icon name={icons.shovel}/>
+    </Choice>
+  </div>
+  if @is_digging { <TransplantDialog on.close={@is_digging = false}/> }
+}
+
+view Choice(label: Str, hint: Str, refusal: Refusal?, children: view(), on.choose) {
+  <button aria-label={label} disabled={refusal is not none} on.click={on.choose()}>
+    <span>children() {label}</span>
+    <small>
+      if refusal is some(reason) { {words.excuse(reason)} } else { {hint} }
+    </small>
+  </button>
+}

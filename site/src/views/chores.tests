@@ -1,0 +1,91 @@
+import test_tabs { BrowserTab, css, wait }
+import ../helpers { open_page, text_of }
+import ../rules/game { opening_gap }
+import ../rules/stand { Stand }
+
+with test_tabs
+
+// The map is 14.4 m across, with north at the top.
+fn plan_position(tab: BrowserTab, east: Int, north: Int) -> (F64, F64) {
+  size = tab.bounding_box(css("#plan")).width
+  (size * F64(720 + east) / 1440.0, size * F64(720 - north) / 1440.0)
+}
+
+fn click_plan(tab: BrowserTab, east: Int, north: Int) {
+  (x, y) = plan_position(tab, east, north)
+  tab.point_at(css("#plan"), x, y)
+  tab.pointer_down()
+  tab.pointer_up()
+}
+
+fn shown_light(tab: BrowserTab) -> Text { tab.texts(css(".prospects b"))[0] }
+
+test "clearing vines opens the sky at once, uses up the year, and can be taken back" {
+  tab = open_page()
+  expect tab.is_disabled("Clear vines")
+  tab.click("Hana")
+  expect text_of(tab, ".condition li") == "Vines 25%" and shown_light(tab) == "20.7%"
+  tab.click("Clear vines")
+  expect text_of(tab, ".condition li") == "Healthy" and shown_light(tab) > "21"
+  tab.click("Kit")
+  expect tab.is_disabled("Stake") and tab.is_disabled("Transplant")
+  expect text_of(tab, ".done span") == "You cleared Hana’s vines."
+  tab.click("Take it back")
+  tab.click("Hana")
+  expect shown_light(tab) == "20.7%" and not tab.is_disabled("Stake")
+}
+
+test "a stake that's set in the year of a storm saves the stem" {
+  set_time_limit(120s)
+  tab = open_page()
+  tab.click("Bo")
+  tab.click("Let years run")
+  wait(5s)
+  expect text_of(tab, ".condition li") == "Will snap in this year’s storm"
+  tab.double_click("Stake")
+  tab.click("Next year")
+  expect not tab.is_visible("The storm snapped Bo.")
+  expect text_of(tab, ".condition li") == "Healthy | Staked for 7 years"
+}
+
+test "a transplant needs free ground, and gives the light that it promised" {
+  tab = open_page()
+  tab.click("Luz")
+  before = shown_light(tab)
+  tab.click("Transplant")
+  wait(1s)
+  expect tab.is_disabled("Plant it here")
+  click_plan(tab, 600, 600)
+  expect text_of(tab, ".verdict") == "That’s outside the clearing"
+  taken = Stand(opening_gap).plants[10].spot
+  click_plan(tab, taken.east, taken.north)
+  expect text_of(tab, ".verdict") == "That’s too close to a stem"
+    and tab.is_disabled("Plant it here")
+  click_plan(tab, 0, 0)
+  verdict = text_of(tab, ".verdict")
+  tab.click("Plant it here")
+  expect verdict == "Light: {before} now, {shown_light(tab)} there" and shown_light(tab) > before
+  expect tab.is_visible("Settling in, at half speed")
+}
+
+test "the map is brighter to the north, where the southern sun lands" {
+  tab = open_page()
+  tab.click("Transplant")
+  wait(1s)
+  (x, north_y) = plan_position(tab, 0, 600)
+  (_, south_y) = plan_position(tab, 0, -600)
+  expect tab.color_at(css("#plan"), x, north_y).r > tab.color_at(css("#plan"), x, south_y).r + 50
+}
+
+test "the spade stops the running years, and putting it down costs nothing" {
+  tab = open_page()
+  tab.click("Let years run")
+  tab.click("Transplant")
+  for _ in 0..4 { tab.press("right") }
+  expect not tab.is_disabled("Plant it here")
+  wait(2s)
+  tab.press("escape")
+  expect text_of(tab, ".year b") == "1" and not tab.is_disabled("Stake")
+  tab.click("Transplant")
+  expect text_of(tab, ".verdict") == "Click a spot, or use the arrow keys"
+}

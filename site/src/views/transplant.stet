@@ -1,0 +1,114 @@
+// Choosing a new spot for a sapling, with the sky that it would have there.
+import widgets/dialog
+import ../paint/brush { Frame, Point }
+import ../paint/floor_plan { FloorPlan }
+import ../paint/upward { Upward }
+import ../rules/chore { Chore, is_in_clearing, settling_years }
+import ../rules/plant { Spot }
+import ../state/race
+import ../words
+import ./picture { Picture }
+
+// In centimeters.
+const key_step = 25
+
+pub view TransplantDialog(on.close) {
+  var target = race.plant.spot
+  live move = Chore { plant: race.chosen, work: :transplant(@target) }
+  live refusal = race.stand.refusal(@move)
+  live preview = race.stand.tended(@move) catch _ { race.stand }
+  live overhead = Upward {
+    sky: @preview.sky_over(race.chosen, :top),
+    species: @preview.plants.map(plant => plant.species),
+  }
+
+  <dialog.Dialog class="transplant" aria-labelledby="transplant-title" on.close={on.close()}>
+    <h2 id="transplant-title">"Transplant {words.name(race.chosen)}"</h2>
+    <p class="muted">
+      "Gold ground has the most light this year. A move halves its growth for {settling_years} years."
+    </p>
+    <div class="pair">
+      <figure>
+        <SpotPicker target={edit @target} is_allowed={@refusal is none}/>
+        <figcaption>"Looking down"</figcaption>
+      </figure>
+      <figure>
+        <Picture aria-label="The sky that it would have" subject={:upward(@overhead)}/>
+        <figcaption>
+          if @refusal is none {
+            "Looking up from the new spot"
+          } else {
+            "Looking up from where it is"
+          }
+        </figcaption>
+      </figure>
+    </div>
+    <footer>
+      <p class="verdict" role="status">
+        if @target == race.plant.spot {
+          "Click a spot, or use the arrow keys"
+        } else if @refusal is some(reason) {
+          {words.excuse(reason)}
+        } else {
+          "Light: {words.percent(race.light)} now, "
+          <b>"{words.percent(@preview.light_of(race.chosen))} there"</b>
+        }
+      </p>
+      <button on.click={on.close()}>"Cancel"</button>
+      <button
+        class="primary"
+        disabled={@refusal is not none}
+        on.click={
+          race.tend(@move.work)
+          on.close()
+        }
+      >
+        "Plant it here"
+      </button>
+    </footer>
+  </dialog.Dialog>
+}
+
+view SpotPicker(edit target: Spot, is_allowed: Bool) {
+  var is_dragging = false
+  live readings = floor_plan.survey(race.stand, race.chosen)
+  live plan = FloorPlan {
+    readings: @readings,
+    plants: race.stand.plants,
+    mover: race.chosen,
+    target: @target,
+    is_allowed,
+  }
+
+  fn follow(event: PointerEvent) {
+    if not @is_dragging { return }
+    @target = floor_plan.spot_at(
+      Frame { width: event.width, height: event.height },
+      Point { x: event.x, y: event.y },
+    )
+  }
+
+  fn nudge(east: Int, north: Int) {
+    next = Spot { east: @target.east + east * key_step, north: @target.north + north * key_step }
+    if is_in_clearing(next) or not is_in_clearing(@target) { @target = next }
+  }
+
+  <Picture
+    id="plan"
+    tabindex="0"
+    autofocus
+    aria-label="A map of the clearing. The arrow keys move the new spot."
+    subject={:floor_plan(@plan)}
+    on.pointerdown={
+      @is_dragging = event.button == 0
+      follow(event)
+    }
+    on.pointermove={follow(event)}
+    on.pointerup={@is_dragging = false}
+    on.pointercancel={@is_dragging = false}
+    on.keydown.left.prevent={nudge(-1, 0)}
+    on.keydown.right.prevent={nudge(1, 0)}
+    on.keydown.up.prevent={nudge(0, 1)}
+    on.keydown.down.prevent={nudge(0, -1)}
+  />
+}
