@@ -1,15 +1,17 @@
+import widgets/tooltips
 import ./views/bulletin { Bulletin }
 import ./views/calendar { Calendar }
 import ./views/chores { Chores }
 import ./views/clearing { Clearing }
 import ./views/lookout { Lookout }
 import ./views/roster { Roster }
+import ./views/start_over { StartOver }
 import ./views/sun_controls { SunControls }
 
 view Page() {
   <main>
     <div class="field">
-      <header class="masthead"><h1>"After the Giant Falls"</h1><Calendar/></header>
+      <header class="masthead"><h1>"After the Giant Falls"</h1><Calendar/><StartOver/></header>
       <div class="stage">
         <div class="scenery"><Clearing/><Bulletin/></div>
         <SunControls/>
@@ -17,5 +19,6 @@ view Page() {
       <Roster/>
       <aside class="lookout"><Lookout/><Chores/></aside>
     </div>
+    <tooltips.Tooltips/>
   </main>
 }

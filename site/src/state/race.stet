@@ -1,12 +1,16 @@
 // The race that's being run, and the leaf that's being looked up from.
+import storage
 import ../rules/chore { Chore, PlantId, Work }
-import ../rules/game { Game, opening_gap }
+import ../rules/game { Game, GapNumber, Record, opening_gap }
 import ../rules/shape { Leaf }
 import ../rules/trouble
 
 const running_year = 450ms
 
-pub var game = Game(opening_gap)
+live saved =
+  storage.slot("race", Record { gap: opening_gap }, on.outside_change: follow_other_tab())
+
+pub var game = Game.restore(@saved.value)
 pub var chosen: PlantId = 2
 pub var leaf = Leaf.top
 
@@ -25,12 +29,30 @@ pub fn look_from(id: PlantId, new_leaf: Leaf = :top) {
   @leaf = new_leaf
 }
 
+pub fn start(gap: GapNumber) {
+  take_up(Game(gap))
+  save()
+}
+
+fn follow_other_tab() { take_up(Game.restore(@saved.value)) }
+
+fn take_up(take other: Game) {
+  pause()
+  @game = other
+}
+
+fn save() { @saved.set(@game.record()) }
+
 pub fn tend(work: Work) {
   pause()
   @game.tend(Chore { plant: @chosen, work })
+  save()
 }
 
-pub fn take_back_chore() { @game.take_back_chore() }
+pub fn take_back_chore() {
+  @game.take_back_chore()
+  save()
+}
 
 pub fn pause() {
   run_years.stop()
@@ -42,7 +64,10 @@ pub fn next_year() {
   pass_year()
 }
 
-fn pass_year() { @game.pass_year() }
+fn pass_year() {
+  @game.pass_year()
+  save()
+}
 
 // Passes one year after another, until the chosen plant dies or has a new trouble.
 pub action run_years() {

@@ -1,0 +1,63 @@
+import test_tabs { wait }
+import ../helpers { open_page, text_of }
+
+with test_tabs
+
+test "a reload keeps the year and its chore, which can still be taken back" {
+  tab = open_page()
+  tab.click("Stake")
+  tab.click("Next year")
+  tab.click("Hana")
+  tab.click("Clear vines")
+  heights = text_of(tab, ".roster small")
+  tab.reload()
+  expect text_of(tab, ".year b") == "1" and text_of(tab, ".roster small") == heights
+  expect tab.is_visible("Staked for 7 years")
+  tab.click("Take it back")
+  tab.reload()
+  expect not tab.is_visible("Take it back")
+}
+
+test "two tabs share one race, and one chore a year" {
+  set_time_limit(120s)
+  (first, second) = (open_page(), open_page())
+  second.click("Transplant")
+  for _ in 0..4 { second.press("right") }
+  expect not second.is_disabled("Plant it here")
+  first.click("Stake")
+  wait(500ms)
+  expect second.is_disabled("Plant it here")
+  second.click("Cancel")
+  second.click("Next year")
+  wait(500ms)
+  expect text_of(first, ".year b") == "1" and first.is_visible("Staked for 7 years")
+}
+
+test "a save that can't be read gives a fresh race" {
+  tab = open_page()
+  tab.click("Next year")
+  tab.store(:local, "race", `{"gap": 0}`)
+  tab.reload()
+  expect text_of(tab, ".year b") == "0"
+}
+
+test "starting over needs a real gap number, and Cancel loses nothing" {
+  tab = open_page()
+  tab.click("Next year")
+  tab.click("Start over")
+  for mistake in ["", "0", "oak"] {
+    tab.type("Gap number", mistake)
+    expect tab.is_disabled("Begin")
+  }
+
+  tab.click("Any gap")
+  expect not tab.is_disabled("Begin")
+  tab.click("Cancel")
+  expect text_of(tab, ".year b") == "1"
+  tab.click("Start over")
+  expect tab.value("Gap number") == "2"
+  tab.type("Gap number", "1")
+  tab.click("Begin")
+  tab.reload()
+  expect text_of(tab, ".year b") == "0" and text_of(tab, ".who h2") == "Cleo the trumpet tree"
+}
