@@ -81,7 +81,7 @@ canvas { display: block; width: 100% }
 .who p, .prospects { color: var(--muted-foreground) }
 .prospects b { color: var(--foreground) }
 
-.dome { position: relative; width: min(100%, max(17rem, 100dvh - 30rem)); aspect-ratio: 1; margin-inline: auto }
+.dome { position: relative; width: min(100%, max(17rem, 100dvh - 27rem)); aspect-ratio: 1; margin-inline: auto }
 .dome canvas { position: absolute; inset: 0; height: 100%; cursor: crosshair; touch-action: pan-y }
 .dome small { position: absolute; inset: 0 auto auto 0; color: var(--muted-foreground); font-size: 0.72rem; pointer-events: none }
 .dome small + small { inset: 0 0 auto auto }
@@ -118,8 +118,8 @@ canvas { display: block; width: 100% }
 .bulletin > * { padding: 0.25rem 0.65rem; border-radius: 0.5rem; background: #071613cc }
 .bulletin p { display: flex; align-items: center; gap: 0.4rem }
 .bulletin .urgent { color: var(--trouble) }
-.bulletin .welcome { padding: 0.7rem 0.9rem }
-.bulletin h2 { margin-bottom: 0.3rem; color: var(--sun); font-size: 1.25rem; line-height: 1.15 }
+.bulletin .story { display: grid; gap: 0.3rem; padding: 0.7rem 0.9rem }
+.bulletin h2 { color: var(--sun); font-size: 1.25rem; line-height: 1.15 }
 
 .condition { display: flex; flex-wrap: wrap; gap: 0.25rem; margin: 0; padding: 0; list-style: none }
 .condition li { margin: 0; padding: 0.1rem 0.55rem; border-radius: 1rem; background: var(--muted); font-size: 0.78rem }
@@ -133,6 +133,7 @@ canvas { display: block; width: 100% }
 .done button { font: 0.8rem var(--font-sans) }
 .choices { display: grid; grid-template-columns: repeat(3, 1fr); gap: 0.3rem }
 .choices button { display: grid; justify-items: center; gap: 0.15rem; height: auto; padding: 0.55rem 0.2rem }
+.choices button:disabled { opacity: 1; background: none; box-shadow: inset 0 0 0 1px var(--border); color: #7d8f86 }
 .choices span { display: flex; align-items: center; gap: 0.35rem }
 .choices small { color: var(--muted-foreground); font-size: 0.7rem; font-weight: 400 }
 
@@ -145,3 +146,8 @@ figcaption { color: var(--muted-foreground); font-size: 0.85rem; text-align: cen
 #plan { cursor: crosshair; touch-action: none }
 .verdict { flex: 1 1 15rem; align-self: center }
 .verdict b { color: var(--sun) }
+
+/* The replay */
+
+.replay { position: absolute; inset: auto 0.75rem 0.75rem; display: flex; align-items: center; gap: 0.5rem; max-width: 30rem; margin-inline: auto; padding: 0.15rem 1rem 0.15rem 0.4rem; border-radius: 2rem; background: #071613cc }
+.replay input { flex: 1 }

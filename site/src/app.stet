@@ -1,9 +1,11 @@
 import widgets/tooltips
+import ./state/race
 import ./views/bulletin { Bulletin }
 import ./views/calendar { Calendar }
 import ./views/chores { Chores }
 import ./views/clearing { Clearing }
 import ./views/lookout { Lookout }
+import ./views/replay { ReplayBar }
 import ./views/roster { Roster }
 import ./views/start_over { StartOver }
 import ./views/sun_controls { SunControls }
@@ -13,11 +15,14 @@ view Page() {
     <div class="field">
       <header class="masthead"><h1>"After the Giant Falls"</h1><Calendar/><StartOver/></header>
       <div class="stage">
-        <div class="scenery"><Clearing/><Bulletin/></div>
+        <div class="scenery"><Clearing/><Bulletin/><ReplayBar/></div>
         <SunControls/>
       </div>
       <Roster/>
-      <aside class="lookout"><Lookout/><Chores/></aside>
+      <aside class="lookout">
+        <Lookout/>
+        if not race.game.now.is_over() { <Chores/> }
+      </aside>
     </div>
     <tooltips.Tooltips/>
   </main>

@@ -1,4 +1,7 @@
+import json
 import test_tabs { BrowserTab, TestColor, css, open_tab, wait }
+import ./rules/chore { Chore, PlantId }
+import ./rules/game { Game, GapNumber, Record, opening_gap }
 import ./rules/space { Vec }
 
 pub fn open_page() -> BrowserTab {
@@ -20,4 +23,31 @@ pub fn sky_position(tab: BrowserTab, direction: Vec) -> (F64, F64) {
 pub fn sky_color(tab: BrowserTab, direction: Vec, layer: Str = "#sky") -> TestColor {
   (x, y) = sky_position(tab, direction)
   tab.color_at(css(layer), x, y)
+}
+
+pub fn open_saved(record: Record) -> BrowserTab {
+  tab = open_page()
+  tab.store(:local, "race", json.encode(record))
+  tab.reload()
+  wait(1s)
+  tab
+}
+
+pub fn untended(gap: GapNumber, years: Size) -> Record {
+  Record { gap, past_chores: List.filled(years, none) }
+}
+
+// A race in the opening gap, in which the favorite is staked when it leans, and kept clear of
+// vines.
+pub fn race_favoring(favorite: PlantId, years: Int) -> Game {
+  var game = Game(opening_gap)
+  for _ in 0..years {
+    plant = game.now.plants[favorite]
+    needs_stake = plant.lean >= 8 and not plant.is_stout()
+    chore = Chore { plant: favorite, work: if needs_stake { :stake } else { :clear_vines } }
+    if game.now.refusal(chore) is none { game.tend(chore) }
+    game.pass_year()
+  }
+
+  game
 }

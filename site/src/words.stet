@@ -115,3 +115,9 @@ pub table excuse(refusal: Refusal) -> Str {
   :outside_clearing => "That’s outside the clearing"
   :crowded          => "That’s too close to a stem"
 }
+
+pub fn what_if(winner: PlantId?, untended_winner: PlantId?) -> Text {
+  if winner == untended_winner { return "Left alone, it would have gone the same way." }
+  who = if untended_winner is some(id) { name(id) } else { "the neighbors" }
+  "Left alone, it would have gone to {who}."
+}

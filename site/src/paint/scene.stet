@@ -23,8 +23,13 @@ pub fn paint(pen: Pen, frame: Frame, scene: Scene, stamps: Stamps) {
   rays = sunbeams.trace(scene.tableau.crowns, scene.sun)
 
   old_forest.paint(easel, scene.tableau.neighbors)
-  sunbeams.paint_dapples(easel, rays)
-  floor.paint_litter(easel)
+
+  // What lies flat on the floor can't be seen by someone who's lying there too.
+  if scene.pose.eye.up > 2.0 {
+    sunbeams.paint_dapples(easel, rays)
+    floor.paint_litter(easel)
+  }
+
   floor.paint_undergrowth(easel, scene.tableau.year)
   sunbeams.paint_shafts(easel, rays)
   chosen_leaf = scene.tableau.figures[scene.chosen].shape.leaf_point(scene.leaf)

@@ -1,3 +1,4 @@
+import ../helpers { race_favoring }
 import ./chore { PlantId }
 import ./plant { Spot }
 
@@ -54,25 +55,9 @@ test "a whole race lasts eighty years, and each living trunk gains a ring in eve
   }
 }
 
-// Stakes the favorite when it leans, and otherwise clears its vines.
-fn closer_when_favoring(gap: GapNumber, favorite: PlantId) -> PlantId? {
-  var game = Game(gap)
-  while not game.now.is_over() {
-    plant = game.now.plants[favorite]
-    needs_stake = plant.lean >= 8 and not plant.is_stout()
-    chore = Chore { plant: favorite, work: if needs_stake { :stake } else { :clear_vines } }
-    if game.now.refusal(chore) is none { game.tend(chore) }
-    game.pass_year()
-  }
-
-  game.now.closer()
-}
-
 test "in the opening gap, any seedling but a trumpet tree can be tended to a win" {
   set_time_limit(180s)
   for favorite, plant in Stand(opening_gap).plants {
-    if plant.species != :trumpet {
-      expect closer_when_favoring(opening_gap, favorite) == favorite
-    }
+    if plant.species != :trumpet { expect race_favoring(favorite, 80).now.closer() == favorite }
   }
 }

@@ -3,9 +3,12 @@ import storage
 import ../rules/chore { Chore, PlantId, Work }
 import ../rules/game { Game, GapNumber, Record, opening_gap }
 import ../rules/shape { Leaf }
+import ../rules/stand { Year, last_year }
 import ../rules/trouble
 
 const running_year = 450ms
+const replayed_year = 280ms
+const time_to_lie_down = 1800ms
 
 live saved =
   storage.slot("race", Record { gap: opening_gap }, on.outside_change: follow_other_tab())
@@ -17,7 +20,10 @@ pub var leaf = Leaf.top
 // The plant for whose sake the years last stopped running.
 pub var stopped_for: PlantId? = none
 
-pub live stand = @game.now
+// This is none except while a finished race is being watched again.
+pub var replay_year: Year? = none
+
+pub live stand = @game.stand_in(@replay_year else @game.now.year)
 pub live plant = @stand.plants[@chosen]
 pub live sky = @stand.sky_over(@chosen, @leaf)
 pub live light = @stand.light_of(@chosen)
@@ -38,6 +44,7 @@ fn follow_other_tab() { take_up(Game.restore(@saved.value)) }
 
 fn take_up(take other: Game) {
   pause()
+  end_replay()
   @game = other
 }
 
@@ -67,6 +74,7 @@ pub fn next_year() {
 fn pass_year() {
   @game.pass_year()
   save()
+  if @game.now.is_over() and @game.now.closer() is some(winner) { look_from(winner) }
 }
 
 // Passes one year after another, until the chosen plant dies or has a new trouble.
@@ -85,4 +93,32 @@ pub action run_years() {
 
     await sleep(running_year)
   }
+}
+
+// Plays on from the year that's showing, or from the start if that's the last.
+pub action play_replay() {
+  skip if running
+
+  var year = @replay_year else last_year
+  if year == last_year {
+    year = 0
+    @replay_year = 0
+    await sleep(time_to_lie_down)
+  }
+
+  while year < last_year {
+    await sleep(replayed_year)
+    year += 1
+    @replay_year = year
+  }
+}
+
+pub fn hold_replay_at(year: Year) {
+  play_replay.stop()
+  @replay_year = year
+}
+
+pub fn end_replay() {
+  play_replay.stop()
+  @replay_year = none
 }

@@ -2,10 +2,12 @@
 import icons { Icon }
 import ../state/race
 import ../words
+import ./outcome { Outcome }
 
 pub view Bulletin() {
   <div class="bulletin" role="status">
     if race.stand.year == 0 and race.journal.is_empty() { <Welcome/> }
+    if race.stand.is_over() { <Outcome/> }
     for news in race.journal.filter(news => news.year == race.stand.year) key words.headline(news) {
       <p>{words.headline(news)}</p>
     }
@@ -19,7 +21,7 @@ pub view Bulletin() {
 }
 
 view Welcome() {
-  <div class="welcome">
+  <div class="story">
     <h2>"Twelve seedlings, one hole in the roof"</h2>
     "Click a leaf to see its sky. You have one chore a year, and eighty years to raise the tree that closes the gap."
   </div>

@@ -2,6 +2,7 @@
 import icons { Icon }
 import ../rules/stand { last_year }
 import ../state/race
+import ./replay { ReplayButton }
 
 pub view Calendar() {
   live is_running = race.run_years.running
@@ -13,5 +14,7 @@ pub view Calendar() {
       if @is_running { "Pause" } else { "Let years run" }
     </button>
     <button class="primary" on.click={race.next_year()}>"Next year"</button>
+  } else {
+    <ReplayButton/>
   }
 }

@@ -19,7 +19,13 @@ pub view Clearing() {
   var pointers = gestures.Pointers.new()
   live year = glide(F64(race.stand.year), 220.0)
   live instant = Tableau.at(race.game, @year.value)
-  live pose = poses.from_edge(@instant.year, @bearing)
+  live lying_down = glide(if race.replay_year is none { 0.0 } else { 1.0 }, 400.0)
+  live place = poses.resting_place(race.game.now.plants.map(plant => plant.spot.point()))
+  live pose = poses.between(
+    poses.from_edge(@instant.year, @bearing),
+    poses.from_ground(@instant.year, @bearing, @place),
+    @lying_down.value,
+  )
   live shown = Scene {
     tableau: @instant,
     pose: @pose,

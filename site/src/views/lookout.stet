@@ -42,8 +42,10 @@ view Prospects() {
   <p class="prospects">
     "Its five leaves average " <b>{words.percent(race.light)}</b>
     " of full daylight, and it needs {words.percent(race.plant.species.need)}. "
-    "This year that buys " <b>"{@growth.height} cm"</b> " of height and "
-    <b>"{@growth.breadth} cm"</b> " of breadth."
+    if not race.stand.is_over() and race.plant.doom(race.light) is none {
+      "This year that buys " <b>"{@growth.height} cm"</b> " of height and "
+      <b>"{@growth.breadth} cm"</b> " of breadth."
+    }
   </p>
 }
 

@@ -1,0 +1,60 @@
+import test_tabs { css, wait }
+import ../helpers { open_page, open_saved, race_favoring, text_of, untended }
+import ../words
+
+with test_tabs
+
+const gil = 6
+
+test "the last year names the winner, and who would have won without help" {
+  set_time_limit(120s)
+  tab = open_saved(race_favoring(gil, 79).record())
+  expect not tab.is_visible("Replay from the ground")
+  tab.double_click("Next year")
+  wait(1s)
+  expect text_of(tab, ".story h2") == "Gil closed the gap"
+  winner = race_favoring(gil, 80).now.plants[gil]
+  size = "{words.length(winner.height)} tall and {words.length(winner.breadth)} across"
+  expect text_of(tab, ".story span")
+    == "The quamwood is {size}, with {winner.years_waited + 80} rings."
+  expect text_of(tab, ".story em") == "Left alone, it would have gone to Kit."
+  expect text_of(tab, ".who h2") == "Gil the quamwood"
+  expect not tab.is_visible("Next year") and not tab.is_visible("Stake")
+}
+
+test "a neglected gap can go to the neighbors" {
+  set_time_limit(120s)
+  expect text_of(open_saved(untended(8, 80)), ".story h2") == "The neighbors took the gap"
+}
+
+test "the replay looks up at each year as it was, and changes nothing" {
+  set_time_limit(180s)
+  first = open_page()
+  seedlings = text_of(first, ".roster small")
+  first.close()
+  tab = open_saved(untended(2, 80))
+  saved = tab.stored(:local, "race")
+  tab.click("Replay from the ground")
+  tab.click("Pause the replay")
+  wait(3s)
+  expect text_of(tab, ".year b") == "0" and text_of(tab, ".roster small") == seedlings
+  box = tab.bounding_box(css("#scene"))
+  expect tab.color_at(css("#scene"), box.width / 2.0, box.height / 2.0).b > 200
+  tab.type("Year of the replay", "77")
+  tab.click("Play the replay")
+  wait(3s)
+  expect text_of(tab, ".year b") == "80" and tab.is_visible("Play the replay")
+  tab.click("Stand up")
+  expect tab.is_visible("Kit closed the gap") and tab.stored(:local, "race") == saved
+}
+
+test "starting over in the middle of a replay ends it" {
+  set_time_limit(120s)
+  tab = open_saved(untended(2, 80))
+  tab.click("Replay from the ground")
+  tab.click("Start over")
+  tab.click("Begin")
+  wait(3s)
+  expect text_of(tab, ".year b") == "0" and tab.count(css(".replay")) == 0
+  expect not tab.is_disabled("Stake")
+}
