@@ -5,6 +5,7 @@
 :root {
   color-scheme: dark;
   background: #0a1815;
+  --page-columns: minmax(0, 1fr) clamp(22rem, 30vw, 30rem);
   --font-heading: "Iowan Old Style", "Palatino Linotype", Palatino, Georgia, "Liberation Serif", serif;
 }
 
@@ -36,7 +37,7 @@ canvas { display: block; width: 100% }
 
 .field {
   display: grid;
-  grid-template: "masthead lookout" auto "stage lookout" minmax(26rem, 1fr) "roster lookout" auto / minmax(0, 1fr) clamp(22rem, 30vw, 30rem);
+  grid-template: "masthead lookout" auto "stage lookout" minmax(26rem, 1fr) "roster lookout" auto / var(--page-columns);
   gap: 0.6rem 1rem;
   min-height: 100dvh;
   padding: 0.75rem 1rem;
@@ -151,3 +152,15 @@ figcaption { color: var(--muted-foreground); font-size: 0.85rem; text-align: cen
 
 .replay { position: absolute; inset: auto 0.75rem 0.75rem; display: flex; align-items: center; gap: 0.5rem; max-width: 30rem; margin-inline: auto; padding: 0.15rem 1rem 0.15rem 0.4rem; border-radius: 2rem; background: #071613cc }
 .replay input { flex: 1 }
+
+/* The notebook */
+
+.notebook { display: grid; grid-template-columns: var(--page-columns); gap: 1rem; padding: 0.25rem 1rem 1rem }
+.notebook > section { display: flex; flex-direction: column; gap: 0.6rem; padding: 1rem; border-radius: 0.9rem; background: var(--card); font-size: 0.85rem }
+.notebook h2 { font-size: 1.35rem; font-style: italic }
+.notebook p, .journal small { color: var(--muted-foreground) }
+#heights { height: 20rem }
+#rings { width: min(100%, 19rem); aspect-ratio: 1; margin-inline: auto }
+
+.journal { max-height: 32rem; margin: 0; padding: 0; overflow-y: auto; list-style: none }
+.journal small { display: inline-block; width: 3.8rem; white-space: pre }

@@ -5,6 +5,7 @@ import ./views/calendar { Calendar }
 import ./views/chores { Chores }
 import ./views/clearing { Clearing }
 import ./views/lookout { Lookout }
+import ./views/notebook { Notebook }
 import ./views/replay { ReplayBar }
 import ./views/roster { Roster }
 import ./views/start_over { StartOver }
@@ -24,6 +25,7 @@ view Page() {
         if not race.game.now.is_over() { <Chores/> }
       </aside>
     </div>
+    <Notebook/>
     <tooltips.Tooltips/>
   </main>
 }

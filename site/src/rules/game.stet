@@ -1,6 +1,6 @@
 // One race, with every year of it kept for the replay.
 import json { Json }
-import ./chore { Chore, Refusal }
+import ./chore { Chore, PlantId, Refusal }
 import ./news { News }
 import ./stand { Stand, Year }
 
@@ -83,4 +83,15 @@ pub fn Game.journal(self) -> List<News> {
   }
 
   entries
+}
+
+// A plant's height in each year that it was alive, up to and including `last`.
+pub fn Game.heights_of(self, id: PlantId, last: Year) -> List<Int> {
+  var heights = List<Int>()
+  for year in 0..=last {
+    plant = if year < @past.size { @past[year].plants[id] } else { @now.plants[id] }
+    if plant.is_alive() { heights.push(plant.height) }
+  }
+
+  heights
 }

@@ -2,13 +2,16 @@
 import browser
 import ../paint/brush { Frame, Pen }
 import ../paint/floor_plan { FloorPlan }
+import ../paint/height_chart { HeightChart }
+import ../paint/ring_slice
 import ../paint/scene { Scene }
 import ../paint/stamps { Stamps }
 import ../paint/sun_path { SunPath }
 import ../paint/upward { Upward }
+import ../rules/plant { Ring }
 
 // Each case holds all that its picture shows.
-pub type Subject = upward(Upward) | sun_path(SunPath) | scene(Scene) | floor_plan(FloorPlan)
+pub type Subject = upward(Upward) | sun_path(SunPath) | scene(Scene) | floor_plan(FloorPlan) | heights(HeightChart) | rings(List<Ring>)
 
 var foliage = Stamps()
 
@@ -18,6 +21,8 @@ fn paint(pen: Pen, frame: Frame, subject: Subject) {
     :sun_path(shown) => sun_path.paint(pen, frame, shown)
     :scene(shown) => scene.paint(pen, frame, shown, @foliage)
     :floor_plan(shown) => floor_plan.paint(pen, frame, shown)
+    :heights(shown) => height_chart.paint(pen, frame, shown)
+    :rings(shown) => ring_slice.paint(pen, frame, shown)
   }
 }
 

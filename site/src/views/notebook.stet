@@ -1,0 +1,53 @@
+// The forester's notebook: the race so far, the chosen trunk's rings, and the journal.
+import ../paint/height_chart { Climb, HeightChart }
+import ../state/race
+import ../words
+import ./picture { Picture }
+
+pub view Notebook() {
+  <div class="notebook">
+    <section><h2>"The race"</h2><Race/></section>
+    <section><h2>"{words.name(race.chosen)}’s rings"</h2><Rings/></section>
+    <section><h2>"Journal"</h2><Journal/></section>
+  </div>
+}
+
+view Race() {
+  live climbs = List.filled_by(race.stand.plants.size, id => Climb {
+    id,
+    species: race.stand.plants[id].species,
+    heights: race.game.heights_of(id, race.stand.year),
+    is_alive: race.stand.plants[id].is_alive(),
+  })
+
+  <Picture
+    id="heights"
+    aria-label="Each plant’s height, year by year"
+    subject={:heights(HeightChart { climbs: @climbs, chosen: race.chosen })}
+  />
+  <p>"After eighty years, the gap goes to the broadest living crown that has reached the roof."</p>
+}
+
+view Rings() {
+  live count = race.plant.rings.size
+  live waited = race.plant.years_waited
+
+  <Picture id="rings" aria-label="A slice through its trunk" subject={:rings(race.plant.rings)}/>
+  <p class="ring-count">
+    "{@count.with_noun("ring", "rings")}: {@waited} from the giant’s shade and {@count - @waited} since. "
+    "The trunk is {(race.plant.trunk_radius() * 200.0).to_fixed(1)} cm across, and paler wood grew in better light."
+  </p>
+}
+
+view Journal() {
+  live entries = race.journal.filter(news => news.year <= race.stand.year).reversed()
+
+  if @entries.is_empty() {
+    <p>"The giant has only just fallen. Your chores and the forest’s news will go here."</p>
+  }
+  <ol class="journal" tabindex="0" aria-label="The journal, latest first">
+    for news in @entries key "{news.year} {words.headline(news)}" {
+      <li><small>"Year {news.year} "</small>{words.headline(news)}</li>
+    }
+  </ol>
+}
