@@ -164,3 +164,4 @@ figcaption { color: var(--muted-foreground); font-size: 0.85rem; text-align: cen
 
 .journal { max-height: 32rem; margin: 0; padding: 0; overflow-y: auto; list-style: none }
 .journal small { display: inline-block; width: 3.8rem; white-space: pre }
+.notebook .link { color: var(--species); font-weight: 600 }

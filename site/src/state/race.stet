@@ -26,7 +26,8 @@ pub var replay_year: Year? = none
 pub live stand = @game.stand_in(@replay_year else @game.now.year)
 pub live plant = @stand.plants[@chosen]
 pub live sky = @stand.sky_over(@chosen, @leaf)
-pub live light = @stand.light_of(@chosen)
+pub live lights = List.filled_by(@stand.plants.size, id => @stand.light_of(id))
+pub live light = @lights[@chosen]
 pub live troubles = trouble.troubles(@plant, @light, @stand.weather().is_stormy)
 pub live journal = @game.journal()
 

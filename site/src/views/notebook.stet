@@ -3,11 +3,13 @@ import ../paint/height_chart { Climb, HeightChart }
 import ../state/race
 import ../words
 import ./picture { Picture }
+import ./standings { Standings }
 
 pub view Notebook() {
   <div class="notebook">
     <section><h2>"The race"</h2><Race/></section>
     <section><h2>"{words.name(race.chosen)}’s rings"</h2><Rings/></section>
+    <section><h2>"Still standing"</h2><Standings/></section>
     <section><h2>"Journal"</h2><Journal/></section>
   </div>
 }
