@@ -26,12 +26,20 @@ pub fn paint(pen: Pen, frame: Frame, chart: HeightChart) {
   paint_axes(pen, frame)
   for climb in chart.climbs.sorted_by(climb => climb.id == chart.chosen) {
     is_chosen = climb.id == chart.chosen
-    points = List.filled_by(climb.heights.size, year => place(frame, year, meters(climb.heights[year])))
+    points =
+      List.filled_by(climb.heights.size, year => place(frame, year, meters(climb.heights[year])))
     tip = points.last() else continue
     ink = color.foliage(climb.species).css(if is_chosen { 1.0 } else { 0.6 })
     brush.line(pen, points, ink, if is_chosen { 3.5 } else { 1.3 })
-    if climb.is_alive { brush.disc(pen, tip, 3.5, ink) } else { brush.label(pen, "×", tip, tint: faint) }
-    if is_chosen { brush.label(pen, words.name(climb.id), Point { x: tip.x, y: tip.y - 13.0 }) }
+    if climb.is_alive {
+      brush.disc(pen, tip, 3.5, ink)
+    } else {
+      brush.label(pen, "×", tip, tint: faint)
+    }
+
+    if is_chosen {
+      brush.label(pen, words.name(climb.id), Point { x: tip.x, y: tip.y - 13.0 })
+    }
   }
 }
 

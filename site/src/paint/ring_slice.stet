@@ -31,8 +31,12 @@ fn outline(pen: Pen, frame: Frame, radius: F64) {
   pith = Point { x: frame.width / 2.0, y: frame.height / 2.0 }
   edge = List.filled_by(72, step => {
     angle = tau * F64(step) / 72.0
-    pith.moved(angle, radius * (1.0 + 0.03 * (3.0 * angle).sin() + 0.015 * (5.0 * angle + 1.0).sin()))
+    pith.moved(
+      angle,
+      radius * (1.0 + 0.03 * (3.0 * angle).sin() + 0.015 * (5.0 * angle + 1.0).sin()),
+    )
   })
+
   brush.path(pen, edge)
   pen.close_path()
 }

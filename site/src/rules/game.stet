@@ -57,18 +57,26 @@ pub fn Game.record(self) -> Record {
   Record { gap: @gap, past_chores: @past.map(stand => stand.chore_done), chore: @now.chore_done }
 }
 
-// A record that was edited by hand is followed only as far as it keeps the rules.
 pub fn Game.restore(record: Record) -> Game {
   var game = Game(record.gap)
-  for year, done in record.past_chores + [record.chore] {
-    if done is some(chore) {
-      game.tend(chore) catch _ { return game }
+  game.catch_up(record)
+  game
+}
+
+// Makes this the recorded game, without growing again the years that it has already. A record that
+// was edited by hand is followed only as far as it keeps the rules.
+pub fn Game.catch_up(edit self, record: Record) {
+  shared_years = record.past_chores[..min(@past.size, record.past_chores.size)]
+  if record.gap != @gap or shared_years != @record().past_chores { self = Game(record.gap) }
+  @take_back_chore()
+  chores = record.past_chores + [record.chore]
+  for year in @now.year..chores.size {
+    if chores[year] is some(chore) {
+      @tend(chore) catch _ { return }
     }
 
-    if year < record.past_chores.size { game.pass_year() }
+    if year < record.past_chores.size { @pass_year() }
   }
-
-  game
 }
 
 // Everything that has happened, in order.

@@ -42,6 +42,20 @@ test "a record is followed up to its first impossible chore" {
   expect game.now.year == 2 and game.now.chore_done is none
 }
 
+test "a game catches up with a record that's ahead, behind, or of another race" {
+  stake = Chore { plant: 0, work: :stake }
+  var game = Game.restore(Record { gap: 1, past_chores: [none], chore: stake })
+  record = each(
+    Record { gap: 1, past_chores: [none, none, stake] },
+    Record { gap: 1, past_chores: [none] },
+    Record { gap: 1 },
+    Record { gap: 1, past_chores: [stake, none] },
+    Record { gap: 5, past_chores: [none, none] },
+  )
+  game.catch_up(record)
+  expect game.record() == record and game == Game.restore(record)
+}
+
 test "a whole race lasts eighty years, and each living trunk gains a ring in every one" {
   var game = Game(3)
   for _ in 0..85 { game.pass_year() }

@@ -37,16 +37,16 @@ pub fn look_from(id: PlantId, new_leaf: Leaf = :top) {
 }
 
 pub fn start(gap: GapNumber) {
-  take_up(Game(gap))
+  pause()
+  end_replay()
+  @game = Game(gap)
   save()
 }
 
-fn follow_other_tab() { take_up(Game.restore(@saved.value)) }
-
-fn take_up(take other: Game) {
+fn follow_other_tab() {
   pause()
   end_replay()
-  @game = other
+  @game.catch_up(@saved.value)
 }
 
 fn save() { @saved.set(@game.record()) }

@@ -11,7 +11,13 @@ import ../paint/upward { Upward }
 import ../rules/plant { Ring }
 
 // Each case holds all that its picture shows.
-pub type Subject = upward(Upward) | sun_path(SunPath) | scene(Scene) | floor_plan(FloorPlan) | heights(HeightChart) | rings(List<Ring>)
+pub type Subject =
+  | upward(Upward)
+  | sun_path(SunPath)
+  | scene(Scene)
+  | floor_plan(FloorPlan)
+  | heights(HeightChart)
+  | rings(List<Ring>)
 
 var foliage = Stamps()
 
