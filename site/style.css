@@ -53,7 +53,8 @@ canvas { display: block; width: 100% }
   place-content: center;
   justify-items: center;
   gap: 0;
-  height: 3.6rem;
+  height: 3.9rem;
+  padding-top: 0.5rem;
   overflow: hidden;
   border-radius: 0.5rem;
   background: var(--card);
@@ -64,7 +65,12 @@ canvas { display: block; width: 100% }
 .roster i { position: absolute; inset: auto 0 0; background: var(--species); opacity: 0.22; transition: height 0.5s }
 .roster b { color: var(--species) }
 .roster small { color: var(--foreground) }
-.roster .dead { --species: #7d8f86; opacity: 0.6 }
+.roster .dead { --species: #7d8f86; --foreground: #7d8f86 }
+.roster .dead i { opacity: 0.08 }
+.marks { position: absolute; inset: 0.25rem 0 auto; display: flex; justify-content: center; gap: 0.15rem; color: var(--trouble) }
+.marks svg { display: block; width: 0.8rem; height: 0.8rem }
+.mark-vines { color: #d39ae8 }
+.mark-leaning { color: var(--foreground) }
 
 .lookout {
   grid-area: lookout;
@@ -77,8 +83,11 @@ canvas { display: block; width: 100% }
   font-size: 0.85rem;
   line-height: 1.4;
 }
+.who { display: grid; grid-template-columns: 1fr auto; align-items: center }
+.who p { grid-column: span 2 }
+.who .size { font-size: 0.75rem; line-height: 1.2; text-align: end }
 .who h2 { color: var(--species); font-size: 1.6rem }
-.who small { color: var(--foreground); font-size: 1.05rem; font-style: italic }
+.who h2 small { color: var(--foreground); font-size: 1.05rem; font-style: italic }
 .who p, .prospects { color: var(--muted-foreground) }
 .prospects b { color: var(--foreground) }
 

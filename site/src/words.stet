@@ -89,6 +89,7 @@ pub fn headline(news: News) -> Text {
 
 pub fn warning(trouble: Trouble, plant: Plant) -> Text {
   match trouble {
+    :worn_out => "Will die of old age this year"
     :starving if plant.reserve == 0 => "Will starve this year"
     :starving => "Starving, {plant.reserve.with_noun("year", "years")} in reserve"
     :about_to_snap => "Will snap in this year’s storm"
@@ -120,4 +121,9 @@ pub fn what_if(winner: PlantId?, untended_winner: PlantId?) -> Text {
   if winner == untended_winner { return "Left alone, it would have gone the same way." }
   who = if untended_winner is some(id) { name(id) } else { "the neighbors" }
   "Left alone, it would have gone to {who}."
+}
+
+pub fn summary(plant: Plant, troubles: [Trouble]) -> Text {
+  warnings = troubles.map(trouble => " · {warning(trouble, plant)}").join("")
+  "A {species_name(plant.species)}{warnings}"
 }

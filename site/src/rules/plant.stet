@@ -129,9 +129,11 @@ pub fn Plant.after(self, season: Season) -> Plant {
     result.is_alive()
   }
 
-  // No plant starves to death or snaps without a warning in the year that it happens.
+  // No plant dies or snaps without a warning in the year that it happens.
   spec warnings = troubles(self, season.light, season.is_stormy)
-  claim if @is_alive() and result.death?.cause == :shade { warnings.has(:starving) }
+  claim if @is_alive() and result.death is some(death) {
+    warnings.has(if death.cause == :shade { :starving } else { :worn_out })
+  }
   claim if result.height < @height { warnings.has(:about_to_snap) }
 
   if not @is_alive() { return self }

@@ -2,11 +2,12 @@
 import ./plant { Plant }
 import ./sky { Light }
 
-pub type Trouble = starving | about_to_snap | leaning | vines
+pub type Trouble = worn_out | starving | about_to_snap | leaning | vines
 
 pub fn troubles(plant: Plant, light: Light, is_stormy: Bool) -> List<Trouble> {
   var found = List<Trouble>()
   if not plant.is_alive() { return found }
+  if plant.doom(light) == :old_age { found.push(:worn_out) }
   if light < plant.species.need { found.push(:starving) }
   if plant.could_snap() {
     found.push(if is_stormy { :about_to_snap } else { :leaning })

@@ -4,7 +4,7 @@ import ../rules/chore { Chore, PlantId, Work }
 import ../rules/game { Game, GapNumber, Record, opening_gap }
 import ../rules/shape { Leaf }
 import ../rules/stand { Year, last_year }
-import ../rules/trouble
+import ../rules/trouble { Trouble }
 
 const running_year = 450ms
 const replayed_year = 280ms
@@ -28,8 +28,15 @@ pub live plant = @stand.plants[@chosen]
 pub live sky = @stand.sky_over(@chosen, @leaf)
 pub live lights = List.filled_by(@stand.plants.size, id => @stand.light_of(id))
 pub live light = @lights[@chosen]
-pub live troubles = trouble.troubles(@plant, @light, @stand.weather().is_stormy)
+pub live is_storm_due = @stand.weather().is_stormy and not @stand.is_over()
+pub live troubles = troubles_of(@chosen)
 pub live journal = @game.journal()
+
+// Nothing more can befall a plant once the race is over.
+pub fn troubles_of(id: PlantId) -> List<Trouble> {
+  if @stand.is_over() { return [] }
+  trouble.troubles(@stand.plants[id], @lights[id], @is_storm_due)
+}
 
 pub fn look_from(id: PlantId, new_leaf: Leaf = :top) {
   @chosen = id

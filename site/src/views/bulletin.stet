@@ -11,7 +11,7 @@ pub view Bulletin() {
     for news in race.journal.filter(news => news.year == race.stand.year) key words.headline(news) {
       <p>{words.headline(news)}</p>
     }
-    if race.stand.weather().is_stormy and not race.stand.is_over() {
+    if race.is_storm_due {
       <p class="urgent"><Icon name={icons.wind}/>"A storm is due this year."</p>
     }
     if race.stopped_for is some(id) {

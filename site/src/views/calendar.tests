@@ -34,6 +34,8 @@ test "running years stop for each new trouble, and an ignored warning comes true
   expect tab.is_visible("The years have stopped for Bo.")
   expect text_of(tab, ".condition .trouble") == "Will snap in this year’s storm"
   expect tab.is_visible("A storm is due this year.")
+  expect tab.count(css(".roster [aria-label=Bo] .mark-about_to_snap")) == 1
+  expect tab.count(css(".roster [aria-label=Cleo] .marks *")) == 0
   tab.click("Next year")
   expect tab.is_visible("The storm snapped Bo.")
   expect not tab.is_visible("The years have stopped for Bo.")

@@ -9,6 +9,7 @@ pub view Lookout() {
     <h2 class="{race.plant.species.name}">
       "{words.name(race.chosen)} " <small>"the {words.species_name(race.plant.species)}"</small>
     </h2>
+    <small class="size">"{words.length(race.plant.height)} tall" <br/> "{words.length(race.plant.breadth)} wide"</small>
     <p>{words.character(race.plant.species)}</p>
   </header>
   <UpwardView/>
@@ -17,7 +18,7 @@ pub view Lookout() {
     <p class="prospects">"{words.epitaph(death)}. This is the sky over where its leaves were."</p>
   } else {
     <Prospects/>
-    <Condition/>
+    if not race.stand.is_over() { <Condition/> }
   }
 }
 

@@ -1,16 +1,20 @@
 // A button for each of the twelve, which fills up as it climbs toward the roof.
+import icons { Icon }
 import ../rules/canopy { roof_height }
 import ../rules/space { meters }
+import ../rules/trouble { Trouble }
 import ../state/race
 import ../words
 
 pub view Roster() {
   <div class="roster" role="group" aria-label="The twelve seedlings">
     for id, plant in race.stand.plants key id {
+      troubles = race.troubles_of(id)
       <button
         class="plain {plant.species.name}"
         class.dead={not plant.is_alive()}
         aria-label={words.name(id)}
+        data-tip={words.summary(plant, troubles)}
         aria-pressed={id == race.chosen}
         on.click={race.look_from(id)}
       >
@@ -19,7 +23,19 @@ pub view Roster() {
         <small>
           if plant.is_alive() { {words.length(plant.height)} } else { "dead" }
         </small>
+        <span class="marks">for trouble in troubles { <Mark kind={trouble}/> }</span>
       </button>
     }
   </div>
+}
+
+view Mark(kind: Trouble) {
+  <span class="mark-{kind.name}">
+    match kind {
+      :worn_out => <Icon name={icons.hourglass}/>
+      :starving => <Icon name={icons.moon}/>
+      :about_to_snap | :leaning => <Icon name={icons.wind}/>
+      :vines => <Icon name={icons.shell}/>
+    }
+  </span>
 }
