@@ -24,16 +24,15 @@ pub fn Easel.roundness_at(self, point: Vec) -> F64 {
   offset.up.abs() / max(offset.length(), 0.001)
 }
 
-// A trunk or a branch, which curves toward `bend` on its way.
-pub data Limb { from: Vec, bend: Vec, to: Vec, radius: F64, tip_radius: F64 }
+// A trunk or a branch, which curves toward `bend` on its way, and is wider by `flare` at its foot.
+pub data Limb { from: Vec, bend: Vec, to: Vec, radius: F64, tip_radius: F64, flare: F64 = 0.5 }
 
 pub fn Limb.point_at(self, share: F64) -> Vec {
   @from.toward(@bend, share).toward(@bend.toward(@to, share), share)
 }
 
-// A limb flares at its foot.
 pub fn Limb.radius_at(self, share: F64) -> F64 {
-  blend(@radius, @tip_radius, share) * (1.0 + 0.5 * (1.0 - share).powi(24))
+  blend(@radius, @tip_radius, share) * (1.0 + @flare * (1.0 - share).powi(24))
 }
 
 pub fn Easel.paint_limb(self, limb: Limb, bark: Color) {

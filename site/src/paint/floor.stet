@@ -70,9 +70,9 @@ fn paint_fern(easel: Easel, index: Int) {
 
 // It sinks and greens as `decay` goes from 0 to 1.
 fn paint_giant(easel: Easel, decay: F64) {
-  radius = blend(1.15, 0.25, decay)
+  radius = blend(1.3, 0.25, decay)
   (from, to) = (giant_foot.at_height(radius), giant_top.at_height(radius * 0.7))
-  log = Limb { from, bend: from.toward(to, 0.5), to, radius, tip_radius: radius * 0.7 }
+  log = Limb { from, bend: from.toward(to, 0.5), to, radius, tip_radius: radius * 0.7, flare: 0.0 }
   bark = giant_bark.mixed(moss, decay.sqrt())
   for plank in 0..14 {
     side = F64(plank) / 7.0 - 1.0
@@ -89,7 +89,7 @@ fn paint_giant(easel: Easel, decay: F64) {
 fn paint_break(easel: Easel, log: Limb, wood: Color) {
   end = easel.camera.sight(log.from)
   for ring in 0..12 {
-    radius = log.radius * 1.2 * end.scale * (1.0 - F64(ring) / 12.0)
+    radius = log.radius * end.scale * (1.0 - F64(ring) / 12.0)
     edge = List.filled_by(
       36,
       step => end.at.moved(tau * F64(step) / 36.0, radius * (0.92 + 0.25 * noise(step, 7))),

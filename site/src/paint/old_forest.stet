@@ -28,7 +28,7 @@ fn paint_mist(easel: Easel) {
   (low, low_radius) = easel.camera.circle_above(-0.1)
   (high, high_radius) = easel.camera.circle_above(0.7)
   air = easel.pen.create_radial_gradient(high.x, high.y, high_radius, low.x, low.y, low_radius)
-  air.add_color_stop(0, "#0b211c")
+  air.add_color_stop(0, "#112b20")
   air.add_color_stop(0.75, mist.css())
   air.add_color_stop(1, soil.css())
   easel.pen.fill_style = air

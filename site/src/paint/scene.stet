@@ -28,6 +28,7 @@ pub fn paint(pen: Pen, frame: Frame, scene: Scene, stamps: Stamps) {
   if scene.pose.eye.up > 2.0 {
     sunbeams.paint_dapples(easel, rays)
     floor.paint_litter(easel)
+    for figure in figures { young_tree.paint_shadow(easel, figure) }
   }
 
   floor.paint_undergrowth(easel, scene.tableau.year)

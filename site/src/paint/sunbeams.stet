@@ -38,8 +38,8 @@ fn along(point: Vec, sun: Vec, height: F64) -> Vec {
 
 pub fn paint_dapples(easel: Easel, rays: [Ray]) {
   for ray in rays {
-    opacity = ray.strength * (0.25 + 0.35 * noise(ray.index))
-    easel.paint_pool(ray.landing, 1.9, color.hex(0xc9bd5e), opacity)
+    opacity = ray.strength * (0.12 + 0.4 * noise(ray.index))
+    easel.paint_pool(ray.landing, 1.9, color.hex(0x8f9440), opacity)
   }
 }
 

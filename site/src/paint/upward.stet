@@ -59,8 +59,10 @@ fn paint_gloom(pen: Pen, frame: Frame, sky: Sky) {
   gloom = color.shadow.css()
   for index, direction in dome.directions {
     if sky.patches[index].openness > forest_openness { continue }
-    is_at_rim = direction.up < 0.3
-    brush.disc(pen, place(frame, direction), side * (if is_at_rim { 1.5 } else { 0.72 }), gloom)
+    brush.disc(pen, place(frame, direction), side * 0.72, gloom)
+
+    // The outermost patches reach all the way to the horizon.
+    if direction.up < 0.3 { brush.disc(pen, place(frame, direction.times(1.03)), side, gloom) }
   }
 }
 

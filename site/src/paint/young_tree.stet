@@ -10,6 +10,7 @@ import ./tableau { Figure }
 
 const living_bark = color.hex(0xb09a78)
 const dead_bark = color.hex(0x85887f)
+const bamboo = color.hex(0xe8d5a0)
 const most_tufts = 60.0
 
 // One of the five leaves, or a tuft of the foliage that fills in round them.
@@ -32,11 +33,15 @@ pub fn paint(easel: Easel, figure: Figure, opacity: F64) {
   easel.pen.global_alpha = 1
 }
 
+pub fn paint_shadow(easel: Easel, figure: Figure) {
+  easel.paint_pool(figure.shape.foot, 0.8 + 2.0 * figure.shape.trunk_radius, color.shadow, 0.8 * figure.soundness)
+}
+
 // The stem ends at the fork, below the crown.
 fn stem_of(shape: Shape) -> Limb {
   fork_height = max(shape.center.up * 0.55, shape.center.up - shape.radius)
   fork = shape.foot.toward(shape.center, 0.8).at_height(fork_height)
-  radius = 0.015 + shape.trunk_radius
+  radius = 0.022 + shape.trunk_radius
   Limb {
     from: shape.foot,
     bend: shape.foot.at_height(fork.up / 2.0),
@@ -62,13 +67,15 @@ fn leaves_of(figure: Figure) -> List<Spray> {
 
 // Each tuft keeps its place in the crown, and new ones swell from nothing as the crown spreads.
 fn tufts_of(figure: Figure) -> List<Spray> {
+  // A crown that lets more light through has smaller tufts, so that more sky shows between them.
+  fullness = 1.0 - 0.7 * F64(figure.species.openness) / 100.0
   count = (14.0 * (figure.shape.radius - 0.6)).clamp(0.0, most_tufts)
   List.filled_by(count.ceil().to_int_clamped(), index => {
     level = 1.3 * (F64(index) * 0.755).floor_mod(1.0) - 0.55
     reach = (1.0 - level * level).sqrt() * (0.3 + 0.5 * noise(index, figure.id).sqrt())
     Spray {
       point: figure.shape.in_crown(heading(F64(index) * 3.58).times(reach).at_height(level)),
-      radius: (0.3 + 0.24 * figure.shape.radius) * min(1.0, count - F64(index)),
+      radius: fullness * (0.3 + 0.24 * figure.shape.radius) * min(1.0, count - F64(index)),
       is_leaf: false,
       turn: F64(index),
     }
@@ -101,7 +108,7 @@ fn paint_stake(easel: Easel, shape: Shape) {
     foot = shape.foot.plus(heading(2.1 * F64(leg) + 0.6).times(height * 0.3))
     top = foot.toward(shape.foot.at_height(height * 0.8), 1.2)
     pole = Limb { from: foot, bend: foot.toward(top, 0.5), to: top, radius: 0.03, tip_radius: 0.03 }
-    easel.paint_limb(pole, color.paper)
+    easel.paint_limb(pole, bamboo)
   }
 }
 

@@ -9,7 +9,9 @@ pub view Lookout() {
     <h2 class="{race.plant.species.name}">
       "{words.name(race.chosen)} " <small>"the {words.species_name(race.plant.species)}"</small>
     </h2>
-    <small class="size">"{words.length(race.plant.height)} tall" <br/> "{words.length(race.plant.breadth)} wide"</small>
+    <small class="size">
+      "{words.length(race.plant.height)} tall" <br/> "{words.length(race.plant.breadth)} wide"
+    </small>
     <p>{words.character(race.plant.species)}</p>
   </header>
   <UpwardView/>
