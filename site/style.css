@@ -89,7 +89,7 @@ canvas { display: block; width: 100% }
 .who h2 { color: var(--species); font-size: 1.6rem }
 .who h2 small { color: var(--foreground); font-size: 1.05rem; font-style: italic }
 .who p, .prospects { color: var(--muted-foreground) }
-.prospects b { color: var(--foreground) }
+.prospects b { color: var(--foreground); white-space: nowrap }
 
 .dome { position: relative; width: min(100%, max(17rem, 100dvh - 27rem)); aspect-ratio: 1; margin-inline: auto }
 .dome canvas { position: absolute; inset: 0; height: 100%; cursor: crosshair; touch-action: pan-y }
@@ -149,10 +149,10 @@ canvas { display: block; width: 100% }
 
 dialog h2 { font-size: 1.6rem }
 dialog.transplant { width: min(48rem, 100vw - 1rem); max-width: none }
-.pair { display: grid; grid-template-columns: 1fr 1fr; gap: 1rem }
+.pair { display: grid; grid-template-columns: 1fr 1fr; gap: 1rem; margin-top: 1rem }
 .pair canvas { aspect-ratio: 1; border-radius: 0.9rem }
 figure { margin: 0 }
-figcaption { color: var(--muted-foreground); font-size: 0.85rem; text-align: center }
+figcaption { margin-top: 0.4rem; color: var(--muted-foreground); font-size: 0.85rem; text-align: center }
 #plan { cursor: crosshair; touch-action: none }
 .verdict { flex: 1 1 15rem; align-self: center }
 .verdict b { color: var(--sun) }
@@ -165,7 +165,7 @@ figcaption { color: var(--muted-foreground); font-size: 0.85rem; text-align: cen
 /* The notebook */
 
 .notebook { display: grid; grid-template-columns: var(--page-columns); gap: 1rem; padding: 0.25rem 1rem 1rem }
-.notebook > section { display: flex; flex-direction: column; gap: 0.6rem; padding: 1rem; border-radius: 0.9rem; background: var(--card); font-size: 0.85rem }
+.notebook > section { --background: var(--card); display: flex; flex-direction: column; gap: 0.6rem; padding: 1rem; border-radius: 0.9rem; background: var(--card); font-size: 0.85rem }
 .notebook h2 { font-size: 1.35rem; font-style: italic }
 .notebook p, .journal small { color: var(--muted-foreground) }
 #heights { height: 20rem }
@@ -174,3 +174,34 @@ figcaption { color: var(--muted-foreground); font-size: 0.85rem; text-align: cen
 .journal { max-height: 32rem; margin: 0; padding: 0; overflow-y: auto; list-style: none }
 .journal small { display: inline-block; width: 3.8rem; white-space: pre }
 .notebook .link { color: var(--species); font-weight: 600 }
+
+/* Phones and narrow windows */
+
+@media (max-width: 62rem) {
+  :root { --page-columns: minmax(0, 1fr) }
+  .field { grid-template: "masthead" "stage" "roster" "lookout" / var(--page-columns); min-height: 0; padding: 0 0.5rem 0.5rem }
+  .masthead { position: sticky; top: 0; z-index: 2; padding-block: 0.5rem; background: var(--background) }
+  .scenery { height: min(110vw, 70dvh); min-height: 18rem }
+  .dome { width: min(100%, 24rem) }
+  .notebook { padding-inline: 0.5rem }
+}
+
+@media (max-width: 44rem) {
+  /* The title scrolls away, and the year stays. */
+  .masthead { top: -2.6rem; gap: 0.35rem }
+  .masthead h1 { width: 100%; line-height: 2.2rem }
+  .year { margin-inline-end: auto; font-size: 0.9rem }
+  .run { min-width: 7rem }
+  .run svg { display: none }
+  .roster { grid-template-columns: repeat(6, minmax(0, 1fr)) }
+  .sun-controls { grid-template-columns: auto minmax(0, 1fr); column-gap: 0.6rem }
+  .hour { grid-area: 1 / 1 / auto / span 2 }
+  .bulletin { inset: 0.5rem 0.5rem auto; max-width: none; font-size: 0.78rem }
+  .bulletin h2 { font-size: 1.1rem }
+  .bulletin .welcome { margin-top: 22vw }
+  .pair { grid-template-columns: 1fr }
+  .pair figure + figure { width: 60%; margin-inline: auto }
+
+  /* The table does without the species and the rings. */
+  .notebook :is(th, td):is(:nth-child(2), :last-child) { display: none }
+}

@@ -21,7 +21,7 @@ pub view Bulletin() {
 }
 
 view Welcome() {
-  <div class="story">
+  <div class="story welcome">
     <h2>"Twelve seedlings, one hole in the roof"</h2>
     "Click a leaf to see its sky. You have one chore a year, and eighty years to raise the tree that closes the gap."
   </div>
