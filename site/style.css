@@ -37,7 +37,10 @@ canvas { display: block; width: 100% }
 
 .field {
   display: grid;
-  grid-template: "masthead lookout" auto "stage lookout" minmax(26rem, 1fr) "roster lookout" auto / var(--page-columns);
+  grid-template:
+    "masthead lookout" auto
+    "stage lookout" minmax(26rem, 1fr)
+    "roster lookout" auto / var(--page-columns);
   gap: 0.6rem 1rem;
   min-height: 100dvh;
   padding: 0.75rem 1rem;
@@ -46,7 +49,12 @@ canvas { display: block; width: 100% }
 .masthead { grid-area: masthead; display: flex; flex-wrap: wrap; align-items: center; gap: 0.5rem }
 .masthead h1 { font-size: 1.7rem; font-style: italic; margin-inline-end: auto }
 
-.roster { grid-area: roster; display: grid; grid-template-columns: repeat(12, minmax(0, 1fr)); gap: 0.3rem }
+.roster {
+  grid-area: roster;
+  display: grid;
+  grid-template-columns: repeat(12, minmax(0, 1fr));
+  gap: 0.3rem;
+}
 .roster button {
   position: relative;
   display: grid;
@@ -62,12 +70,25 @@ canvas { display: block; width: 100% }
 }
 .roster button:hover { background: var(--accent) }
 .roster button[aria-pressed="true"] { box-shadow: inset 0 0 0 2px var(--species) }
-.roster i { position: absolute; inset: auto 0 0; background: var(--species); opacity: 0.22; transition: height 0.5s }
+.roster i {
+  position: absolute;
+  inset: auto 0 0;
+  background: var(--species);
+  opacity: 0.22;
+  transition: height 0.5s;
+}
 .roster b { color: var(--species) }
 .roster small { color: var(--foreground) }
 .roster .dead { --species: #7d8f86; --foreground: #7d8f86 }
 .roster .dead i { opacity: 0.08 }
-.marks { position: absolute; inset: 0.25rem 0 auto; display: flex; justify-content: center; gap: 0.15rem; color: var(--trouble) }
+.marks {
+  position: absolute;
+  inset: 0.25rem 0 auto;
+  display: flex;
+  justify-content: center;
+  gap: 0.15rem;
+  color: var(--trouble);
+}
 .marks svg { display: block; width: 0.8rem; height: 0.8rem }
 .mark-vines { color: #d39ae8 }
 .mark-leaning { color: var(--foreground) }
@@ -91,40 +112,125 @@ canvas { display: block; width: 100% }
 .who p, .prospects { color: var(--muted-foreground) }
 .prospects b { color: var(--foreground); white-space: nowrap }
 
-.dome { position: relative; width: min(100%, max(17rem, 100dvh - 27rem)); aspect-ratio: 1; margin-inline: auto }
+.dome {
+  position: relative;
+  width: min(100%, max(17rem, 100dvh - 27rem));
+  aspect-ratio: 1;
+  margin-inline: auto;
+}
 .dome canvas { position: absolute; inset: 0; height: 100%; cursor: crosshair; touch-action: pan-y }
-.dome small { position: absolute; inset: 0 auto auto 0; color: var(--muted-foreground); font-size: 0.72rem; pointer-events: none }
+.dome small {
+  position: absolute;
+  inset: 0 auto auto 0;
+  color: var(--muted-foreground);
+  font-size: 0.72rem;
+  pointer-events: none;
+}
 .dome small + small { inset: 0 0 auto auto }
 
 .leaves { display: grid; grid-template-columns: repeat(5, 1fr); gap: 0.25rem }
-.leaves button { display: grid; place-content: center; justify-items: center; gap: 0; padding: 0.25rem; border-radius: 0.4rem; background: var(--muted); line-height: 1.25 }
+.leaves button {
+  display: grid;
+  place-content: center;
+  justify-items: center;
+  gap: 0;
+  padding: 0.25rem;
+  border-radius: 0.4rem;
+  background: var(--muted);
+  line-height: 1.25;
+}
 .leaves button[aria-pressed="true"] { box-shadow: inset 0 0 0 1.5px var(--sun); color: var(--sun) }
 
 /* The sun */
 
-.stage { grid-area: stage; position: relative; display: grid; grid-template-rows: minmax(0, 1fr) auto; overflow: hidden; border-radius: 0.9rem; background: var(--card) }
+.stage {
+  grid-area: stage;
+  position: relative;
+  display: grid;
+  grid-template-rows: minmax(0, 1fr) auto;
+  overflow: hidden;
+  border-radius: 0.9rem;
+  background: var(--card);
+}
 
-.sun-controls { display: grid; grid-template-columns: auto 3fr 2fr; align-items: center; gap: 0.4rem 1.2rem; padding: 0.5rem 0.9rem 0.6rem }
-.sun-controls label { gap: 0.15rem; min-width: 0; color: var(--muted-foreground); font-size: 0.82rem; font-weight: 400; white-space: nowrap }
+.sun-controls {
+  display: grid;
+  grid-template-columns: auto 3fr 2fr;
+  align-items: center;
+  gap: 0.4rem 1.2rem;
+  padding: 0.5rem 0.9rem 0.6rem;
+}
+.sun-controls label {
+  gap: 0.15rem;
+  min-width: 0;
+  color: var(--muted-foreground);
+  font-size: 0.82rem;
+  font-weight: 400;
+  white-space: nowrap;
+}
 .sun-controls b { color: var(--foreground); font-variant-numeric: tabular-nums }
 .sun-controls label > :is(svg, input), .day::after { grid-area: 2 / 1; align-self: center }
-.hour svg, .day::after { width: calc(100% - 1rem); height: 0.55rem; margin-inline: 0.5rem; border-radius: 1rem; background: var(--border) }
+.hour svg, .day::after {
+  width: calc(100% - 1rem);
+  height: 0.55rem;
+  margin-inline: 0.5rem;
+  border-radius: 1rem;
+  background: var(--border);
+}
 .hour svg { fill: var(--sun); shape-rendering: crispEdges }
 .day::after { content: "" }
-.sun-controls input { appearance: none; z-index: 1; width: 100%; height: 1.3rem; margin: 0; background: none; cursor: pointer }
-.sun-controls input::-webkit-slider-thumb { appearance: none; width: 1rem; height: 1rem; border: 2px solid var(--card); border-radius: 50%; background: #fffdf0 }
-.sun-controls input::-moz-range-thumb { box-sizing: border-box; width: 1rem; height: 1rem; border: 2px solid var(--card); border-radius: 50%; background: #fffdf0 }
+.sun-controls input {
+  appearance: none;
+  z-index: 1;
+  width: 100%;
+  height: 1.3rem;
+  margin: 0;
+  background: none;
+  cursor: pointer;
+}
+.sun-controls input::-webkit-slider-thumb {
+  appearance: none;
+  width: 1rem;
+  height: 1rem;
+  border: 2px solid var(--card);
+  border-radius: 50%;
+  background: #fffdf0;
+}
+.sun-controls input::-moz-range-thumb {
+  box-sizing: border-box;
+  width: 1rem;
+  height: 1rem;
+  border: 2px solid var(--card);
+  border-radius: 50%;
+  background: #fffdf0;
+}
 
 /* The scene */
 
 .scenery { position: relative; min-height: 0 }
 #scene { position: absolute; inset: 0; height: 100%; cursor: grab; touch-action: pan-y }
 
-.year { margin-inline-end: 0.5rem; color: var(--muted-foreground); font: 1.05rem var(--font-heading) }
+/* The year and its news */
+
+.year {
+  margin-inline-end: 0.5rem;
+  color: var(--muted-foreground);
+  font: 1.05rem var(--font-heading);
+}
 .year b { color: var(--sun); font-size: 1.6rem; font-weight: 500 }
 .run { min-width: 8.6rem }
 
-.bulletin { position: absolute; inset: 0.75rem auto auto 0.75rem; display: grid; justify-items: start; gap: 0.25rem; max-width: 16rem; font-size: 0.85rem; line-height: 1.4; pointer-events: none }
+.bulletin {
+  position: absolute;
+  inset: 0.75rem auto auto 0.75rem;
+  display: grid;
+  justify-items: start;
+  gap: 0.25rem;
+  max-width: 16rem;
+  font-size: 0.85rem;
+  line-height: 1.4;
+  pointer-events: none;
+}
 .bulletin > * { padding: 0.25rem 0.65rem; border-radius: 0.5rem; background: #071613cc }
 .bulletin p { display: flex; align-items: center; gap: 0.4rem }
 .bulletin .urgent { color: var(--trouble) }
@@ -132,18 +238,41 @@ canvas { display: block; width: 100% }
 .bulletin h2 { color: var(--sun); font-size: 1.25rem; line-height: 1.15 }
 
 .condition { display: flex; flex-wrap: wrap; gap: 0.25rem; margin: 0; padding: 0; list-style: none }
-.condition li { margin: 0; padding: 0.1rem 0.55rem; border-radius: 1rem; background: var(--muted); font-size: 0.78rem }
+.condition li {
+  margin: 0;
+  padding: 0.1rem 0.55rem;
+  border-radius: 1rem;
+  background: var(--muted);
+  font-size: 0.78rem;
+}
 .condition .trouble { background: #46231c; color: var(--trouble) }
 
 /* Chores */
 
 .chores { display: grid; gap: 0.35rem; margin-top: auto; outline: none }
-.chores h3, .done { display: flex; align-items: center; justify-content: space-between; min-height: 1.9rem; font: italic 1.05rem var(--font-heading) }
+.chores h3, .done {
+  display: flex;
+  align-items: center;
+  justify-content: space-between;
+  min-height: 1.9rem;
+  font: italic 1.05rem var(--font-heading);
+}
 .done { color: var(--sun) }
 .done button { font: 0.8rem var(--font-sans) }
 .choices { display: grid; grid-template-columns: repeat(3, 1fr); gap: 0.3rem }
-.choices button { display: grid; justify-items: center; gap: 0.15rem; height: auto; padding: 0.55rem 0.2rem }
-.choices button:disabled { opacity: 1; background: none; box-shadow: inset 0 0 0 1px var(--border); color: #7d8f86 }
+.choices button {
+  display: grid;
+  justify-items: center;
+  gap: 0.15rem;
+  height: auto;
+  padding: 0.55rem 0.2rem;
+}
+.choices button:disabled {
+  opacity: 1;
+  background: none;
+  box-shadow: inset 0 0 0 1px var(--border);
+  color: #7d8f86;
+}
 .choices span { display: flex; align-items: center; gap: 0.35rem }
 .choices small { color: var(--muted-foreground); font-size: 0.7rem; font-weight: 400 }
 
@@ -152,20 +281,50 @@ dialog.transplant { width: min(48rem, 100vw - 1rem); max-width: none }
 .pair { display: grid; grid-template-columns: 1fr 1fr; gap: 1rem; margin-top: 1rem }
 .pair canvas { aspect-ratio: 1; border-radius: 0.9rem }
 figure { margin: 0 }
-figcaption { margin-top: 0.4rem; color: var(--muted-foreground); font-size: 0.85rem; text-align: center }
+figcaption {
+  margin-top: 0.4rem;
+  color: var(--muted-foreground);
+  font-size: 0.85rem;
+  text-align: center;
+}
 #plan { cursor: crosshair; touch-action: none }
 .verdict { flex: 1 1 15rem; align-self: center }
 .verdict b { color: var(--sun) }
 
 /* The replay */
 
-.replay { position: absolute; inset: auto 0.75rem 0.75rem; display: flex; align-items: center; gap: 0.5rem; max-width: 30rem; margin-inline: auto; padding: 0.15rem 1rem 0.15rem 0.4rem; border-radius: 2rem; background: #071613cc }
+.replay {
+  position: absolute;
+  inset: auto 0.75rem 0.75rem;
+  display: flex;
+  align-items: center;
+  gap: 0.5rem;
+  max-width: 30rem;
+  margin-inline: auto;
+  padding: 0.15rem 1rem 0.15rem 0.4rem;
+  border-radius: 2rem;
+  background: #071613cc;
+}
 .replay input { flex: 1 }
 
 /* The notebook */
 
-.notebook { display: grid; grid-template-columns: var(--page-columns); gap: 1rem; padding: 0.25rem 1rem 1rem }
-.notebook > section { --background: var(--card); display: flex; flex-direction: column; gap: 0.6rem; padding: 1rem; border-radius: 0.9rem; background: var(--card); font-size: 0.85rem }
+.notebook {
+  display: grid;
+  grid-template-columns: var(--page-columns);
+  gap: 1rem;
+  padding: 0.25rem 1rem 1rem;
+}
+.notebook > section {
+  --background: var(--card);
+  display: flex;
+  flex-direction: column;
+  gap: 0.6rem;
+  padding: 1rem;
+  border-radius: 0.9rem;
+  background: var(--card);
+  font-size: 0.85rem;
+}
 .notebook h2 { font-size: 1.35rem; font-style: italic }
 .notebook p, .journal small { color: var(--muted-foreground) }
 #heights { height: 20rem }
@@ -179,8 +338,18 @@ figcaption { margin-top: 0.4rem; color: var(--muted-foreground); font-size: 0.85
 
 @media (max-width: 62rem) {
   :root { --page-columns: minmax(0, 1fr) }
-  .field { grid-template: "masthead" "stage" "roster" "lookout" / var(--page-columns); min-height: 0; padding: 0 0.5rem 0.5rem }
-  .masthead { position: sticky; top: 0; z-index: 2; padding-block: 0.5rem; background: var(--background) }
+  .field {
+    grid-template: "masthead" "stage" "roster" "lookout" / var(--page-columns);
+    min-height: 0;
+    padding: 0 0.5rem 0.5rem;
+  }
+  .masthead {
+    position: sticky;
+    top: 0;
+    z-index: 2;
+    padding-block: 0.5rem;
+    background: var(--background);
+  }
   .scenery { height: min(110vw, 70dvh); min-height: 18rem }
   .dome { width: min(100%, 24rem) }
   .notebook { padding-inline: 0.5rem }

@@ -62,7 +62,9 @@ fn paint_gloom(pen: Pen, frame: Frame, sky: Sky) {
     brush.disc(pen, place(frame, direction), side * 0.72, gloom)
 
     // The outermost patches reach all the way to the horizon.
-    if direction.up < 0.3 { brush.disc(pen, place(frame, direction.times(1.03)), side, gloom) }
+    if direction.up < 0.3 {
+      brush.disc(pen, place(frame, direction.times(1.03)), side, gloom)
+    }
   }
 }
 

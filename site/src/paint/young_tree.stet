@@ -34,7 +34,12 @@ pub fn paint(easel: Easel, figure: Figure, opacity: F64) {
 }
 
 pub fn paint_shadow(easel: Easel, figure: Figure) {
-  easel.paint_pool(figure.shape.foot, 0.8 + 2.0 * figure.shape.trunk_radius, color.shadow, 0.8 * figure.soundness)
+  easel.paint_pool(
+    figure.shape.foot,
+    0.8 + 2.0 * figure.shape.trunk_radius,
+    color.shadow,
+    0.8 * figure.soundness,
+  )
 }
 
 // The stem ends at the fork, below the crown.

@@ -134,6 +134,7 @@ pub fn Plant.after(self, season: Season) -> Plant {
   claim if @is_alive() and result.death is some(death) {
     warnings.has(if death.cause == :shade { :starving } else { :worn_out })
   }
+
   claim if result.height < @height { warnings.has(:about_to_snap) }
 
   if not @is_alive() { return self }

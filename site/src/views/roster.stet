@@ -23,7 +23,9 @@ pub view Roster() {
         <small>
           if plant.is_alive() { {words.length(plant.height)} } else { "dead" }
         </small>
-        <span class="marks">for trouble in troubles { <Mark kind={trouble}/> }</span>
+        <span class="marks">
+          for trouble in troubles { <Mark kind={trouble}/> }
+        </span>
       </button>
     }
   </div>
