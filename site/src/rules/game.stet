@@ -35,6 +35,7 @@ pub fn Game.take_back_chore(edit self) { @now = @untended }
 
 pub fn Game.pass_year(edit self) {
   claim @now.year == min(old @now.year + 1, 80)
+  claim if old @now.year < 80 { identical(@now, (old @now).next_year()) }
 
   // The replay is a record of what happened, and no later year rewrites it.
   claim every year in 0..=old @now.year { identical(@stand_in(year), (old self).stand_in(year)) }

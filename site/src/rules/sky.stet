@@ -28,17 +28,36 @@ pub fn Sky.under(canopy: Canopy, vine_load: Percent = 0) -> Sky {
 
 // The light of a whole year.
 pub fn Sky.light(self) -> Light {
+  // It's the nearest thousandth to the share of the year's light that the patches let through.
+  spec whole = 100 * dome.open_field_light
+  claim (result * whole - 1000 * caught(@patches, dome.yearly_light)).abs() * 2 <= whole
+
   share(caught(@patches, dome.yearly_light), 100 * dome.open_field_light)
 }
 
-// Each patch passes its own share of the light that's behind it.
+// Each of the first `count` patches passes its own share of the light that's behind it.
+spec fn let_through(patches: [Patch], behind: [u32], count: Size) -> Int {
+  require count <= patches.size and count <= behind.size
+
+  range_list(0, count).sum(i => patches[i].openness * behind[i])
+}
+
 fn caught(patches: [Patch], behind: [u32]) -> Int {
   require patches.size == behind.size
-  claim result == range_list(0, patches.size).sum(i => patches[i].openness * behind[i])
+  claim result == let_through(patches, behind, patches.size)
 
   var total = 0
   for index in 0..patches.size { total += patches[index].openness * Int(behind[index]) }
   total
+}
+
+// Opening some of a sky, and closing none of it, never costs a leaf any light.
+pub proof fn opening_never_darkens(before: [Patch], after: [Patch], behind: [u32], count: Size) {
+  require count <= behind.size and before.size == behind.size and after.size == behind.size
+  require every i in 0..behind.size { before[i].openness <= after[i].openness }
+  claim let_through(before, behind, count) <= let_through(after, behind, count)
+
+  if count > 0 { opening_never_darkens(before, after, behind, count - 1) }
 }
 
 fn share(part: Int, whole: Int) -> Light { (1000 * part + whole / 2) / whole }
