@@ -40,7 +40,9 @@ pub fn paint_litter(easel: Easel) {
 // The ferns grow outside the clearing, so they never hide a seedling.
 pub fn paint_undergrowth(easel: Easel, year: F64) {
   for index in reverse 16..170 { paint_fern(easel, index) }
+  easel.pen.global_alpha = giant_opacity(easel.camera.pose.eye)
   paint_giant(easel, min(1.0, year / years_to_rot))
+  easel.pen.global_alpha = 1
   for index in reverse 0..16 { paint_fern(easel, index) }
 }
 
@@ -66,6 +68,13 @@ fn paint_fern(easel: Easel, index: Int) {
     radius * seen.scale,
     turn: easel.camera.tilt_at(point),
   )
+}
+
+// The giant lies to the northwest, and fades before it can come between the viewer and the
+// seedlings.
+fn giant_opacity(eye: Vec) -> F64 {
+  nearness = eye.dot(heading(-tau / 8.0))
+  ((7.0 - nearness) / 3.0).clamp(0.0, 1.0).powi(2)
 }
 
 // It sinks and greens as `decay` goes from 0 to 1.
