@@ -106,7 +106,7 @@ canvas { display: block; width: 100% }
 }
 .who { display: grid; grid-template-columns: 1fr auto; align-items: center }
 .who p { grid-column: span 2 }
-.who .size { font-size: 0.75rem; line-height: 1.2; text-align: end }
+.who .size { display: grid; font-size: 0.75rem; line-height: 1.2; text-align: end }
 .who h2 { color: var(--species); font-size: 1.6rem }
 .who h2 small { color: var(--foreground); font-size: 1.05rem; font-style: italic }
 .who p, .prospects { color: var(--muted-foreground) }

@@ -63,7 +63,9 @@ test "a transplant needs free ground, and gives the light that it promised" {
     and tab.is_disabled("Plant it here")
   click_plan(tab, 0, 0)
   verdict = text_of(tab, ".verdict")
+  preview = tab.attribute(css("#preview"), "aria-label") else ""
   tab.click("Plant it here")
+  expect tab.attribute(css("#sky"), "aria-label") == "Looking up, {preview}"
   expect verdict == "Light: {before} now, {shown_light(tab)} there" and shown_light(tab) > before
   expect tab.is_visible("Settling in, at half speed")
 }

@@ -1,13 +1,14 @@
 import test_tabs { css }
-import ../helpers { open_page, sky_color, text_of }
+import ../helpers { open_page, open_saved, sky_color, text_of, untended }
 import ../rules/dome
-import ../rules/game { opening_gap }
+import ../rules/game { Game, opening_gap }
 import ../rules/space { Vec }
 import ../rules/stand { Stand }
 import ../rules/sun
 
 with test_tabs
 
+const cleo = 2
 const hana = 7
 
 // The sun's paths are painted over the patches.
@@ -44,6 +45,7 @@ test "the upward view is blue just where the sky that feeds the plant is open" {
 test "the five leaves show their own skies' light, and the plant has their average" {
   tab = open_page()
   expect text_of(tab, ".who h2") == "Cleo the mahogany"
+  expect text_of(tab, ".size span") == "1.0 m tall | 0.9 m wide"
   expect text_of(tab, ".leaves b") == "21.9% | 22.0% | 21.9% | 21.8% | 22.0%"
 
   // It has 184 to spare, so it earns 138 × 184 / 324 = 78 cm, and 76% of that is height.
@@ -57,4 +59,20 @@ test "choosing another plant goes back to its top leaf" {
   tab.click("Kit")
   expect text_of(tab, ".who h2") == "Kit the sapodilla"
   expect text_of(tab, ".leaves [aria-pressed=true] small") == "Top"
+}
+
+test "each leaf of a half-shaded crown has its own sky" {
+  set_time_limit(120s)
+  tab = open_saved(untended(opening_gap, 14))
+  stand = Game.restore(untended(opening_gap, 14)).now
+  var labels = Set<Text>()
+  for leaf in Leaf.all {
+    tab.click(css(".leaves small", text: words.leaf_name(leaf)))
+    label =
+      "Looking up, {words.percent(stand.sky_over(cleo, leaf).open_share())} of the sky is open"
+    expect tab.attribute(css("#sky"), "aria-label") == label
+    labels.add(label)
+  }
+
+  expect labels.size == 5
 }

@@ -38,12 +38,14 @@ test "the replay looks up at each year as it was, and changes nothing" {
   tab.click("Pause the replay")
   wait(3s)
   expect text_of(tab, ".year b") == "0" and text_of(tab, ".roster small") == seedlings
+  expect tab.count(css(".journal li")) == 0
   box = tab.bounding_box(css("#scene"))
   expect tab.color_at(css("#scene"), box.width / 2.0, box.height / 2.0).b > 200
   tab.type("Year of the replay", "77")
   tab.click("Play the replay")
   wait(3s)
   expect text_of(tab, ".year b") == "80" and tab.is_visible("Play the replay")
+  expect tab.count(css(".journal li")) > 10
   tab.click("Stand up")
   expect tab.is_visible("Kit closed the gap") and tab.stored(:local, "race") == saved
 }

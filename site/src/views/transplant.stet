@@ -33,7 +33,11 @@ pub view TransplantDialog(on.close) {
         <figcaption>"Looking down"</figcaption>
       </figure>
       <figure>
-        <Picture aria-label="The sky that it would have" subject={:upward(@overhead)}/>
+        <Picture
+          id="preview"
+          aria-label="{words.percent(@overhead.sky.open_share())} of the sky is open"
+          subject={:upward(@overhead)}
+        />
         <figcaption>
           if @refusal is none {
             "Looking up from the new spot"

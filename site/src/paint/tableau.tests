@@ -1,0 +1,20 @@
+import ../helpers { untended }
+
+const cleo = 2
+const eli = 4
+
+test "a quarter of the way through a year, a crown has a quarter of that year's growth" {
+  game = Game.restore(untended(2, 1))
+  start = Tableau.at(game, 0.0).figures[cleo].shape
+  expect start == shape_of(game.stand_in(0).plants[cleo])
+  expect Tableau.at(game, 0.25).figures[cleo].shape.radius
+    .is_near(start.radius + 0.19 / 8.0, 0.0001)
+}
+
+test "a dead plant is bare when its death is news, and then rots away" {
+  game = Game.restore(untended(2, 18))
+  expect Tableau.at(game, 13.0).figures[eli].greenness == 1.0
+  bare = Tableau.at(game, 14.0).figures[eli]
+  expect bare.greenness == 0.0 and bare.soundness > 0.5
+  expect Tableau.at(game, 18.0).figures[eli].soundness == 0.0
+}
