@@ -13,6 +13,7 @@ const neighbor_count = 11
 pub fn seedlings(seed: Int) -> List<Plant> {
   claim result.size == seedling_count
   claim every plant in result { plant.is_alive() and plant.rings.size == plant.years_waited }
+  claim every plant in result { plant.reserve == 3 }
 
   var rng = random.new(seed)
   var kinds = List.filled_by(seedling_count, index => Species.all[index % Species.all.size])

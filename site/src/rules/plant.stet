@@ -9,6 +9,8 @@ import ./trouble { troubles }
 // A plant can live through this many hungry years in a row.
 pub const full_reserve = 3
 
+pub type Reserve = Int where 0 <= it <= full_reserve
+
 // A stem that's this tall is too stout to bend, or to stake.
 pub const stout_height = 1000
 
@@ -40,7 +42,7 @@ pub data Plant {
   breadth: Int,
   years_waited: Int,
   rings: List<Ring>,
-  reserve: Int = full_reserve,
+  reserve: Reserve = full_reserve,
   vines: Percent = 0,
   lean: Percent = 0,
   stake_years: Int = 0,
@@ -61,8 +63,20 @@ pub fn Plant.could_snap(self) -> Bool {
 // In meters.
 pub fn Plant.trunk_radius(self) -> F64 { F64(@rings.sum(ring => ring.width)) / 10_000.0 }
 
+// The claims go by these three, which share nothing with the code that they check.
+pub spec fn is_hungry(plant: Plant, light: Light) -> Bool { light < plant.species.need }
+
+spec fn starves(plant: Plant, light: Light) -> Bool {
+  is_hungry(plant, light) and plant.reserve == 0
+}
+
+pub spec fn is_worn_out(plant: Plant) -> Bool { plant.rings.size >= plant.species.lifespan }
+
 // What a year with this light would kill the plant by, if it would.
 pub fn Plant.doom(self, light: Light) -> Cause? {
+  claim (result == :old_age) == is_worn_out(self)
+  claim (result == :shade) == (starves(self, light) and not is_worn_out(self))
+
   if @rings.size >= @species.lifespan { return :old_age }
   if light < @species.need and @reserve <= 0 { return :shade }
   none
@@ -105,11 +119,16 @@ pub data Season { year: Int, light: Light, is_stormy: Bool = false, brings_vine:
 // What has to be true of any plant after a season.
 pub spec fn follows(before: Plant, after: Plant, season: Season) -> Bool {
   if not before.is_alive() { return after == before }
-  if before.doom(season.light) is some(cause) {
+  if is_worn_out(before) or starves(before, season.light) {
+    cause = if is_worn_out(before) { Cause.old_age } else { Cause.shade }
     return after == Plant { ..before, death: Death { year: season.year, cause } }
   }
 
+  // A hungry year costs one year of reserve, and a fed year gives one back, up to three.
+  change = if is_hungry(before, season.light) { -1 } else { 1 }
   after.is_alive()
+    and after.reserve == min(before.reserve + change, 3)
+    and (after.species, after.spot) == (before.species, before.spot)
     and after.years_waited == before.years_waited
     and after.rings.size == before.rings.size + 1
     and after.rings[..before.rings.size] == before.rings
@@ -161,6 +180,21 @@ pub fn Plant.after(self, season: Season) -> Plant {
   }
 
   if season.is_stormy and @could_snap() { grown.snapped() } else { grown }
+}
+
+// Shade can't kill a well-fed plant in three years, and no plant outlasts four hungry ones.
+pub proof fn starving_takes_four_years(plant: Plant, seasons: [Season; 4]) {
+  spec third = plant.after(seasons[0]).after(seasons[1]).after(seasons[2])
+  claim if plant.is_alive() and plant.reserve == full_reserve { third.death?.cause != :shade }
+  claim if (every season in seasons { is_hungry(plant, season.light) }) {
+    not third.after(seasons[3]).is_alive()
+  }
+}
+
+// Help that comes in a plant's last year isn't wasted, however dark the year after it is.
+pub proof fn one_fed_year_buys_another(plant: Plant, fed: Season, next: Season) {
+  require plant.is_alive() and not is_hungry(plant, fed.light)
+  claim plant.after(fed).after(next).death?.cause != :shade
 }
 
 // Vines love light too, so they spread on the plants that are doing best, and wither in the shade.

@@ -23,6 +23,18 @@ test "a starving plant still lays down rings, until its reserve runs out" {
   expect dead.death == Death { year: 3, cause: :shade } and dead.rings.size == 3
 }
 
+test "a hungry year costs one year of reserve, and a fed year gives one back" {
+  // A trumpet tree is fed by a light of 80, and goes hungry on 79.
+  var tree = sapling(:trumpet), reserves = List<Int>()
+  for year, light in [80, 79, 79, 80, 79, 79, 1000, 79] {
+    tree = tree.after(Season { year, light })
+    reserves.push(tree.reserve)
+  }
+
+  expect reserves == [3, 2, 1, 2, 1, 0, 1, 0] and tree.is_alive()
+  expect tree.after(Season { year: 8, light: 79 }).death == Death { year: 8, cause: :shade }
+}
+
 test "in deep shade a sapodilla lives on, and grows flatter than in the sun" {
   shaded = after_years(sapling(:sapodilla), 20, 20)
   sunny = after_years(sapling(:sapodilla), 20, 300)
