@@ -29,9 +29,33 @@ pub type Refusal =
   | outside_clearing
   | crowded
 
+// What README.md allows, in its own numbers.
+pub spec fn is_possible(chore: Chore, plants: [Plant]) -> Bool {
+  require plants.size == seedling_count
+
+  plant = plants[chore.plant]
+  plant.is_alive() and match chore.work {
+    :clear_vines => plant.vines > 0
+    :stake => plant.height < 1000 and plant.stake_years <= 0
+    :transplant(spot) => plant.height <= 400 and is_free_ground(spot, plants)
+  }
+}
+
+// Only the living take up room.
+spec fn is_free_ground(spot: Spot, plants: [Plant]) -> Bool {
+  squared_distance(spot, Spot { east: 0, north: 0 }) <= 650 * 650 and every other in plants {
+    if other.is_alive() { squared_distance(other.spot, spot) >= 90 * 90 }
+  }
+}
+
+spec fn squared_distance(a: Spot, b: Spot) -> Int {
+  (a.east - b.east) * (a.east - b.east) + (a.north - b.north) * (a.north - b.north)
+}
+
 // Why the plants as they stand rule out this chore, if they do.
 pub fn Chore.obstacle(self, plants: [Plant]) -> Refusal? {
   require plants.size == seedling_count
+  claim (result is none) == is_possible(self, plants)
 
   plant = plants[@plant]
   if not plant.is_alive() { return :dead }
@@ -47,7 +71,10 @@ pub fn Chore.obstacle(self, plants: [Plant]) -> Refusal? {
 }
 
 pub fn is_in_clearing(spot: Spot) -> Bool {
-  F64(spot.east).hypot(F64(spot.north)) <= F64(clearing_radius)
+  // A save may hold any numbers, so this doesn't square them until it knows that they're small.
+  -clearing_radius <= spot.east <= clearing_radius
+    and -clearing_radius <= spot.north <= clearing_radius
+    and spot.east * spot.east + spot.north * spot.north <= clearing_radius * clearing_radius
 }
 
 // A plant crowds its own spot too, so nobody wastes a year on moving it an inch.
@@ -58,6 +85,27 @@ fn crowds(plant: Plant, spot: Spot) -> Bool {
 }
 
 pub fn Work.done_to(self, plant: Plant) -> Plant {
+  // Each chore does its own job, and never another's for free.
+  claim result.vines == if self is :clear_vines { 0 } else { plant.vines }
+  claim result.lean == if self is :stake { 0 } else { plant.lean }
+  claim result.spot == if self is :transplant(spot) { spot } else { plant.spot }
+  claim result.shock_years == if self is :transplant(_) { 2 } else { plant.shock_years }
+  claim result.stake_years == match self {
+    :clear_vines => plant.stake_years
+    :stake => 8
+    :transplant(_) => 0
+  }
+
+  // Nothing else about the plant changes.
+  claim plant == Plant {
+    ..result,
+    vines: plant.vines,
+    lean: plant.lean,
+    spot: plant.spot,
+    shock_years: plant.shock_years,
+    stake_years: plant.stake_years,
+  }
+
   match self {
     :clear_vines => Plant { ..plant, vines: 0 }
     :stake => Plant { ..plant, lean: 0, stake_years: stake_lifetime }

@@ -53,3 +53,26 @@ test "tall and dead plants are past some help" {
   plants[0].death = plant.Death { year: 0, cause: :shade }
   expect move_to(0, 0).obstacle(plants) == :dead
 }
+
+test "the clearing is round, and its edge is inside it" {
+  (east, north) = (each(-1, 1), each(-1, 1))
+  expect is_in_clearing(Spot { east: 390 * east, north: 520 * north })
+  expect not is_in_clearing(Spot { east: 391 * east, north: 520 * north })
+}
+
+test "a dead plant's spot is free ground" {
+  var plants = copy first_gap().plants
+  move = move_to(plants[1].spot.east, plants[1].spot.north)
+  expect move.obstacle(plants) == :crowded
+  plants[1].death = plant.Death { year: 0, cause: :shade }
+  expect move.obstacle(plants) is none
+}
+
+test "a transplant brings its vines along, and leaves its stake behind" {
+  stand = first_gap().tended(Chore { plant: 3, work: :stake }).next_year()
+  before = stand.plants[3]
+  expect before.vines > 0 and before.stake_years == 7
+  spot = Spot { east: 0, north: 0 }
+  after = stand.tended(Chore { plant: 3, work: :transplant(spot) }).plants[3]
+  expect after == Plant { ..before, spot, stake_years: 0, shock_years: 2 }
+}

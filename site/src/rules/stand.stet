@@ -1,6 +1,6 @@
 // The whole gap in one year: twelve plants, their neighbors, and the skies that they make.
 import ./canopy { Canopy, Cover, Crown, Percent, forest_openness, roof_height }
-import ./chore { Chore, PlantId, Refusal }
+import ./chore { Chore, PlantId, Refusal, is_possible }
 import ./founding { seedling_count }
 import ./neighbor { Neighbor }
 import ./plant { Plant, Season, Spot, follows }
@@ -70,16 +70,24 @@ pub fn Stand.light_of(self, id: PlantId) -> Light {
   Leaf.all.sum(leaf => @sky_over(id, leaf).light()) / Leaf.all.size
 }
 
+// There's time for exactly one chore in each of the eighty years.
+pub spec fn allows(stand: Stand, chore: Chore) -> Bool {
+  stand.year < 80 and stand.chore_done is none and is_possible(chore, stand.plants)
+}
+
 pub fn Stand.refusal(self, chore: Chore) -> Refusal? {
+  claim (result is none) == allows(self, chore)
+
   if @is_over() { return :race_over }
   if @chore_done is not none { return :already_tended }
   chore.obstacle(@plants)
 }
 
 pub fn Stand.tended(self, chore: Chore) -> Stand fails Refusal {
-  // There's time for exactly one chore in each of the eighty years.
-  claim succeeds == (@year < 80 and @chore_done is none and chore.obstacle(@plants) is none)
+  claim succeeds == allows(self, chore)
   claim if succeeds { result.chore_done == chore and result.year == @year }
+  claim if succeeds { result.plants[chore.plant] == chore.work.done_to(@plants[chore.plant]) }
+  claim if succeeds { result.seed == @seed and identical(result.neighbors, @neighbors) }
 
   // A chore touches one plant, and never makes it bigger, older or alive again.
   claim if succeeds {
