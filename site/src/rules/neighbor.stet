@@ -23,16 +23,23 @@ pub fn Neighbor.shape(self) -> Shape {
   }
 }
 
+// It's the same tree, and its crown has moved neither outward nor past the middle.
+pub spec fn only_creeps_inward(before: Neighbor, after: Neighbor) -> Bool {
+  identical(after, Neighbor { ..before, edge: after.edge })
+    and min(0, before.edge) <= after.edge <= before.edge
+}
+
 // A crown creeps inward each year, until it touches one of the young crowns or reaches the middle.
 pub fn Neighbor.after_year(self, rivals: [Shape]) -> Neighbor {
   claim @edge - @pace <= result.edge <= @edge
+  claim only_creeps_inward(self, result)
 
   if @edge < @pace or rivals.any(rival => are_touching(@shape(), rival)) { return self }
   Neighbor { ..self, edge: @edge - @pace }
 }
 
 // Twigs can mingle a little before either crown has to stop.
-fn are_touching(a: Shape, b: Shape) -> Bool {
+pub fn are_touching(a: Shape, b: Shape) -> Bool {
   apart = a.center.minus(b.center)
   sideways = apart.at_height(0.0).length() / (a.radius + b.radius)
   sideways.hypot(apart.up / (a.half_depth + b.half_depth)) < 0.92

@@ -2,7 +2,7 @@
 import ./canopy { Canopy, Cover, Crown, Percent, forest_openness, roof_height }
 import ./chore { Chore, PlantId, Refusal, is_possible }
 import ./founding { seedling_count }
-import ./neighbor { Neighbor }
+import ./neighbor { Neighbor, are_touching, only_creeps_inward }
 import ./plant { Plant, Season, Spot, follows }
 import ./shape { Leaf, Shape, shape_of }
 import ./sky { Light, Sky }
@@ -86,8 +86,13 @@ pub fn Stand.refusal(self, chore: Chore) -> Refusal? {
 pub fn Stand.tended(self, chore: Chore) -> Stand fails Refusal {
   claim succeeds == allows(self, chore)
   claim if succeeds { result.chore_done == chore and result.year == @year }
-  claim if succeeds { result.plants[chore.plant] == chore.work.done_to(@plants[chore.plant]) }
-  claim if succeeds { result.seed == @seed and identical(result.neighbors, @neighbors) }
+  claim if succeeds {
+    result.plants[chore.plant] == chore.work.done_to(@plants[chore.plant])
+  }
+
+  claim if succeeds {
+    result.seed == @seed and identical(result.neighbors, @neighbors)
+  }
 
   // A chore touches one plant, and never makes it bigger, older or alive again.
   claim if succeeds {
@@ -118,7 +123,7 @@ fn Stand.season_of(self, id: PlantId) -> Season {
 // All the skies are read before anything grows, so no plant gains by its place in the list.
 pub fn Stand.next_year(self) -> Stand {
   require not @is_over()
-  claim result.year == @year + 1
+  claim result.year == @year + 1 and result.seed == @seed and result.chore_done is none
   claim every id in 0..seedling_count { follows(@plants[id], result.plants[id], @season_of(id)) }
   claim every id in 0..seedling_count { result.plants[id] == @plants[id].after(@season_of(id)) }
 
@@ -127,6 +132,18 @@ pub fn Stand.next_year(self) -> Stand {
     if plant.is_alive() {
       plant.rings.last()?.light == Leaf.all.sum(leaf => @sky_over(id, leaf).light()) / 5
     }
+  }
+
+  // No neighbor comes or goes. Each advances by its pace, unless that would take it past the middle
+  // or it touches a living crown.
+  claim result.neighbors.size == @neighbors.size
+  claim every index, before in @neighbors { only_creeps_inward(before, result.neighbors[index]) }
+  claim every index, before in @neighbors {
+    is_held = before.edge < before.pace or any plant in result.plants {
+      plant.is_alive() and are_touching(before.shape(), shape_of(plant))
+    }
+
+    result.neighbors[index].edge == if is_held { before.edge } else { before.edge - before.pace }
   }
 
   plants = List.filled_by(seedling_count, id => @plants[id].after(@season_of(id)))

@@ -1,3 +1,4 @@
+import math
 import ./plant { Death, Spot }
 import ./species { Species }
 
@@ -7,6 +8,8 @@ fn tree(species: Species, height: Int, breadth: Int, east: Int = 0) -> Plant {
 
 // A stand in which only these plants are alive.
 fn stand_of(living: [Plant]) -> Stand {
+  require living.all(plant => plant.is_alive() and plant.rings.size == plant.years_waited)
+
   dead = Plant { ..tree(:trumpet, 3000, 2000), death: Death { year: 0, cause: :shade } }
   Stand { ..Stand(1), plants: List.filled_by(seedling_count, id => living.get(id) else dead) }
 }
@@ -59,6 +62,19 @@ test "the neighbors creep inward at their own pace, and the floor gets darker" {
 test "a crown in the roof stops the neighbors" {
   stand = after_years(stand_of([tree(:mahogany, 3000, 1500)]), last_year)
   expect stand.neighbors.all(neighbor => neighbor.edge > 250)
+}
+
+test "a neighbor stops for the crown that it touches, and not for a low or a far one" {
+  // Its crown reaches from 5.5 m east of the middle, and is 24 m up.
+  eastern = Neighbor { bearing: math.tau / 4.0, crown_height: 2400, edge: 550, pace: 10 }
+  (rival, edge) = each(
+    (tree(:mahogany, 2580, 600, 350), 550),
+    (tree(:mahogany, 2580, 600, 300), 540),  // Their twigs mingle by half a meter.
+    (tree(:mahogany, 2580, 600, -350), 540),
+    (tree(:mahogany, 2000, 600, 650), 540),
+  )
+  expect Stand { ..stand_of([rival]), neighbors: [eastern] }.next_year().neighbors[0].edge == edge
+  expect (eastern.shape().center.east - eastern.shape().radius).is_near(5.5, 0.001)
 }
 
 test "the gap goes to the broadest crown in the roof, and not the tallest or a low one" {
