@@ -53,6 +53,18 @@ pub data Plant {
 // A year's growth, in centimeters.
 pub data Growth { height: Int, breadth: Int }
 
+// The claims go by these four, which share nothing with the code that they check.
+pub spec fn is_hungry(plant: Plant, light: Light) -> Bool { light < plant.species.need }
+pub spec fn is_worn_out(plant: Plant) -> Bool { plant.rings.size >= plant.species.lifespan }
+
+spec fn starves(plant: Plant, light: Light) -> Bool {
+  is_hungry(plant, light) and plant.reserve == 0
+}
+
+pub spec fn is_frail(plant: Plant) -> Bool {
+  plant.lean >= 12 and plant.stake_years == 0 and plant.height < 1000
+}
+
 pub fn Plant.is_alive(self) -> Bool { @death is none }
 pub fn Plant.is_stout(self) -> Bool { @height >= stout_height }
 
@@ -62,15 +74,6 @@ pub fn Plant.could_snap(self) -> Bool {
 
 // In meters.
 pub fn Plant.trunk_radius(self) -> F64 { F64(@rings.sum(ring => ring.width)) / 10_000.0 }
-
-// The claims go by these three, which share nothing with the code that they check.
-pub spec fn is_hungry(plant: Plant, light: Light) -> Bool { light < plant.species.need }
-
-spec fn starves(plant: Plant, light: Light) -> Bool {
-  is_hungry(plant, light) and plant.reserve == 0
-}
-
-pub spec fn is_worn_out(plant: Plant) -> Bool { plant.rings.size >= plant.species.lifespan }
 
 // What a year with this light would kill the plant by, if it would.
 pub fn Plant.doom(self, light: Light) -> Cause? {
@@ -137,9 +140,24 @@ pub spec fn follows(before: Plant, after: Plant, season: Season) -> Bool {
 
 pub fn Plant.after(self, season: Season) -> Plant {
   claim follows(self, result, season)
-  claim if result.is_alive() and not (season.is_stormy and @could_snap()) {
-    result.height == @height + @growth(season.light).height
-      and result.breadth == @breadth + @growth(season.light).breadth
+
+  // It gains just its growth. A storm then takes half a frail stem, and a third of its crown.
+  spec height = @height + @growth(season.light).height
+  spec breadth = @breadth + @growth(season.light).breadth
+  claim if result.is_alive() {
+    if season.is_stormy and is_frail(self) {
+      result.height == height - height / 2
+        and result.breadth == breadth - breadth / 3
+        and result.lean == 0
+    } else {
+      result.height == height and result.breadth == breadth
+    }
+  }
+
+  // A stake and the shock of a move each wear off a year at a time.
+  claim if result.is_alive() {
+    result.stake_years == max(0, @stake_years - 1)
+      and result.shock_years == max(0, @shock_years - 1)
   }
 
   // A staked stem never loses height, and no young plant dies while it has the light that it needs.
@@ -155,6 +173,7 @@ pub fn Plant.after(self, season: Season) -> Plant {
   }
 
   claim if result.height < @height { warnings.has(:about_to_snap) }
+  claim if result.breadth < @breadth { warnings.has(:about_to_snap) }
 
   if not @is_alive() { return self }
   if @doom(season.light) is some(cause) {

@@ -55,6 +55,20 @@ test "a stem that bolts leans, and a storm then snaps it" {
   expect snapped.height < leaning.height * 2 / 3 and snapped.rings.size == 9
 }
 
+test "a year's lean, worked out by hand" {
+  bolting = Growth { height: 50, breadth: 10 }
+  (calm, storm) = (Season { year: 0, light: 100 }, Season { year: 0, light: 100, is_stormy: true })
+
+  // Forty centimeters of strain bend a soft stem 5° and a stiff one 2°, and each springs back 1°.
+  soft = Plant { ..sapling(:quamwood), lean: 10 }
+  expect soft.lean_after(bolting, calm) == 14 and soft.lean_after(bolting, storm) == 18
+  expect Plant { ..soft, species: :mahogany }.lean_after(bolting, calm) == 11
+  expect Plant { ..soft, vines: 60 }.lean_after(bolting, calm) == 16
+  expect Plant { ..soft, lean: 29 }.lean_after(bolting, storm) == 30
+  expect Plant { ..soft, height: 1000 }.lean_after(bolting, storm) == 7
+  expect Plant { ..soft, stake_years: 1 }.lean_after(bolting, storm) == 0
+}
+
 test "a moved plant grows at half speed until it has settled" {
   moved = Plant { ..sapling(:mahogany), shock_years: 1 }
   expect moved.budget(175) == 34 and after_years(moved, 1, 175).budget(175) == 69

@@ -1,10 +1,23 @@
 // What a forester should be warned of.
-import ./plant { Plant }
+import ./plant { Plant, is_frail, is_hungry, is_worn_out }
 import ./sky { Light }
 
 pub type Trouble = worn_out | starving | about_to_snap | leaning | vines
 
+spec fn is_real(trouble: Trouble, plant: Plant, light: Light, is_stormy: Bool) -> Bool {
+  plant.is_alive() and match trouble {
+    :worn_out => is_worn_out(plant)
+    :starving => is_hungry(plant, light)
+    :about_to_snap => is_frail(plant) and is_stormy
+    :leaning => is_frail(plant) and not is_stormy
+    :vines => plant.vines > 0
+  }
+}
+
 pub fn troubles(plant: Plant, light: Light, is_stormy: Bool) -> List<Trouble> {
+  // There's a warning for each real trouble, and no false alarm.
+  claim every trouble: Trouble { result.has(trouble) == is_real(trouble, plant, light, is_stormy) }
+
   var found = List<Trouble>()
   if not plant.is_alive() { return found }
   if plant.doom(light) == :old_age { found.push(:worn_out) }
