@@ -103,6 +103,10 @@ pub fn Plant.growth(self, light: Light) -> Growth {
   // Until it nears its full height, only its species and its shade decide how the budget is split.
   spec wanted = @budget(light) * @species.height_share(light) / 100
   claim if @height + 6 * wanted <= habit(@species).height { result.height == wanted }
+  claim result.height <= wanted
+
+  // It never outgrows its kind.
+  claim @height + result.height <= max(@height, habit(@species).height)
 
   budget = @budget(light)
   headroom = max(0, (habit(@species).height - @height) / 6)

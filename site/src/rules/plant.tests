@@ -16,6 +16,35 @@ test "a year's growth, worked out by hand" {
   expect grown.rings == [Ring { width: 54, light: 175 }]
 }
 
+test "each species' growth in shade and in sun, worked out by hand" {
+  // In the first row, 420 × 20 / 130 earns 64 cm, and 70% of that goes to height.
+  (species, light, height, breadth) = each(
+    (Species.trumpet, 100, 44, 20),
+    (Species.trumpet, 400, 132, 108),  // It can spend only a tenth of the 24 m that it lacks.
+    (Species.quamwood, 100, 30, 10),
+    (Species.quamwood, 400, 91, 56),
+    (Species.mahogany, 100, 30, 13),
+    (Species.mahogany, 400, 75, 24),
+    (Species.sapodilla, 100, 30, 18),
+    (Species.sapodilla, 400, 60, 18),
+  )
+  expect sapling(species).growth(light) == Growth { height, breadth }
+}
+
+test "a spindly, a leaning or a nearly grown plant has less to spend" {
+  sound = sapling(:mahogany)
+  expect sound.budget(175) == 69
+
+  // A crown that's a tenth as wide as it's high catches 70%, and a lean of 20° costs 20%.
+  expect Plant { ..sound, height: 1000 }.budget(175) == 48
+  expect Plant { ..sound, lean: 20 }.budget(175) == 55
+
+  // It earns a tenth of the 330 cm that it lacks, and climbs a sixth of the last 30.
+  expect Plant { ..sound, height: 3170, breadth: 1300 }.growth(175)
+    == Growth { height: 5, breadth: 28 }
+  expect Plant { ..sound, height: 3200, breadth: 1600 }.budget(175) == 0
+}
+
 test "a starving plant still lays down rings, until its reserve runs out" {
   hungry = after_years(sapling(:trumpet), 3, 50)
   expect hungry.is_alive() and hungry.rings.size == 3 and hungry.height == 200

@@ -35,6 +35,9 @@ pub fn Species.growth_in(self, light: Light) -> Int {
 
 // Shade makes the fast growers bolt upward, and the patient ones spread out and wait.
 pub fn Species.height_share(self, light: Light) -> Percent {
+  claim if light == 0 { result == habit(self).share_in_shade }
+  claim if light >= 200 { result == habit(self).share_in_sun }
+
   sun = min(light, full_sun)
   (habit(self).share_in_sun * sun + habit(self).share_in_shade * (full_sun - sun)) / full_sun
 }
@@ -48,6 +51,14 @@ pub proof fn shade_decides_shape(species: Species, darker: Light, lighter: Light
   } else {
     species.height_share(darker) >= species.height_share(lighter)
   }
+
+  // No species ignores its shade.
+  claim species.height_share(0) != species.height_share(1000)
+}
+
+pub proof fn more_light_never_earns_less(species: Species, darker: Light, lighter: Light) {
+  require darker <= lighter
+  claim species.growth_in(darker) <= species.growth_in(lighter)
 }
 
 // In shade that's just deep enough to stop a fast grower, a patient species is still growing.
