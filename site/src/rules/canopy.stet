@@ -44,6 +44,18 @@ pub fn Canopy.over(eye: Vec, crowns: [Crown]) -> Canopy {
 }
 
 pub fn Canopy.look(self, direction: Vec) -> Patch {
+  // The upward view paints nothing on an open patch, so one must never hide any shade.
+  claim if result.cover is :open { result.openness == 100 }
+  claim (result.cover is :open)
+    == not (@meets_roof(direction) or any crown in @crowns { crown.is_hit(@eye, direction) })
+
+  // No more light gets through than any young crown in the way would pass.
+  claim every crown in @crowns {
+    if crown.owner is :plant(_) and crown.is_hit(@eye, direction) {
+      result.openness <= crown.openness
+    }
+  }
+
   var cover = Cover.open
   var openness: Percent = 100
   var is_under_forest = @meets_roof(direction)
@@ -65,6 +77,7 @@ pub fn Canopy.look(self, direction: Vec) -> Patch {
 // What's left of some light after it has passed one more layer of leaves.
 pub fn filtered(light: Percent, layer: Percent) -> Percent {
   claim result <= light and result <= layer
+  claim (100 * result - light * layer).abs() <= 50
 
   (light * layer + 50) / 100
 }

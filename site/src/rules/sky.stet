@@ -13,6 +13,21 @@ pub type Light = Int where 0 <= it <= 1000
 pub type Sky { pub readonly patches: List<Patch> }
 
 pub fn Sky.under(canopy: Canopy, vine_load: Percent = 0) -> Sky {
+  claim result.patches.size == dome.directions.size
+  claim every patch in result.patches {
+    if patch.cover is :open { patch.openness == 100 }
+  }
+
+  // Each patch is what the leaf sees in its direction, unless a vine crosses it and dims it more.
+  claim every index, patch in result.patches {
+    beyond = canopy.look(dome.directions[index])
+    if vine_load < vines.covering_loads[index] {
+      patch == beyond
+    } else {
+      patch.cover is :vine and patch.openness == filtered(beyond.openness, 10)
+    }
+  }
+
   var patches = List<Patch>()
   for index, direction in dome.directions {
     patch = canopy.look(direction)
@@ -58,6 +73,14 @@ pub proof fn opening_never_darkens(before: [Patch], after: [Patch], behind: [u32
   claim let_through(before, behind, count) <= let_through(after, behind, count)
 
   if count > 0 { opening_never_darkens(before, after, behind, count - 1) }
+}
+
+// So clearing vines never does, either.
+pub proof fn fewer_vines_close_no_patch(canopy: Canopy, fewer: Percent, more: Percent) {
+  require fewer <= more
+  claim every index in 0..dome.directions.size {
+    Sky.under(canopy, fewer).patches[index].openness >= Sky.under(canopy, more).patches[index].openness
+  }
 }
 
 fn share(part: Int, whole: Int) -> Light { (1000 * part + whole / 2) / whole }

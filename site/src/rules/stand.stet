@@ -35,14 +35,31 @@ pub fn Stand.new(seed: Int) -> Stand {
 pub fn Stand.is_over(self) -> Bool { @year == last_year }
 pub fn Stand.weather(self) -> Weather { weather.forecast(@seed, @year) }
 
+spec fn has_crown(crowns: [Crown], owner: Cover) -> Bool {
+  any it in crowns { it.owner == owner }
+}
+
 // Every crown that has leaves, apart from the one of the plant `except`.
 pub fn Stand.crowns(self, except: PlantId? = none) -> List<Crown> {
+  claim every index in 0..@neighbors.size { has_crown(result, :neighbor(index)) }
+  claim every id, plant in @plants {
+    has_crown(result, :plant(id)) == (plant.is_alive() and except != id)
+  }
+
   var crowns = List<Crown>()
   for index, neighbor in @neighbors {
+    invariant every done in 0..index { has_crown(crowns, :neighbor(done)) }
+    invariant every it in crowns { it.owner is :neighbor(_) }
+
     crowns.push(crown(:neighbor(index), neighbor.shape(), forest_openness))
   }
 
   for id, plant in @plants {
+    invariant every index in 0..@neighbors.size { has_crown(crowns, :neighbor(index)) }
+    invariant every other, it in @plants {
+      has_crown(crowns, :plant(other)) == (other < id and it.is_alive() and except != other)
+    }
+
     if not plant.is_alive() or except == id { continue }
     crowns.push(crown(:plant(id), shape_of(plant), plant.species.openness))
   }

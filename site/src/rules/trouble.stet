@@ -16,7 +16,9 @@ spec fn is_real(trouble: Trouble, plant: Plant, light: Light, is_stormy: Bool) -
 
 pub fn troubles(plant: Plant, light: Light, is_stormy: Bool) -> List<Trouble> {
   // There's a warning for each real trouble, and no false alarm.
-  claim every trouble: Trouble { result.has(trouble) == is_real(trouble, plant, light, is_stormy) }
+  claim every trouble: Trouble {
+    result.has(trouble) == is_real(trouble, plant, light, is_stormy)
+  }
 
   var found = List<Trouble>()
   if not plant.is_alive() { return found }
