@@ -10,3 +10,6 @@ expect length(2399) == "23.9 m"
 
 expect what_if(2, 2) == "Left alone, it would have gone the same way."
 expect what_if(2, none) == "Left alone, it would have gone to the neighbors."
+
+// A tie goes to the earlier plant, which README.md calls the name that's first in the alphabet.
+expect names == names.sorted()

@@ -2,7 +2,7 @@
 import json { Json }
 import ./chore { Chore, PlantId, Refusal }
 import ./news { News }
-import ./stand { Stand, Year }
+import ./stand { Stand, Year, allows }
 
 // A gap's number is also the seed that it grows from.
 pub type GapNumber = Int where 1 <= it <= 9999, "Choose a number from 1 to 9999."
@@ -24,14 +24,33 @@ pub type Game {
 }
   claim @past.size == @now.year and @untended.year == @now.year
   claim every year, stand in @past { stand.year == year }
+  claim @now.seed == @gap and @untended.seed == @gap
+
+  // However often chores are done and taken back, this year shows the work of one at most.
+  claim @untended.chore_done is none
+  claim if @now.chore_done is some(chore) {
+    identical(@now, @untended.tended(chore))
+  } else {
+    identical(@now, @untended)
+  }
 
 pub fn Game.new(gap: GapNumber) -> Game {
   Game { gap, past: [], untended: Stand(gap), now: Stand(gap) }
 }
 
-pub fn Game.tend(edit self, chore: Chore) fails Refusal { @now = @now.tended(chore) }
+pub fn Game.tend(edit self, chore: Chore) fails Refusal {
+  claim succeeds == allows(old @now, chore)
+  claim if fails { identical(self, old self) } else { @now.chore_done == chore }
+  claim identical(self, Game { ..old self, now: @now })
 
-pub fn Game.take_back_chore(edit self) { @now = @untended }
+  @now = @now.tended(chore)
+}
+
+pub fn Game.take_back_chore(edit self) {
+  claim identical(self, Game { ..old self, now: old @untended })
+
+  @now = @untended
+}
 
 pub fn Game.pass_year(edit self) {
   claim @now.year == min(old @now.year + 1, 80)

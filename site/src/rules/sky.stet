@@ -79,7 +79,8 @@ pub proof fn opening_never_darkens(before: [Patch], after: [Patch], behind: [u32
 pub proof fn fewer_vines_close_no_patch(canopy: Canopy, fewer: Percent, more: Percent) {
   require fewer <= more
   claim every index in 0..dome.directions.size {
-    Sky.under(canopy, fewer).patches[index].openness >= Sky.under(canopy, more).patches[index].openness
+    Sky.under(canopy, fewer).patches[index].openness
+      >= Sky.under(canopy, more).patches[index].openness
   }
 }
 

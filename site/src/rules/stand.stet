@@ -169,7 +169,11 @@ pub fn Stand.next_year(self) -> Stand {
   Stand { seed: @seed, year: @year + 1, plants, neighbors }
 }
 
-pub fn is_in_roof(plant: Plant) -> Bool { plant.is_alive() and meters(plant.height) >= roof_height }
+pub fn is_in_roof(plant: Plant) -> Bool {
+  claim result == (plant.death is none and plant.height >= 2400)
+
+  plant.is_alive() and meters(plant.height) >= roof_height
+}
 
 // The gap goes to the broadest crown that has reached the roof. A tie goes to the earlier plant.
 pub fn Stand.closer(self) -> PlantId? {
@@ -177,6 +181,12 @@ pub fn Stand.closer(self) -> PlantId? {
   claim if result is some(winner) {
     is_in_roof(@plants[winner]) and every rival in @plants {
       not is_in_roof(rival) or rival.breadth <= @plants[winner].breadth
+    }
+  }
+
+  claim if result is some(winner) {
+    every earlier in @plants[..winner] {
+      not is_in_roof(earlier) or earlier.breadth < @plants[winner].breadth
     }
   }
 
