@@ -56,6 +56,24 @@ test "a game catches up with a record that's ahead, behind, or of another race" 
   expect game.record() == record and game == Game.restore(record)
 }
 
+// A save holds only the chores, so any change to growth or weather rewrites people's saved races.
+// These figures are what the first release grew, and weren't worked out by hand.
+test "an old save still grows into the same race, and years after the last are ignored" {
+  set_time_limit(120s)
+  stake = `{"plant":1,"work":"stake"}`
+  move = `{"plant":11,"work":{"transplant":{"east":0,"north":20}}}`
+  var record = json.decode<Record>(`{"gap":7,"past_chores":[` + stake + ",null," + move + `]}`)
+  record.past_chores.grow_by(90, none)
+  game = Game.restore(record)
+  expect game.record().past_chores == record.past_chores[..80]
+  expect game.now.plants.map(it => it.height)
+    == [1091, 501, 1581, 511, 486, 1425, 707, 1917, 515, 2895, 1093, 552]
+  expect game.now.plants.map(it => it.breadth)
+    == [527, 256, 1022, 375, 285, 1185, 418, 1134, 314, 1724, 807, 407]
+  expect game.now.plants.map(it => it.rings.size)
+    == [70, 21, 34, 50, 17, 34, 70, 84, 16, 86, 78, 10]
+}
+
 test "a whole race lasts eighty years, and each living trunk gains a ring in every one" {
   var game = Game(3)
   for _ in 0..85 { game.pass_year() }

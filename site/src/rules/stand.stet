@@ -7,6 +7,7 @@ import ./plant { Plant, Season, Spot, follows }
 import ./shape { Leaf, Shape, shape_of }
 import ./sky { Light, Sky }
 import ./space { meters }
+import ./trouble { troubles }
 import ./weather { Weather }
 
 pub const last_year = 80
@@ -129,6 +130,10 @@ pub fn Stand.tended(self, chore: Chore) -> Stand fails Refusal {
 }
 
 fn Stand.season_of(self, id: PlantId) -> Season {
+  // It has the storm that the page forecast, and a vine only if that's meant for this plant.
+  claim result.year == @year and result.is_stormy == @weather().is_stormy
+  claim result.brings_vine == (@weather().vine_target == id)
+
   Season {
     year: @year,
     light: if @plants[id].is_alive() { @light_of(id) } else { 0 },
@@ -148,6 +153,15 @@ pub fn Stand.next_year(self) -> Stand {
   claim every id, plant in result.plants {
     if plant.is_alive() {
       plant.rings.last()?.light == Leaf.all.sum(leaf => @sky_over(id, leaf).light()) / 5
+    }
+  }
+
+  // No living plant dies or shrinks without a warning, from the light and the forecast on show.
+  claim every id in 0..seedling_count {
+    (before, after) = (@plants[id], result.plants[id])
+    if before.is_alive() and (not after.is_alive() or after.height < before.height) {
+      warnings = troubles(before, @light_of(id), @weather().is_stormy)
+      warnings.has(:worn_out) or warnings.has(:starving) or warnings.has(:about_to_snap)
     }
   }
 
