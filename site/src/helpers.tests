@@ -3,6 +3,7 @@ import test_tabs { BrowserTab, TestColor, css, open_tab, wait }
 import ./rules/chore { Chore, PlantId }
 import ./rules/game { Game, GapNumber, Record, opening_gap }
 import ./rules/space { Vec }
+import ./words
 
 pub fn open_page() -> BrowserTab {
   tab = open_tab("/")
@@ -31,6 +32,13 @@ pub fn open_saved(record: Record) -> BrowserTab {
   tab.reload()
   wait(1s)
   tab
+}
+
+// A large, sharp screen, on which single leaves and rings can be told apart.
+pub fn look_closely_at(tab: BrowserTab, id: PlantId) {
+  tab.resize(1500, 1000, pixel_ratio: 2.0)
+  tab.click(words.name(id))
+  wait(1s)
 }
 
 pub fn untended(gap: GapNumber, years: Size) -> Record {

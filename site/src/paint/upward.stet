@@ -72,7 +72,8 @@ fn paint_gloom(pen: Pen, frame: Frame, sky: Sky) {
 fn paint_leaf(pen: Pen, frame: Frame, index: Int, patch: Patch, species: [Species]) {
   side = 2.0 * dome_radius(frame) / F64(dome.patches_across)
   is_in_gloom = patch.openness <= forest_openness
-  area = side * side * F64(100 - patch.openness) / 100.0
+  stopped = F64(100 - patch.openness) / 100.0
+  area = side * side * if is_in_gloom { stopped } else { with_overlap(stopped) }
   half_width = (area / pi / 1.8).sqrt()
   direction = dome.directions[index]
   dimness = if is_in_gloom { 0.7 - 0.5 * direction.up } else { 0.25 }
@@ -83,6 +84,10 @@ fn paint_leaf(pen: Pen, frame: Frame, index: Int, patch: Patch, species: [Specie
   pen.ellipse(middle.x, middle.y, half_width * 1.8, half_width, pi * noise(index, 1), 0, tau)
   pen.fill()
 }
+
+// Large leaves overlap, so they have to be larger still to hide this share of the sky. The curve
+// was fitted to leaves at random angles.
+fn with_overlap(share: F64) -> F64 { share + 0.45 * share.powi(8) }
 
 fn tint(cover: Cover, species: [Species]) -> Color {
   match cover {

@@ -1,7 +1,9 @@
-import test_tabs { css }
-import ../helpers { open_page, open_saved, sky_color, text_of, untended }
+import random
+import test_tabs { BrowserTab, css }
+import ../helpers { look_closely_at, open_page, open_saved, sky_color, text_of, untended }
 import ../rules/dome
 import ../rules/game { Game, opening_gap }
+import ../rules/sky { Sky }
 import ../rules/space { Vec }
 import ../rules/stand { Stand }
 import ../rules/sun
@@ -9,6 +11,8 @@ import ../rules/sun
 with test_tabs
 
 const cleo = 2
+const dov = 3
+const faye = 5
 const hana = 7
 
 // The sun's paths are painted over the patches.
@@ -40,6 +44,56 @@ test "the upward view is blue just where the sky that feeds the plant is open" {
   }
 
   expect seen.size == 3
+}
+
+// How much blue shows in the patches that have this openness, in percent. Leaves spill over their
+// squares, so this keeps away from other shades.
+fn blue_percent(tab: BrowserTab, sky: Sky, openness: Int, samples: Int = 600) -> Int {
+  side = 2.0 / F64(dome.patches_across)
+  steps = [
+    Vec {},
+    Vec { east: side },
+    Vec { east: -side },
+    Vec { north: side },
+    Vec { north: -side },
+  ]
+  middles = dome.directions.filter(middle => {
+    middle.up > 0.5
+      and steps.all(step => sky.patches[dome.patch_at(middle.plus(step))].openness == openness)
+  })
+
+  var rng = random.new(1), blue = 0
+  for sample in 0..samples {
+    offset = Vec { east: rng.float() - 0.5, north: rng.float() - 0.5 }.times(side)
+    if sky_color(tab, middles[sample * middles.size / samples].plus(offset)).b > 160 { blue += 1 }
+  }
+
+  100 * blue / samples
+}
+
+test "a trumpet tree's thin shade shows as much blue as it passes light, and the forest's shows none" {
+  set_time_limit(240s)
+  tab = open_saved(untended(opening_gap, 14))
+  stand = Game.restore(untended(opening_gap, 14)).now
+  look_closely_at(tab, dov)
+  expect (blue_percent(tab, stand.sky_over(dov, :top), 55) - 55).abs() <= 4
+  look_closely_at(tab, cleo)
+  expect blue_percent(tab, stand.sky_over(cleo, :top), 100, samples: 100) == 100
+  expect blue_percent(tab, stand.sky_over(cleo, :top), 2, samples: 100) == 0
+
+  // The picture follows the leaf, as well as the plant.
+  tab.click(css(".leaves small", text: "East"))
+  expect blue_percent(tab, stand.sky_over(cleo, :east), 100, samples: 100) == 100
+}
+
+test "a mahogany's shade and a sapodilla's show as little blue as they pass light" {
+  set_time_limit(240s)
+  tab = open_saved(untended(opening_gap, 40))
+  stand = Game.restore(untended(opening_gap, 40)).now
+  look_closely_at(tab, faye)
+  expect (blue_percent(tab, stand.sky_over(faye, :top), 25) - 25).abs() <= 4
+  look_closely_at(tab, cleo)
+  expect (blue_percent(tab, stand.sky_over(cleo, :top), 12) - 12).abs() <= 4
 }
 
 test "the five leaves show their own skies' light, and the plant has their average" {

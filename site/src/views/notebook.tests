@@ -1,8 +1,10 @@
 import test_tabs { BrowserTab, TestColor, css, wait }
-import ../helpers { open_page, open_saved, text_of, untended }
+import ../helpers { look_closely_at, open_page, open_saved, text_of, untended }
 import ../rules/game { Game }
 
 with test_tabs
+
+const kit = 10
 
 // Counts the pale bands on a line from the pith to the bark.
 fn count_painted_rings(tab: BrowserTab) -> Int {
@@ -30,6 +32,38 @@ test "a year adds one ring to the slice, and to its caption" {
   expect text_of(tab, ".ring-count").starts_with(caption)
 }
 
+// How many pixels east of the pith each dark line is, on a screen that has two dots to a pixel.
+fn dark_lines(tab: BrowserTab) -> List<F64> {
+  middle = tab.bounding_box(css("#rings")).width / 2.0
+  offsets = List.filled_by((2.0 * middle).to_int_clamped(), dot => F64(dot) / 2.0 + 0.25)
+  reds = offsets.map(offset => tab.color_at(css("#rings"), middle + offset, middle).r)
+  var lines = List<F64>()
+  for dot in 1..reds.size - 1 {
+    if reds[dot] < reds[dot - 1] and reds[dot] <= reds[dot + 1] { lines.push(offsets[dot]) }
+  }
+
+  lines
+}
+
+test "an old trunk's slice has a line where each year's wood ends" {
+  set_time_limit(180s)
+
+  // Kit's first seven rings are too fine for the screen, and so are the last nine of a whole race.
+  (years, last_clear_ring) = each((30, 36), (80, 78))
+  tab = open_saved(untended(2, years))
+  look_closely_at(tab, kit)
+  widths = Game.restore(untended(2, years)).now.plants[kit].rings.map(ring => ring.width)
+  expect text_of(tab, ".ring-count")
+    .starts_with("{7 + years} rings: 7 from the giant’s shade and {years} since.")
+
+  // Due east of the pith, the wood takes up 43.54% of the picture's width.
+  scale = 0.4354 * tab.bounding_box(css("#rings")).width / F64(widths.sum())
+  ends = List.filled_by(last_clear_ring - 7, year => scale * F64(widths[..8 + year].sum()))
+  lines = dark_lines(tab).filter(line => ends[0] - 0.5 < line < ends[ends.size - 1] + 0.5)
+  expect lines.size == ends.size
+  for index, line in lines { expect line.is_near(ends[index], 0.5) }
+}
+
 test "the chosen plant's line passes through its height in each year" {
   set_time_limit(120s)
   tab = open_saved(untended(2, 30))
@@ -39,7 +73,7 @@ test "the chosen plant's line passes through its height in each year" {
   box = tab.bounding_box(css("#heights"))
   for year in [5, 20, 30] {
     x = 40.0 + (box.width - 60.0) * F64(year) / 80.0
-    y = (box.height - 24.0) * (1.0 - F64(game.stand_in(year).plants[10].height) / 3500.0)
+    y = (box.height - 24.0) * (1.0 - F64(game.stand_in(year).plants[kit].height) / 3500.0)
     expect tab.color_at(css("#heights"), x, y) == TestColor { r: 0x35, g: 0xb8, b: 0x96, a: 255 }
   }
 }
