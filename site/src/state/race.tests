@@ -33,6 +33,20 @@ test "two tabs share one race, and one chore a year" {
   expect text_of(first, ".year b") == "1" and first.is_visible("Staked for 7 years")
 }
 
+test "when two tabs let the years run at once, the later one takes over" {
+  set_time_limit(120s)
+  (first, second) = (open_page(), open_page())
+  first.click("Let years run")
+  second.click("Let years run")
+  wait(1s)
+  expect first.is_visible("Let years run")
+  second.click("Pause")
+  year = text_of(second, ".year b")
+  wait(2s)
+  expect year != "0" and text_of(first, ".year b") == year and text_of(second, ".year b") == year
+  expect text_of(first, ".roster small") == text_of(second, ".roster small")
+}
+
 test "a save that can't be read gives a fresh race" {
   tab = open_page()
   tab.click("Next year")

@@ -1,5 +1,5 @@
 import test_tabs { css, wait }
-import ../helpers { open_page, text_of }
+import ../helpers { open_page, open_saved, text_of, untended }
 
 with test_tabs
 
@@ -39,4 +39,36 @@ test "running years stop for each new trouble, and an ignored warning comes true
   tab.click("Next year")
   expect tab.is_visible("The storm snapped Bo.")
   expect not tab.is_visible("The years have stopped for Bo.")
+}
+
+test "a starving plant's reserve counts down, and running years stop when it dies" {
+  set_time_limit(120s)
+  tab = open_saved(untended(2, 10))
+  tab.click("Eli")
+  for reserve in ["3 years", "2 years", "1 year"] {
+    expect text_of(tab, ".condition li:first-child") == "Starving, {reserve} in reserve"
+    tab.click("Next year")
+    wait(1s)
+  }
+
+  expect text_of(tab, ".condition li:first-child") == "Will starve this year"
+  expect tab.count(css(".roster [aria-label=Eli] .mark-starving")) == 1
+  tab.click("Let years run")
+  wait(2s)
+  expect text_of(tab, ".year b") == "14" and tab.is_visible("Eli starved in the shade.")
+  expect text_of(tab, ".prospects").starts_with("Starved in year 14.")
+  expect text_of(tab, ".choices small") == "It’s dead | It’s dead | It’s dead"
+}
+
+test "the roster warns of hunger and of old age in plants that aren't chosen" {
+  set_time_limit(120s)
+  (year, name, mark, news) = each(
+    (13, "Eli", "starving", "Eli starved in the shade."),
+    (33, "Bo", "worn_out", "Bo died of old age."),
+  )
+  tab = open_saved(untended(2, year))
+  expect tab.count(css(".roster [aria-label={name}] .mark-{mark}")) == 1
+  tab.click("Next year")
+  expect tab.is_visible(news) and text_of(tab, ".roster [aria-label={name}] small") == "dead"
+  expect tab.count(css(".roster [aria-label={name}] .marks *")) == 0
 }

@@ -31,6 +31,8 @@ test "the replay looks up at each year as it was, and changes nothing" {
   set_time_limit(180s)
   first = open_page()
   seedlings = text_of(first, ".roster small")
+  figures = text_of(first, ".leaves b, .prospects, .ring-count")
+  sky = first.attribute(css("#sky"), "aria-label")
   first.close()
   tab = open_saved(untended(2, 80))
   saved = tab.stored(:local, "race")
@@ -38,6 +40,8 @@ test "the replay looks up at each year as it was, and changes nothing" {
   tab.click("Pause the replay")
   wait(3s)
   expect text_of(tab, ".year b") == "0" and text_of(tab, ".roster small") == seedlings
+  expect text_of(tab, ".leaves b, .prospects, .ring-count") == figures
+  expect tab.attribute(css("#sky"), "aria-label") == sky
   expect tab.count(css(".journal li")) == 0
   box = tab.bounding_box(css("#scene"))
   expect tab.color_at(css("#scene"), box.width / 2.0, box.height / 2.0).b > 200
