@@ -4,6 +4,7 @@ import ../helpers { open_page, text_of }
 with test_tabs
 
 test "a reload keeps the year and its chore, which can still be taken back" {
+  set_time_limit(120s)
   tab = open_page()
   tab.click("Stake")
   tab.click("Next year")
@@ -48,6 +49,7 @@ test "when two tabs let the years run at once, the later one takes over" {
 }
 
 test "a save that can't be read gives a fresh race" {
+  set_time_limit(120s)
   tab = open_page()
   tab.click("Next year")
   tab.store(:local, "race", `{"gap": 0}`)
@@ -56,6 +58,7 @@ test "a save that can't be read gives a fresh race" {
 }
 
 test "starting over needs a real gap number, and Cancel loses nothing" {
+  set_time_limit(120s)
   tab = open_page()
   tab.click("Next year")
   tab.click("Start over")

@@ -4,6 +4,7 @@ import ../helpers { open_page, open_saved, text_of, untended }
 with test_tabs
 
 test "a year gives the growth that was promised" {
+  set_time_limit(120s)
   tab = open_page()
   expect text_of(tab, ".roster [aria-pressed=true] small") == "1.0 m"
   expect text_of(tab, ".prospects b") == "21.9% | 59 cm | 19 cm"

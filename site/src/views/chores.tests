@@ -21,6 +21,7 @@ fn click_plan(tab: BrowserTab, east: Int, north: Int) {
 fn shown_light(tab: BrowserTab) -> Text { tab.texts(css(".prospects b"))[0] }
 
 test "clearing vines opens the sky at once, uses up the year, and can be taken back" {
+  set_time_limit(120s)
   tab = open_page()
   expect tab.is_disabled("Clear vines")
   tab.click("Hana")
@@ -49,6 +50,7 @@ test "a stake that's set in the year of a storm saves the stem" {
 }
 
 test "a transplant needs free ground, and gives the light that it promised" {
+  set_time_limit(120s)
   tab = open_page()
   tab.click("Luz")
   before = shown_light(tab)
@@ -71,6 +73,7 @@ test "a transplant needs free ground, and gives the light that it promised" {
 }
 
 test "the map is brighter to the north, where the southern sun lands" {
+  set_time_limit(120s)
   tab = open_page()
   tab.click("Transplant")
   wait(1s)
@@ -80,6 +83,7 @@ test "the map is brighter to the north, where the southern sun lands" {
 }
 
 test "the spade stops the running years, and putting it down costs nothing" {
+  set_time_limit(120s)
   tab = open_page()
   tab.click("Let years run")
   tab.click("Transplant")

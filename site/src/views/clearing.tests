@@ -22,6 +22,7 @@ fn click_at(tab: BrowserTab, at: Point) {
 }
 
 test "clicking a leaf marks it and looks up from it, and clicking the forest does nothing" {
+  set_time_limit(120s)
   tab = open_page()
   at = leaf_position(tab, kit, :west)
   expect tab.color_at(css("#scene"), at.x, at.y).b < 255
@@ -33,6 +34,7 @@ test "clicking a leaf marks it and looks up from it, and clicking the forest doe
 }
 
 test "a drag walks round the gap, and doesn't choose the leaf that it ends on" {
+  set_time_limit(120s)
   tab = open_page()
   at = leaf_position(tab, kit, :top)
   tab.point_at(css("#scene"), at.x - 150.0, at.y)

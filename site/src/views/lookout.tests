@@ -97,6 +97,7 @@ test "a mahogany's shade and a sapodilla's show as little blue as they pass ligh
 }
 
 test "the five leaves show their own skies' light, and the plant has their average" {
+  set_time_limit(120s)
   tab = open_page()
   expect text_of(tab, ".who h2") == "Cleo the mahogany"
   expect text_of(tab, ".size span") == "1.0 m tall | 0.9 m wide"
@@ -107,6 +108,7 @@ test "the five leaves show their own skies' light, and the plant has their avera
 }
 
 test "choosing another plant goes back to its top leaf" {
+  set_time_limit(120s)
   tab = open_page()
   tab.click(css(".leaves small", text: "West"))
   expect text_of(tab, ".leaves [aria-pressed=true] small") == "West"

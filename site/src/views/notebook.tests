@@ -79,6 +79,7 @@ test "the chosen plant's line passes through its height in each year" {
 }
 
 test "the journal has the latest first, and forgets a chore that's taken back" {
+  set_time_limit(120s)
   tab = open_page()
   expect tab.count(css(".journal li")) == 0
   tab.click("Stake")

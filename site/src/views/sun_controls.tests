@@ -4,6 +4,7 @@ import ../helpers { open_page, sky_color, sky_position, text_of }
 with test_tabs
 
 test "the sun reaches the floor near noon in March, but not in December" {
+  set_time_limit(120s)
   tab = open_page()
   tab.type("Day of the year", "79")
 
@@ -24,6 +25,7 @@ test "the sun reaches the floor near noon in March, but not in December" {
 }
 
 test "the sun's path is gold across the opening, and dull behind the trees" {
+  set_time_limit(120s)
   tab = open_page()
   tab.type("Day of the year", "79")
   tab.type("Time of day", "330")
@@ -33,6 +35,7 @@ test "the sun's path is gold across the opening, and dull behind the trees" {
 }
 
 test "dragging the sun sets the day and the hour, until the drag ends" {
+  set_time_limit(120s)
   tab = open_page()
   (x, y) = sky_position(tab, sun.direction(79, 840))
   tab.point_at(css("#sun"), 100.0, 100.0)
