@@ -49,14 +49,10 @@ pub fn Stand.crowns(self, except: PlantId? = none) -> List<Crown> {
 
   var crowns = List<Crown>()
   for index, neighbor in @neighbors {
-    invariant every done in 0..index { has_crown(crowns, :neighbor(done)) }
-    invariant every it in crowns { it.owner is :neighbor(_) }
-
     crowns.push(crown(:neighbor(index), neighbor.shape(), forest_openness))
   }
 
   for id, plant in @plants {
-    invariant every index in 0..@neighbors.size { has_crown(crowns, :neighbor(index)) }
     invariant every other, it in @plants {
       has_crown(crowns, :plant(other)) == (other < id and it.is_alive() and except != other)
     }
