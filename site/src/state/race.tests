@@ -1,5 +1,6 @@
+import json
 import test_tabs { wait }
-import ../helpers { open_page, text_of }
+import ../helpers { open_page, open_saved, text_of, untended }
 
 with test_tabs
 
@@ -46,6 +47,15 @@ test "when two tabs let the years run at once, the later one takes over" {
   wait(2s)
   expect year != "0" and text_of(first, ".year b") == year and text_of(second, ".year b") == year
   expect text_of(first, ".roster small") == text_of(second, ".roster small")
+}
+
+test "a tab that slept through another's years doesn't erase them" {
+  set_time_limit(120s)
+  tab = open_saved(untended(2, 1))
+  tab.store(:local, "race", json.encode(untended(2, 9)), is_heard: false)
+  tab.click("Next year")
+  tab.reload()
+  expect text_of(tab, ".year b") == "9"
 }
 
 test "a save that can't be read gives a fresh race" {
