@@ -58,6 +58,44 @@ test "a tab that slept through another's years doesn't erase them" {
   expect text_of(tab, ".year b") == "9"
 }
 
+test "no control saves over a race that its tab hasn't seen, and the tab shows that race" {
+  set_time_limit(180s)
+  stake = Chore { plant: 2, work: :stake }
+  (chore, clicks): (Chore?, List<Text>) = each(
+    (none, ["Next year"]),
+    (none, ["Let years run"]),
+    (none, ["Stake"]),
+    (stake, ["Take it back"]),
+    (none, ["Start over", "Begin"]),
+  )
+  missed = each(untended(2, 3), untended(5, 1), Record {
+    gap: 2,
+    chore: Chore { plant: 7, work: :clear_vines },
+  })
+
+  tab = open_saved(Record { gap: 2, chore })
+  tab.store(:local, "race", json.encode(missed), is_heard: false)
+  for label in clicks { tab.click(label) }
+  wait(1s)
+  expect tab.stored(:local, "race") == json.encode(missed)
+  shown = text_of(tab, ".year, .roster, .journal")
+  tab.reload()
+  expect text_of(tab, ".year, .roster, .journal") == shown
+}
+
+test "a race goes on while it can't be saved, and is saved once it can be" {
+  set_time_limit(120s)
+  tab = open_page()
+  if each(false, true) { tab.click("Stake") }
+  tab.set_storage_full(true)
+  for _ in 0..3 { tab.click("Next year") }
+  expect text_of(tab, ".year b") == "3"
+  tab.set_storage_full(false)
+  tab.click("Next year")
+  tab.reload()
+  expect text_of(tab, ".year b") == "4"
+}
+
 test "a save that can't be read gives a fresh race" {
   set_time_limit(120s)
   tab = open_page()
@@ -65,6 +103,9 @@ test "a save that can't be read gives a fresh race" {
   tab.store(:local, "race", `{"gap": 0}`)
   tab.reload()
   expect text_of(tab, ".year b") == "0"
+  tab.click("Next year")
+  tab.reload()
+  expect text_of(tab, ".year b") == "1" and tab.stored(:local, "race.unread") == `{"gap": 0}`
 }
 
 test "starting over needs a real gap number, and Cancel loses nothing" {
