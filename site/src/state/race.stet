@@ -20,6 +20,9 @@ pub var leaf = Leaf.top
 // The plant for whose sake the years last stopped running.
 pub var stopped_for: PlantId? = none
 
+// Whether the last change was dropped, because another tab had changed the race first.
+pub var was_overtaken = false
+
 // This is none except while a finished race is being watched again.
 pub var replay_year: Year? = none
 
@@ -53,10 +56,18 @@ pub fn start(gap: GapNumber) {
 fn follow_other_tab() {
   pause()
   end_replay()
+  @was_overtaken = false
   @game.catch_up(@saved.value)
 }
 
-fn save() { @saved.set(@game.record()) }
+// A tab that was asleep may have missed another's saves, and then its own change gives way to them.
+fn save() {
+  (last_seen, record) = (copy @saved.value, @game.record())
+  @saved.change(newest => if newest == last_seen { newest = copy record })
+  is_behind = @saved.value != record
+  if is_behind { follow_other_tab() }
+  @was_overtaken = is_behind
+}
 
 pub fn tend(work: Work) {
   pause()
@@ -93,7 +104,7 @@ pub action run_years() {
   loop {
     (known, was_alive) = (copy @troubles, @plant.is_alive())
     pass_year()
-    if @game.now.is_over() { return }
+    if @game.now.is_over() or @was_overtaken { return }
     if @plant.is_alive() != was_alive or @troubles.any(it => not known.has(it)) {
       @stopped_for = @chosen
       return
@@ -107,6 +118,7 @@ pub action run_years() {
 pub action play_replay() {
   skip if running
 
+  @was_overtaken = false
   var year = @replay_year else last_year
   if year == last_year {
     year = 0

@@ -54,8 +54,12 @@ test "a tab that slept through another's years doesn't erase them" {
   tab = open_saved(untended(2, 1))
   tab.store(:local, "race", json.encode(untended(2, 9)), is_heard: false)
   tab.click("Next year")
+  notice = "That wasn’t done, because the race had moved on in another tab."
+  expect text_of(tab, ".year b") == "9" and tab.is_visible(notice)
+  tab.click("Next year")
+  expect not tab.is_visible(notice)
   tab.reload()
-  expect text_of(tab, ".year b") == "9"
+  expect text_of(tab, ".year b") == "10"
 }
 
 test "no control saves over a race that its tab hasn't seen, and the tab shows that race" {

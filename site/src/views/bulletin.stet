@@ -14,6 +14,9 @@ pub view Bulletin() {
     if race.is_storm_due {
       <p class="urgent"><Icon name={icons.wind}/>"A storm is due this year."</p>
     }
+    if race.was_overtaken {
+      <p class="urgent">"That wasn’t done, because the race had moved on in another tab."</p>
+    }
     if race.stopped_for is some(id) {
       <p class="urgent">"The years have stopped for {words.name(id)}."</p>
     }
