@@ -212,6 +212,9 @@ pub fn Stand.closer(self) -> PlantId? {
 
 // The light that a plant's top leaf would have at another spot, if it stood up straight.
 pub fn Stand.light_at(self, id: PlantId, spot: Spot) -> Light {
+  spec move = Chore { plant: id, work: :transplant(spot) }
+  claim if allows(self, move) { result == @tended(move).light_of(id) }
+
   top = spot.point().at_height(meters(@plants[id].height))
   Sky.under(Canopy.over(top, @crowns(except: id)), @plants[id].vines).light()
 }
