@@ -120,6 +120,11 @@ pub fn Stand.tended(self, chore: Chore) -> Stand fails Refusal {
   }
 
   if @refusal(chore) is some(refusal) { fail refusal }
+  @with_chore(chore)
+}
+
+// This doesn't ask whether the chore is allowed, so it stays private.
+fn Stand.with_chore(self, chore: Chore) -> Stand {
   var plants = copy @plants
   plants[chore.plant] = chore.work.done_to(@plants[chore.plant])
   Stand { ..copy self, plants, chore_done: chore }
@@ -210,11 +215,10 @@ pub fn Stand.closer(self) -> PlantId? {
   best
 }
 
-// The light that a plant's top leaf would have at another spot, if it stood up straight.
+// The light that a plant would have at another spot, even one that it may not be moved to.
 pub fn Stand.light_at(self, id: PlantId, spot: Spot) -> Light {
   spec move = Chore { plant: id, work: :transplant(spot) }
   claim if allows(self, move) { result == @tended(move).light_of(id) }
 
-  top = spot.point().at_height(meters(@plants[id].height))
-  Sky.under(Canopy.over(top, @crowns(except: id)), @plants[id].vines).light()
+  @with_chore(Chore { plant: id, work: :transplant(spot) }).light_of(id)
 }

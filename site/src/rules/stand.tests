@@ -46,12 +46,12 @@ test "a leaf that's nearer a rival sees more of it" {
   expect stand.sky_over(0, :east).light() < stand.sky_over(0, :west).light() - 30
 }
 
-test "the light map gives what a sapling's top leaf would get, vines and all" {
-  sapling = Plant { ..tree(:mahogany, 300, 200), vines: 30 }
+test "the light map gives what a sapling would get, with its vines and its lean" {
+  sapling = Plant { ..tree(:mahogany, 300, 200), vines: 30, lean: each(0, 20) }
   stand = stand_of([sapling, tree(:sapodilla, 700, 400, 300)])
   spot = each(Spot { east: 200, north: 0 }, Spot { east: -100, north: 500 })
   moved = stand.tended(Chore { plant: 0, work: :transplant(spot) })
-  expect stand.light_at(0, spot) == moved.sky_over(0, :top).light()
+  expect stand.light_at(0, spot) == moved.light_of(0)
 }
 
 test "the neighbors creep inward at their own pace, and the floor gets darker" {
