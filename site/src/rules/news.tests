@@ -1,4 +1,6 @@
-import ./plant { Death }
+import ../helpers { untended }
+import ./game { Game }
+import ./plant { Death, Season }
 
 test "each change makes news once, and the gravest one comes first" {
   plant = Plant { ..Stand(1).plants[0], height: 2399 }
@@ -8,4 +10,17 @@ test "each change makes news once, and the gravest one comes first" {
   expect change_in(plant, tall) == :reached_roof and change_in(tall, tall) is none
   expect change_in(plant, Plant { ..plant, vines: 20 }) == :climbed_by_vine
   expect change_in(plant, Plant { ..plant, vines: 20, height: 500 }) == :snapped
+}
+
+test "a vine makes news even in the year that its plant snaps or reaches the roof" {
+  (gap, year, id, event) = each((9, 7, 6, Event.snapped), (16, 37, 7, Event.reached_roof))
+  journal = Game.restore(untended(gap, year)).journal()
+  expect journal.filter(news => news.year == year and news.plant == id).map(news => news.event)
+    == [event, :climbed_by_vine]
+}
+
+test "a snap makes news even if the stem ends the year taller" {
+  before = Plant { ..Stand(1).plants[0], species: :trumpet, height: 100, lean: 12 }
+  after = before.after(Season { year: 0, light: 300, is_stormy: true })
+  expect after.height > before.height and change_in(before, after) == :snapped
 }
