@@ -8,6 +8,11 @@ pub type Event = tended(Work) | climbed_by_vine | snapped | died(Cause) | reache
 // `year` is the first in which it could be seen.
 pub data News { year: Int, plant: PlantId, event: Event }
 
+spec fn is_true(news: News, earlier: Stand, later: Stand) -> Bool {
+  (before, after) = (earlier.plants[news.plant], later.plants[news.plant])
+  news.year == later.year and befell(news.event, before, after, earlier.weather().is_stormy)
+}
+
 spec fn befell(event: Event, before: Plant, after: Plant, was_stormy: Bool) -> Bool {
   before.is_alive() and match event {
     :tended(_) => false
@@ -20,27 +25,31 @@ spec fn befell(event: Event, before: Plant, after: Plant, was_stormy: Bool) -> B
 
 pub fn between(earlier: Stand, later: Stand) -> List<News> {
   // All that befell a plant is news, and nothing else is.
-  claim every news: News {
-    (before, after) = (earlier.plants[news.plant], later.plants[news.plant])
-    result.has(news)
-      == (news.year == later.year
-        and befell(news.event, before, after, earlier.weather().is_stormy))
-  }
+  claim every news: News { result.has(news) == is_true(news, earlier, later) }
 
   var found = List<News>()
   for id, before in earlier.plants {
-    event = change_in(before, later.plants[id]) else continue
-    found.push(News { year: later.year, plant: id, event })
+    invariant every news: News {
+      found.has(news) == (news.plant < id and is_true(news, earlier, later))
+    }
+
+    events = changes_in(before, later.plants[id], earlier.weather().is_stormy)
+    found.append(events.map(event => News { year: later.year, plant: id, event }))
   }
 
   found
 }
 
-fn change_in(before: Plant, after: Plant) -> Event? {
-  if not before.is_alive() { return none }
-  if after.death is some(death) { return :died(death.cause) }
-  if after.height < before.height { return :snapped }
-  if is_in_roof(after) and not is_in_roof(before) { return :reached_roof }
-  if before.vines == 0 and after.vines > 0 { return :climbed_by_vine }
-  none
+fn changes_in(before: Plant, after: Plant, was_stormy: Bool) -> List<Event> {
+  claim every event: Event {
+    result.has(event) == befell(event, before, after, was_stormy)
+  }
+
+  if not before.is_alive() { return [] }
+  if after.death is some(death) { return [:died(death.cause)] }
+  var events = List<Event>()
+  if was_stormy and before.could_snap() { events.push(:snapped) }
+  if is_in_roof(after) and not is_in_roof(before) { events.push(:reached_roof) }
+  if before.vines == 0 and after.vines > 0 { events.push(:climbed_by_vine) }
+  events
 }

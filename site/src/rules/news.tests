@@ -6,10 +6,12 @@ test "each change makes news once, and the gravest one comes first" {
   plant = Plant { ..Stand(1).plants[0], height: 2399 }
   dead = Plant { ..plant, death: Death { year: 0, cause: :old_age } }
   tall = Plant { ..plant, height: 2400 }
-  expect change_in(plant, dead) == :died(:old_age) and change_in(dead, dead) is none
-  expect change_in(plant, tall) == :reached_roof and change_in(tall, tall) is none
-  expect change_in(plant, Plant { ..plant, vines: 20 }) == :climbed_by_vine
-  expect change_in(plant, Plant { ..plant, vines: 20, height: 500 }) == :snapped
+  expect changes_in(plant, dead, false) == [:died(:old_age)] and changes_in(dead, dead, false) == []
+  expect changes_in(plant, tall, false) == [:reached_roof] and changes_in(tall, tall, false) == []
+  expect changes_in(plant, Plant { ..plant, vines: 20 }, false) == [:climbed_by_vine]
+  frail = Plant { ..plant, height: 900, lean: 12 }
+  expect changes_in(frail, Plant { ..plant, vines: 20, height: 500 }, true)
+    == [:snapped, :climbed_by_vine]
 }
 
 test "a vine makes news even in the year that its plant snaps or reaches the roof" {
@@ -22,5 +24,5 @@ test "a vine makes news even in the year that its plant snaps or reaches the roo
 test "a snap makes news even if the stem ends the year taller" {
   before = Plant { ..Stand(1).plants[0], species: :trumpet, height: 100, lean: 12 }
   after = before.after(Season { year: 0, light: 300, is_stormy: true })
-  expect after.height > before.height and change_in(before, after) == :snapped
+  expect after.height > before.height and changes_in(before, after, true) == [:snapped]
 }
