@@ -73,3 +73,16 @@ test "the roster warns of hunger and of old age in plants that aren't chosen" {
   expect tab.is_visible(news) and text_of(tab, ".roster [aria-label={name}] small") == "dead"
   expect tab.count(css(".roster [aria-label={name}] .marks *")) == 0
 }
+
+test "a dying plant is told only the fate that it will meet" {
+  set_time_limit(120s)
+  (gap, year, name, warning, news) = each(
+    (7, 37, "Bo", "Will starve this year", "Bo starved in the shade."),
+    (21, 32, "Luz", "Will die of old age this year", "Luz died of old age."),
+  )
+  tab = open_saved(untended(gap, year))
+  tab.click(name)
+  expect tab.texts(css(".condition li")).filter(it => it.starts_with("Will")) == [warning]
+  tab.click("Next year")
+  expect tab.texts(css(".bulletin p")).filter(it => it.contains(name)) == [news]
+}
