@@ -1,5 +1,5 @@
 // What a forester should be warned of.
-import ./plant { Plant, is_frail, is_hungry, is_worn_out }
+import ./plant { Plant, Season, is_frail, is_hungry, is_worn_out }
 import ./sky { Light }
 
 pub type Trouble = worn_out | starving | about_to_snap | leaning | vines
@@ -30,4 +30,23 @@ pub fn troubles(plant: Plant, light: Light, is_stormy: Bool) -> List<Trouble> {
 
   if plant.vines > 0 { found.push(:vines) }
   found
+}
+
+// If nothing is done, the year brings just what each warning foretold.
+pub proof fn warnings_come_true(plant: Plant, season: Season) {
+  spec warnings = troubles(plant, season.light, season.is_stormy)
+  spec after = plant.after(season)
+  claim if warnings.has(:worn_out) { after.death?.cause == :old_age }
+  claim if warnings.has(:starving) {
+    if plant.reserve == 0 {
+      after.death?.cause == :shade
+    } else {
+      after.reserve == plant.reserve - 1
+    }
+  }
+
+  spec unbroken = plant.height + plant.growth(season.light).height
+  claim if warnings.has(:about_to_snap) {
+    after.is_alive() and after.height == unbroken - unbroken / 2
+  }
 }
