@@ -5,11 +5,12 @@ import ./sky { Light }
 pub type Trouble = worn_out | starving | about_to_snap | leaning | vines
 
 spec fn is_real(trouble: Trouble, plant: Plant, light: Light, is_stormy: Bool) -> Bool {
+  dies_first = is_worn_out(plant) or (is_hungry(plant, light) and plant.reserve == 0)
   plant.is_alive() and match trouble {
     :worn_out => is_worn_out(plant)
-    :starving => is_hungry(plant, light)
-    :about_to_snap => is_frail(plant) and is_stormy
-    :leaning => is_frail(plant) and not is_stormy
+    :starving => is_hungry(plant, light) and not is_worn_out(plant)
+    :about_to_snap => is_frail(plant) and is_stormy and not dies_first
+    :leaning => is_frail(plant) and (dies_first or not is_stormy)
     :vines => plant.vines > 0
   }
 }
@@ -22,10 +23,16 @@ pub fn troubles(plant: Plant, light: Light, is_stormy: Bool) -> List<Trouble> {
 
   var found = List<Trouble>()
   if not plant.is_alive() { return found }
-  if plant.doom(light) == :old_age { found.push(:worn_out) }
-  if light < plant.species.need { found.push(:starving) }
+  doom = plant.doom(light)
+  if doom == :old_age {
+    found.push(:worn_out)
+  } else if light < plant.species.need {
+    found.push(:starving)
+  }
+
+  // A dying plant won't meet the storm, though it could if a chore saved it.
   if plant.could_snap() {
-    found.push(if is_stormy { :about_to_snap } else { :leaning })
+    found.push(if is_stormy and doom is none { :about_to_snap } else { :leaning })
   }
 
   if plant.vines > 0 { found.push(:vines) }
