@@ -4,7 +4,7 @@ import ../helpers { look_closely_at, open_page, open_saved, sky_color, text_of, 
 import ../rules/dome
 import ../rules/game { Game, opening_gap }
 import ../rules/sky { Sky }
-import ../rules/space { Vec }
+import ../rules/space { Vec, heading }
 import ../rules/stand { Stand }
 import ../rules/sun
 
@@ -94,6 +94,28 @@ test "a mahogany's shade and a sapodilla's show as little blue as they pass ligh
   expect (blue_percent(tab, stand.sky_over(faye, :top), 25) - 25).abs() <= 4
   look_closely_at(tab, cleo)
   expect (blue_percent(tab, stand.sky_over(cleo, :top), 12) - 12).abs() <= 4
+}
+
+// How much of the whole dome is painted blue, in thousandths, from points on an even spiral.
+fn blue_share(tab: BrowserTab, samples: Int = 1500) -> Int {
+  middle = tab.bounding_box(css("#sky")).width / 2.0
+  var blue = 0
+  for sample in 0..samples {
+    reach = (middle - 16.0) * (F64(sample) / F64(samples)).sqrt()
+    offset = heading(F64(sample) * 2.39996).times(reach)
+    pixel = tab.color_at(css("#sky"), middle + offset.east, middle + offset.north)
+    if pixel.b > 160 and pixel.g > pixel.r { blue += 1 }
+  }
+
+  1000 * blue / samples
+}
+
+test "a sapodilla that grows under a closed roof can see the light that it grows on" {
+  set_time_limit(240s)
+  tab = open_saved(untended(8, 77))
+  look_closely_at(tab, cleo)
+  expect tab.texts(css(".prospects b"))[1] != "0 cm"
+  expect blue_share(tab) > 0
 }
 
 test "the five leaves show their own skies' light, and the plant has their average" {
