@@ -118,6 +118,17 @@ test "a sapodilla that grows under a closed roof can see the light that it grows
   expect blue_share(tab) > 0
 }
 
+test "under any mix of forest, crowns and vines, a sky is about as blue as it's open" {
+  set_time_limit(300s)
+  (year, id) = each((0, hana), (14, faye), (40, hana), (80, faye))
+  tab = open_saved(untended(opening_gap, year))
+  look_closely_at(tab, id)
+  open = Game.restore(untended(opening_gap, year)).now.sky_over(id, :top).open_share()
+
+  // Leaves spill over an opening's edge, and the samples can be out by half a percent of the dome.
+  expect (blue_share(tab) - open).abs() <= open / 10 + 5
+}
+
 test "the five leaves show their own skies' light, and the plant has their average" {
   set_time_limit(120s)
   tab = open_page()
