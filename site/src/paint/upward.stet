@@ -14,10 +14,13 @@ import ./color { Color }
 // The room round the dome for the points of the compass.
 const margin = 16.0
 
+const chinks_per_patch = 0.15
+
 // `species` has each plant's.
 pub data Upward { sky: Sky, species: List<Species> }
 
 fn dome_radius(frame: Frame) -> F64 { max(1.0, frame.width / 2.0 - margin) }
+fn patch_width(frame: Frame) -> F64 { 2.0 * dome_radius(frame) / F64(dome.patches_across) }
 
 pub fn place(frame: Frame, direction: Vec) -> Point {
   radius = dome_radius(frame)
@@ -44,6 +47,7 @@ pub fn paint(pen: Pen, frame: Frame, upward: Upward) {
     if patch.cover is not :open { paint_leaf(pen, frame, index, patch, upward.species) }
   }
 
+  paint_chinks(pen, frame, upward.sky)
   pen.restore()
   brush.hoop(pen, zenith, dome_radius(frame), "#2c4a40", 4.0)
   paint_names(pen, frame, upward)
@@ -53,9 +57,9 @@ pub fn paint(pen: Pen, frame: Frame, upward: Upward) {
   }
 }
 
-// Under old trees the leaves overlap, and no blue shows between them.
+// Under old trees the leaves overlap, and only the chinks show any blue.
 fn paint_gloom(pen: Pen, frame: Frame, sky: Sky) {
-  side = 2.0 * dome_radius(frame) / F64(dome.patches_across)
+  side = patch_width(frame)
   gloom = color.shadow.css()
   for index, direction in dome.directions {
     if sky.patches[index].openness > forest_openness { continue }
@@ -68,20 +72,38 @@ fn paint_gloom(pen: Pen, frame: Frame, sky: Sky) {
   }
 }
 
+// What one patch of gloom lets through is too small to see, so each chink gathers several patches'.
+fn paint_chinks(pen: Pen, frame: Frame, sky: Sky) {
+  side = patch_width(frame)
+  pen.fill_style = "#a5d2f8"
+  var gathered = 0.0
+  for index, patch in sky.patches {
+    if not 0 < patch.openness <= forest_openness { continue }
+    gathered += F64(patch.openness) / 100.0
+    if noise(index, 3) > chinks_per_patch { continue }
+    between_leaves = place(frame, dome.directions[index]).moved(tau * noise(index, 4), 0.6 * side)
+    fill_oval(pen, between_leaves, side * side * gathered, pi * noise(index, 6))
+    gathered = 0.0
+  }
+}
+
 // A leaf hides as much of its square as the patch stops of the light.
 fn paint_leaf(pen: Pen, frame: Frame, index: Int, patch: Patch, species: [Species]) {
-  side = 2.0 * dome_radius(frame) / F64(dome.patches_across)
+  side = patch_width(frame)
   is_in_gloom = patch.openness <= forest_openness
   stopped = F64(100 - patch.openness) / 100.0
   area = side * side * if is_in_gloom { stopped } else { with_overlap(stopped) }
-  half_width = (area / pi / 1.8).sqrt()
   direction = dome.directions[index]
   dimness = if is_in_gloom { 0.7 - 0.5 * direction.up } else { 0.25 }
-  middle = place(frame, direction)
   pen.fill_style =
     tint(patch.cover, species).mixed(color.shadow, dimness + 0.25 * noise(index)).css()
+  fill_oval(pen, place(frame, direction), area, pi * noise(index, 1))
+}
+
+fn fill_oval(pen: Pen, middle: Point, area: F64, turn: F64) {
+  half_width = (area / pi / 1.8).sqrt()
   pen.begin_path()
-  pen.ellipse(middle.x, middle.y, half_width * 1.8, half_width, pi * noise(index, 1), 0, tau)
+  pen.ellipse(middle.x, middle.y, half_width * 1.8, half_width, turn, 0, tau)
   pen.fill()
 }
 

@@ -71,7 +71,7 @@ fn blue_percent(tab: BrowserTab, sky: Sky, openness: Int, samples: Int = 600) ->
   100 * blue / samples
 }
 
-test "a trumpet tree's thin shade shows as much blue as it passes light, and the forest's shows none" {
+test "a trumpet tree's thin shade and the forest's deep one show as much blue as they pass light" {
   set_time_limit(240s)
   tab = open_saved(untended(opening_gap, 14))
   stand = Game.restore(untended(opening_gap, 14)).now
@@ -79,7 +79,7 @@ test "a trumpet tree's thin shade shows as much blue as it passes light, and the
   expect (blue_percent(tab, stand.sky_over(dov, :top), 55) - 55).abs() <= 4
   look_closely_at(tab, cleo)
   expect blue_percent(tab, stand.sky_over(cleo, :top), 100, samples: 100) == 100
-  expect blue_percent(tab, stand.sky_over(cleo, :top), 2, samples: 100) == 0
+  expect (blue_percent(tab, stand.sky_over(cleo, :top), 2, samples: 1500) - 2).abs() <= 1
 
   // The picture follows the leaf, as well as the plant.
   tab.click(css(".leaves small", text: "East"))
