@@ -39,6 +39,17 @@ pub fn Crown.is_hit(self, eye: Vec, direction: Vec) -> Bool {
 pub type Canopy { eye: Vec, crowns: List<Crown> }
 
 pub fn Canopy.over(eye: Vec, crowns: [Crown]) -> Canopy {
+  // It keeps every crown that reaches above the eye, and adds none.
+  claim every crown in crowns {
+    if crown.center.up + crown.half_depth > eye.up {
+      any it in result.crowns { identical(it, crown) }
+    }
+  }
+
+  claim every crown in result.crowns {
+    any it in crowns { identical(it, crown) }
+  }
+
   higher = crowns.filter(crown => crown.center.up + crown.half_depth > eye.up)
   Canopy { eye, crowns: higher.sorted_by(crown => crown.center.up.ordered_bits()) }
 }

@@ -9,6 +9,8 @@ import ./sky { Light, Sky }
 import ./space { meters }
 import ./trouble { troubles }
 import ./weather { Weather }
+import ./vines
+import ./dome
 
 pub const last_year = 80
 
@@ -76,6 +78,16 @@ fn crown(owner: Cover, shape: Shape, openness: Percent) -> Crown {
 
 // What you see when you look up from a leaf. A plant holds its leaves out of each other's way.
 pub fn Stand.sky_over(self, id: PlantId, leaf: Leaf) -> Sky {
+  // It's seen from that leaf, through the plant's own vines, and under every crown but its own.
+  spec canopy = Canopy.over(shape_of(@plants[id]).leaf_point(leaf), @crowns(except: id))
+  claim every index, patch in result.patches {
+    if @plants[id].vines >= vines.covering_loads[index] {
+      patch.cover is :vine
+    } else {
+      patch == canopy.look(dome.directions[index])
+    }
+  }
+
   plant = @plants[id]
   Sky.under(Canopy.over(shape_of(plant).leaf_point(leaf), @crowns(except: id)), plant.vines)
 }
