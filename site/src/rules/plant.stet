@@ -96,6 +96,18 @@ pub fn Plant.budget(self, light: Light) -> Int {
   min(if @shock_years > 0 { earned / 2 } else { earned }, max(0, room / 10))
 }
 
+// A move costs less than half only if the plant is growing as fast as its size allows.
+pub proof fn settling_costs_up_to_half(plant: Plant, light: Light) {
+  require plant.shock_years > 0
+
+  spec settled = Plant { ..plant, shock_years: 0 }.budget(light)
+  spec full_size = habit(plant.species).height + habit(plant.species).breadth
+  claim settled / 2 <= plant.budget(light) <= settled
+  claim if settled < (full_size - plant.height - plant.breadth) / 10 {
+    plant.budget(light) == settled / 2
+  }
+}
+
 pub fn Plant.growth(self, light: Light) -> Growth {
   claim result.height + result.breadth == @budget(light)
   claim result.height >= 0 and result.breadth >= 0
