@@ -100,6 +100,16 @@ test "a race goes on while it can't be saved, and is saved once it can be" {
   expect text_of(tab, ".year b") == "4"
 }
 
+test "an open tab keeps its race if the browser quietly drops the save" {
+  set_time_limit(120s)
+  tab = open_saved(untended(5, 2))
+  remains: Str? = each(none, "[]")
+  tab.store(:local, "race", remains, is_heard: false)
+  tab.click("Next year")
+  tab.reload()
+  expect text_of(tab, ".year b") == "3"
+}
+
 test "a save that can't be read gives a fresh race" {
   set_time_limit(120s)
   tab = open_page()
