@@ -10,8 +10,10 @@ const running_year = 450ms
 const replayed_year = 280ms
 const time_to_lie_down = 1800ms
 
-live saved =
-  storage.slot("race", Record { gap: opening_gap }, on.outside_change: follow_other_tab())
+// This also stands in for a save that's missing or can't be read.
+const unplayed = Record { gap: opening_gap }
+
+live saved = storage.slot("race", unplayed, on.outside_change: follow_other_tab())
 
 pub var game = Game.restore(@saved.value)
 pub var chosen: PlantId = 2
@@ -63,7 +65,7 @@ fn follow_other_tab() {
 // A tab that was asleep may have missed another's saves, and then its own change gives way to them.
 fn save() {
   (last_seen, record) = (copy @saved.value, @game.record())
-  @saved.change(newest => if newest == last_seen { newest = copy record })
+  @saved.change(newest => if newest == last_seen or newest == unplayed { newest = copy record })
   is_behind = @saved.value != record
   if is_behind { follow_other_tab() }
   @was_overtaken = is_behind
