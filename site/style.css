@@ -209,6 +209,7 @@ canvas { display: block; width: 100% }
 
 .scenery { position: relative; min-height: 0 }
 #scene { position: absolute; inset: 0; height: 100%; cursor: grab; touch-action: pan-y }
+#scene:focus-visible { outline-offset: -3px }
 
 /* The year and its news */
 
