@@ -45,3 +45,15 @@ test "a drag walks round the gap, and doesn't choose the leaf that it ends on" {
   click_at(tab, leaf_position(tab, kit, :top, bearing: 0.9))
   expect text_of(tab, ".who h2") == "Kit the sapodilla"
 }
+
+test "the arrow keys walk round the gap too" {
+  set_time_limit(120s)
+  tab = open_page()
+  (key, bearing) = each(("left", 0.45), ("right", -0.45))
+  tab.press_in("Kit", "enter")
+  at = leaf_position(tab, kit, :top, bearing)
+  expect tab.color_at(css("#scene"), at.x, at.y).b < 255
+  for _ in 0..3 { tab.press_in(css("#scene"), key) }
+  wait(500ms)
+  expect tab.color_at(css("#scene"), at.x, at.y).b == 255
+}
