@@ -1,6 +1,7 @@
 // The whole gap in one year: twelve plants, their neighbors, and the skies that they make.
 import ./canopy { Canopy, Cover, Crown, Percent, forest_openness, roof_height }
 import ./chore { Chore, PlantId, Refusal, is_possible }
+import ./dome
 import ./founding { seedling_count }
 import ./neighbor { Neighbor, are_touching, only_creeps_inward }
 import ./plant { Plant, Season, Spot, follows }
@@ -8,9 +9,8 @@ import ./shape { Leaf, Shape, shape_of }
 import ./sky { Light, Sky }
 import ./space { meters }
 import ./trouble { troubles }
-import ./weather { Weather }
 import ./vines
-import ./dome
+import ./weather { Weather }
 
 pub const last_year = 80
 

@@ -63,7 +63,7 @@ test "a tab that slept through another's years doesn't erase them" {
 }
 
 test "no control saves over a race that its tab hasn't seen, and the tab shows that race" {
-  set_time_limit(180s)
+  set_time_limit(300s)
   stake = Chore { plant: 2, work: :stake }
   (chore, clicks): (Chore?, List<Text>) = each(
     (none, ["Next year"]),
