@@ -86,3 +86,15 @@ test "a dying plant is told only the fate that it will meet" {
   tab.click("Next year")
   expect tab.texts(css(".bulletin p")).filter(it => it.contains(name)) == [news]
 }
+
+test "a plant that will snap is told the size that it will be left, unless it's staked" {
+  set_time_limit(120s)
+  tab = open_saved(untended(2, 12))
+  storm = "This year’s storm will leave it 3.59 m tall and 2.08 m wide."
+  expect text_of(tab, ".prospects").ends_with("it needs 3.5%. {storm}")
+  tab.click("Stake")
+  expect text_of(tab, ".prospects")
+    .ends_with("it needs 3.5%. This year that buys 56 cm of height and 18 cm of breadth.")
+  tab.click("Take it back")
+  expect text_of(tab, ".prospects").ends_with("it needs 3.5%. {storm}")
+}
