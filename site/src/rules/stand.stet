@@ -4,6 +4,7 @@ import ./chore { Chore, PlantId, Refusal, is_possible }
 import ./dome
 import ./founding { seedling_count }
 import ./neighbor { Neighbor, are_touching, only_creeps_inward }
+import ./outlook { Outlook, comes_true, foretell }
 import ./plant { Plant, Season, Spot, follows }
 import ./shape { Leaf, Shape, shape_of }
 import ./sky { Light, Sky }
@@ -194,6 +195,15 @@ pub fn Stand.next_year(self) -> Stand {
   rivals = plants.filter(plant => plant.is_alive()).map(shape_of)
   neighbors = @neighbors.map(neighbor => neighbor.after_year(rivals))
   Stand { seed: @seed, year: @year + 1, plants, neighbors }
+}
+
+// What this year will bring a plant, if nothing more is done.
+pub fn Stand.outlook_of(self, id: PlantId) -> Outlook? {
+  claim (result is none) == (@year == 80 or @plants[id].death is not none)
+  claim if result is some(foretold) { comes_true(foretold, @plants[id], @next_year().plants[id]) }
+
+  if @is_over() or not @plants[id].is_alive() { return none }
+  foretell(@plants[id], @season_of(id))
 }
 
 pub fn is_in_roof(plant: Plant) -> Bool {

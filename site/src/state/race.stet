@@ -35,6 +35,7 @@ pub live lights = List.filled_by(@stand.plants.size, id => @stand.light_of(id))
 pub live light = @lights[@chosen]
 pub live is_storm_due = @stand.weather().is_stormy and not @stand.is_over()
 pub live troubles = troubles_of(@chosen)
+pub live outlook = @stand.outlook_of(@chosen)
 pub live journal = @game.journal()
 
 // Nothing more can befall a plant once the race is over.

@@ -41,14 +41,12 @@ view Leaves() {
 }
 
 view Prospects() {
-  live growth = race.plant.growth(race.light)
-
   <p class="prospects">
     "Its five leaves average " <b>{words.percent(race.light)}</b>
     " of full daylight, and it needs {words.percent(race.plant.species.need)}. "
-    if not race.stand.is_over() and race.plant.doom(race.light) is none {
-      "This year that buys " <b>"{@growth.height} cm"</b> " of height and "
-      <b>"{@growth.breadth} cm"</b> " of breadth."
+    if race.outlook is some(:grows(growth)) {
+      "This year that buys " <b>"{growth.height} cm"</b> " of height and "
+      <b>"{growth.breadth} cm"</b> " of breadth."
     }
   </p>
 }
