@@ -40,6 +40,10 @@ pub fn percent(thousandths: Int) -> Text { "{thousandths / 10}.{thousandths % 10
 
 pub fn length(centimeters: Int) -> Text { "{centimeters / 100}.{centimeters % 100 / 10} m" }
 
+pub fn exact_length(centimeters: Int) -> Text {
+  "{centimeters / 100}.{(centimeters % 100).zero_pad(2)} m"
+}
+
 const months: List<Text> = [
   "January", "February", "March", "April", "May", "June", "July", "August", "September", "October",
   "November", "December",

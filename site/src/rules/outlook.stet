@@ -24,6 +24,8 @@ pub fn foretell(plant: Plant, season: Season) -> Outlook {
   spec warnings = troubles(plant, season.light, season.is_stormy)
   claim (result is :snaps(_, _)) == warnings.has(:about_to_snap)
 
-  if plant.doom(season.light) is some(cause) { return :dies(cause) }
+  after = plant.after(season)
+  if after.death is some(death) { return :dies(death.cause) }
+  if season.is_stormy and plant.could_snap() { return :snaps(after.height, after.breadth) }
   :grows(plant.growth(season.light))
 }

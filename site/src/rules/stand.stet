@@ -200,7 +200,9 @@ pub fn Stand.next_year(self) -> Stand {
 // What this year will bring a plant, if nothing more is done.
 pub fn Stand.outlook_of(self, id: PlantId) -> Outlook? {
   claim (result is none) == (@year == 80 or @plants[id].death is not none)
-  claim if result is some(foretold) { comes_true(foretold, @plants[id], @next_year().plants[id]) }
+  claim if result is some(foretold) {
+    if @next_year() returns next { comes_true(foretold, @plants[id], next.plants[id]) }
+  }
 
   if @is_over() or not @plants[id].is_alive() { return none }
   foretell(@plants[id], @season_of(id))

@@ -47,6 +47,9 @@ view Prospects() {
     if race.outlook is some(:grows(growth)) {
       "This year that buys " <b>"{growth.height} cm"</b> " of height and "
       <b>"{growth.breadth} cm"</b> " of breadth."
+    } else if race.outlook is some(:snaps(height, breadth)) {
+      "This year’s storm will leave it " <b>{words.exact_length(height)}</b> " tall and "
+      <b>{words.exact_length(breadth)}</b> " wide."
     }
   </p>
 }
