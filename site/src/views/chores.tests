@@ -1,5 +1,5 @@
 import test_tabs { BrowserTab, css, wait }
-import ../helpers { open_page, text_of }
+import ../helpers { open_page, open_saved, text_of, untended }
 import ../rules/game { opening_gap }
 import ../rules/stand { Stand }
 
@@ -94,4 +94,12 @@ test "the spade stops the running years, and putting it down costs nothing" {
   expect text_of(tab, ".year b") == "1" and not tab.is_disabled("Stake")
   tab.click("Transplant")
   expect text_of(tab, ".verdict") == "Click a spot, or use the arrow keys"
+}
+
+test "a sapling that's just too tall to move is shown to be" {
+  set_time_limit(120s)
+  tab = open_saved(untended(2, 14))
+  expect tab.is_disabled("Transplant") and tab.is_visible("Over 4 m tall")
+  expect text_of(tab, ".roster [aria-label=Cleo] small") == "4.0 m"
+  expect text_of(tab, ".size span:first-child") == "4.03 m tall"
 }
