@@ -165,3 +165,30 @@ test "each leaf of a half-shaded crown has its own sky" {
 
   expect labels.size == 5
 }
+
+// The centimeters in "59 cm" or "4.03 m tall". Meters have to have two decimals.
+fn centimeters_in(text: Str) -> Int? {
+  (whole, decimals) = text.cut(' ').0.cut('.')
+  if decimals is not some(digits) { return whole.to_int() }
+  if digits.size == 2 { "{whole}{digits}".to_int() } else { none }
+}
+
+test "each plant's size, and what's foretold of it, can be read to the centimeter" {
+  set_time_limit(300s)
+  record = each(untended(2, 5), untended(2, 12), untended(9, 6))
+  tab = open_saved(record)
+  stand = Game.restore(record).now
+  next = stand.next_year()
+  for id, plant in stand.plants {
+    tab.click(words.name(id))
+    expect tab.texts(css(".size span")).filter_map(it => centimeters_in(it))
+      == [plant.height, plant.breadth]
+    foretold = tab.texts(css(".prospects b"))[1..].filter_map(it => centimeters_in(it))
+    after = next.plants[id]
+    if tab.is_visible("Will snap in this year’s storm") {
+      expect foretold == [after.height, after.breadth]
+    } else {
+      expect foretold == [after.height - plant.height, after.breadth - plant.breadth]
+    }
+  }
+}
