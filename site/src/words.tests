@@ -7,6 +7,7 @@ expect percent(7) == "0.7%" and percent(1000) == "100.0%"
 
 // A tree that's short of the roof is never rounded up to it.
 expect length(2399) == "23.9 m"
+expect [7, 400, 403, 2399].map(exact_length).join(", ") == "0.07 m, 4.00 m, 4.03 m, 23.99 m"
 
 expect what_if(2, 2) == "Left alone, it would have gone the same way."
 expect what_if(2, none) == "Left alone, it would have gone to the neighbors."

@@ -90,6 +90,7 @@ test "a dying plant is told only the fate that it will meet" {
 test "a plant that will snap is told the size that it will be left, unless it's staked" {
   set_time_limit(120s)
   tab = open_saved(untended(2, 12))
+  expect text_of(tab, ".size span") == "6.74 m tall | 2.96 m wide"
   storm = "This year’s storm will leave it 3.59 m tall and 2.08 m wide."
   expect text_of(tab, ".prospects").ends_with("it needs 3.5%. {storm}")
   tab.click("Stake")
@@ -97,4 +98,6 @@ test "a plant that will snap is told the size that it will be left, unless it's 
     .ends_with("it needs 3.5%. This year that buys 56 cm of height and 18 cm of breadth.")
   tab.click("Take it back")
   expect text_of(tab, ".prospects").ends_with("it needs 3.5%. {storm}")
+  tab.click("Next year")
+  expect text_of(tab, ".size span") == "3.59 m tall | 2.08 m wide"
 }

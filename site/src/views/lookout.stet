@@ -10,8 +10,8 @@ pub view Lookout() {
       "{words.name(race.chosen)} " <small>"the {words.species_name(race.plant.species)}"</small>
     </h2>
     <small class="size">
-      <span>"{words.length(race.plant.height)} tall"</span>
-      <span>"{words.length(race.plant.breadth)} wide"</span>
+      <span>"{words.exact_length(race.plant.height)} tall"</span>
+      <span>"{words.exact_length(race.plant.breadth)} wide"</span>
     </small>
     <p>{words.character(race.plant.species)}</p>
   </header>

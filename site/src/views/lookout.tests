@@ -133,7 +133,7 @@ test "the five leaves show their own skies' light, and the plant has their avera
   set_time_limit(120s)
   tab = open_page()
   expect text_of(tab, ".who h2") == "Cleo the mahogany"
-  expect text_of(tab, ".size span") == "1.0 m tall | 0.9 m wide"
+  expect text_of(tab, ".size span") == "1.05 m tall | 0.97 m wide"
   expect text_of(tab, ".leaves b") == "21.9% | 22.0% | 21.9% | 21.8% | 22.0%"
 
   // It has 184 to spare, so it earns 138 × 184 / 324 = 78 cm, and 76% of that is height.
