@@ -103,3 +103,20 @@ test "a sapling that's just too tall to move is shown to be" {
   expect text_of(tab, ".roster [aria-label=Cleo] small") == "4.0 m"
   expect text_of(tab, ".size span:first-child") == "4.03 m tall"
 }
+
+// In centimeters of height and breadth together.
+fn promised_growth(tab: BrowserTab) -> Int {
+  tab.texts(css(".prospects b")).filter_map(it => it.strip_suffix(" cm")?.to_int()).sum()
+}
+
+test "a sunlit trumpet tree loses less than half by a move, and isn't told otherwise" {
+  set_time_limit(120s)
+  tab = open_saved(untended(2, 2))
+  tab.click("Ada")
+  expect promised_growth(tab) == 204
+  tab.click("Transplant")
+  click_plan(tab, 0, 0)
+  tab.click("Plant it here")
+  expect promised_growth(tab) > 102
+  expect text_of(tab, ".condition li:last-child") == "Settling in, slowed by up to half"
+}
