@@ -1,6 +1,7 @@
 import test_tabs { BrowserTab, css, wait }
 import ../helpers { open_page, open_saved, text_of, untended }
-import ../rules/game { opening_gap }
+import ../rules/game { Game, opening_gap }
+import ../rules/plant { Plant, Spot }
 import ../rules/stand { Stand }
 
 with test_tabs
@@ -119,4 +120,25 @@ test "a sunlit trumpet tree loses less than half by a move, and isn't told other
   tab.click("Plant it here")
   expect promised_growth(tab) > 102
   expect text_of(tab, ".condition li:last-child") == "Settling in, slowed by up to half"
+}
+
+fn is_true_of_move(said: Str, kept: Int, settled: Int) -> Bool {
+  if said.contains("by up to half") { settled / 2 <= kept < settled } else { kept == settled / 2 }
+}
+
+test "all that the page says of a move's cost is true of each species" {
+  set_time_limit(240s)
+  stand = Game.restore(untended(2, 2)).now
+  id = each(0, 2, 5, 7)
+  moved = stand.tended(Chore { plant: id, work: :transplant(Spot { east: 0, north: 0 }) })
+  settled = Plant { ..moved.plants[id], shock_years: 0 }.budget(moved.light_of(id))
+  tab = open_saved(untended(2, 2))
+  tab.click(words.name(id))
+  tab.click("Transplant")
+  offer = text_of(tab, "dialog .muted")
+  click_plan(tab, 0, 0)
+  tab.click("Plant it here")
+  for said in [offer, text_of(tab, ".condition li:last-child")] {
+    expect is_true_of_move(said, promised_growth(tab), settled)
+  }
 }
