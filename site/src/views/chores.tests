@@ -70,7 +70,7 @@ test "a transplant needs free ground, and gives the light that it promised" {
   tab.click("Plant it here")
   expect tab.attribute(css("#sky"), "aria-label") == "Looking up, {preview}"
   expect verdict == "Light: {before} now, {shown_light(tab)} there" and shown_light(tab) > before
-  expect tab.is_visible("Settling in, at half speed")
+  expect tab.is_visible("Settling in, slowed by up to half")
 }
 
 test "the map is brighter to the north, where the southern sun lands" {
@@ -103,6 +103,19 @@ test "a sapling that's just too tall to move is shown to be" {
   expect tab.is_disabled("Transplant") and tab.is_visible("Over 4 m tall")
   expect text_of(tab, ".roster [aria-label=Cleo] small") == "4.0 m"
   expect text_of(tab, ".size span:first-child") == "4.03 m tall"
+}
+
+test "a sapling of exactly 4 m can be moved, and is told the cost" {
+  set_time_limit(120s)
+  tab = open_saved(untended(2, 5))
+  tab.click("Hana")
+  expect text_of(tab, ".size span:first-child") == "4.00 m tall"
+  tab.click("Transplant")
+  expect text_of(tab, "dialog .muted")
+    .ends_with(" A move cuts its growth by up to half for 2 years.")
+  click_plan(tab, 0, 0)
+  tab.click("Plant it here")
+  expect tab.is_visible("Settling in, slowed by up to half")
 }
 
 // In centimeters of height and breadth together.

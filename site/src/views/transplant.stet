@@ -25,7 +25,7 @@ pub view TransplantDialog(on.close) {
   <dialog.Dialog class="transplant" aria-labelledby="transplant-title" on.close={on.close()}>
     <h2 id="transplant-title">"Transplant {words.name(race.chosen)}"</h2>
     <p class="muted">
-      "Gold ground has the most light this year. A move halves its growth for {settling_years} years."
+      "Gold ground has the most light this year. A move cuts its growth by up to half for {settling_years} years."
     </p>
     <div class="pair">
       <figure>
