@@ -101,3 +101,27 @@ test "a plant that will snap is told the size that it will be left, unless it's 
   tab.click("Next year")
   expect text_of(tab, ".size span") == "3.59 m tall | 2.08 m wide"
 }
+
+test "running years stop for a starving plant's last chance, which can be taken or let go" {
+  set_time_limit(180s)
+  tab = open_saved(untended(2, 19))
+  tab.click("Hana")
+  tab.click("Let years run")
+  wait(3s)
+  expect text_of(tab, ".year b") == "22"
+  expect tab.is_visible("Will starve this year")
+    and tab.is_visible("The years have stopped for Hana.")
+  if each(false, true) {
+    tab.click("Clear vines")
+    expect text_of(tab, ".prospects b") == "8.8% | 20 cm | 6 cm"
+    tab.click("Next year")
+    expect text_of(tab, ".size span") == "2.57 m tall | 1.86 m wide"
+    expect text_of(tab, ".roster [aria-label=Hana] small") == "2.5 m"
+  } else {
+    tab.click("Let years run")
+    wait(2s)
+    expect tab.is_visible("Hana starved in the shade.")
+  }
+
+  expect text_of(tab, ".year b") == "23"
+}
