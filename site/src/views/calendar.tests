@@ -125,3 +125,19 @@ test "running years stop for a starving plant's last chance, which can be taken 
 
   expect text_of(tab, ".year b") == "23"
 }
+
+test "running years never starve the chosen plant, however late it was chosen" {
+  set_time_limit(400s)
+  (gap, last_chance, name) = each((2, 19, "Ada"), (2, 67, "Dov"), (8, 62, "Bo"))
+  years_to_spare = each(1, 0)
+
+  // The years start with a plant chosen that gives them no reason to stop.
+  tab = open_saved(untended(gap, last_chance - years_to_spare - 1))
+  tab.click(css(".roster .dead b", text: tab.texts(css(".roster .dead b"))[0]))
+  tab.click("Let years run")
+  tab.click(name)
+  expect text_of(tab, ".year b") == "{last_chance - years_to_spare}" and tab.is_visible("Pause")
+  wait(2s)
+  expect text_of(tab, ".year b") == "{last_chance}" and tab.is_visible("Will starve this year")
+  expect tab.is_visible("The years have stopped for {name}.")
+}
