@@ -36,6 +36,7 @@ pub live light = @lights[@chosen]
 pub live is_storm_due = @stand.weather().is_stormy and not @stand.is_over()
 pub live troubles = troubles_of(@chosen)
 pub live outlook = @stand.outlook_of(@chosen)
+live will_starve = @outlook is some(:dies(:shade))
 pub live journal = @game.journal()
 
 // Nothing more can befall a plant once the race is over.
@@ -99,7 +100,8 @@ fn pass_year() {
   if @game.now.is_over() and @game.now.closer() is some(winner) { look_from(winner) }
 }
 
-// Passes one year after another, until the chosen plant dies or has a new trouble.
+// Passes one year after another, until the chosen plant dies, has a new trouble or is about to
+// starve. The first year always passes, so that the player can go on from a stop.
 pub action run_years() {
   skip if running
 
@@ -108,13 +110,15 @@ pub action run_years() {
     (known, was_alive) = (copy @troubles, @plant.is_alive())
     pass_year()
     if @game.now.is_over() or @was_overtaken { return }
-    if @plant.is_alive() != was_alive or @troubles.any(it => not known.has(it)) {
-      @stopped_for = @chosen
-      return
-    }
-
+    if @plant.is_alive() != was_alive or @troubles.any(it => not known.has(it)) { break }
+    if @will_starve { break }
     await sleep(running_year)
+
+    // Another plant may have been chosen meanwhile.
+    if @will_starve { break }
   }
+
+  @stopped_for = @chosen
 }
 
 // Plays on from the year that's showing, or from the start if that's the last.
