@@ -1,7 +1,7 @@
 // How the page names and prints things.
 import ./rules/canopy { Patch }
 import ./rules/chore { PlantId, Refusal }
-import ./rules/news { News }
+import ./rules/news { Event }
 import ./rules/plant { Death, Plant }
 import ./rules/shape { Leaf }
 import ./rules/species { Species }
@@ -77,9 +77,17 @@ pub fn beam_fate(patch: Patch) -> Text {
   }
 }
 
-pub fn headline(news: News) -> Text {
-  who = name(news.plant)
-  match news.event {
+// As in "Ada, Bo and Cleo".
+fn name_list(ids: [PlantId]) -> Text {
+  require ids.size > 0
+
+  (others, last) = (ids[..ids.size - 1].map(name), name(ids[ids.size - 1]))
+  if others.is_empty() { last } else { "{others.join(", ")} and {last}" }
+}
+
+pub fn headline(event: Event, plants: [PlantId]) -> Text {
+  who = name_list(plants)
+  match event {
     :tended(:clear_vines) => "You cleared {who}’s vines."
     :tended(:stake) => "You staked {who}."
     :tended(:transplant(_)) => "You transplanted {who}."

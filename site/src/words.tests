@@ -14,3 +14,5 @@ expect what_if(2, none) == "Left alone, it would have gone to the neighbors."
 
 // A tie goes to the earlier plant, which README.md calls the name that's first in the alphabet.
 expect names == names.sorted()
+
+expect headline(:reached_roof, [0, 1, 11]) == "Ada, Bo and Luz reached the roof."

@@ -53,3 +53,13 @@ fn changes_in(before: Plant, after: Plant, was_stormy: Bool) -> List<Event> {
   if before.vines == 0 and after.vines > 0 { events.push(:climbed_by_vine) }
   events
 }
+
+// An event, and all the plants that met it.
+pub data Story { event: Event, plants: List<PlantId> }
+
+// Joins news of the same event. Each story stands where the first of its news stood.
+pub fn stories(entries: [News]) -> List<Story> {
+  entries
+    .group_by(news => news.event)
+    .map((event, group) => Story { event, plants: group.map(news => news.plant) })
+}

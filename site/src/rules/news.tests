@@ -26,3 +26,14 @@ test "a snap makes news even if the stem ends the year taller" {
   after = before.after(Season { year: 0, light: 300, is_stormy: true })
   expect after.height > before.height and changes_in(before, after, true) == [:snapped]
 }
+
+test "joining keeps all the news, with one story for each event, in order" (entries: List<News>) {
+  var expected = List<Story>()
+  for index, news in entries {
+    if entries[..index].any(earlier => earlier.event == news.event) { continue }
+    plants = entries.filter(it => it.event == news.event).map(it => it.plant)
+    expected.push(Story { event: news.event, plants })
+  }
+
+  expect stories(entries) == expected
+}

@@ -1,16 +1,18 @@
 // What there is to say about this year, over a corner of the scene.
 import icons { Icon }
+import ../rules/news { stories }
 import ../state/race
 import ../words
 import ./outcome { Outcome }
 
 pub view Bulletin() {
+  live latest = race.journal.filter(news => news.year == race.stand.year)
+  live headlines = stories(@latest).map(story => words.headline(story.event, story.plants))
+
   <div class="bulletin" role="status">
     if race.stand.year == 0 and race.journal.is_empty() { <Welcome/> }
     if race.stand.is_over() { <Outcome/> }
-    for news in race.journal.filter(news => news.year == race.stand.year) key words.headline(news) {
-      <p>{words.headline(news)}</p>
-    }
+    for headline in @headlines { <p>{headline}</p> }
     if race.is_storm_due {
       <p class="urgent"><Icon name={icons.wind}/>"A storm is due this year."</p>
     }

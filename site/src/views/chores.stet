@@ -1,7 +1,6 @@
 // This year's one chore.
 import icons { Icon }
 import ../rules/chore { Chore, Refusal, Work, stake_lifetime }
-import ../rules/news { News }
 import ../state/race
 import ../words
 import ./transplant { TransplantDialog }
@@ -10,13 +9,7 @@ pub view Chores() {
   <section class="chores" aria-label="This year’s chore" tabindex="-1">
     if race.stand.chore_done is some(done) {
       <p class="done">
-        <span>
-          {words.headline(News {
-            year: race.stand.year,
-            plant: done.plant,
-            event: :tended(done.work),
-          })}
-        </span>
+        <span>{words.headline(:tended(done.work), [done.plant])}</span>
         <button class="small" on.click={race.take_back_chore()}>
           <Icon name={icons.undo_2}/>"Take it back"
         </button>

@@ -48,8 +48,8 @@ view Journal() {
     <p>"The giant has only just fallen. Your chores and the forest’s news will go here."</p>
   }
   <ol class="journal" tabindex="0" aria-label="The journal, latest first">
-    for news in @entries key "{news.year} {words.headline(news)}" {
-      <li><small>"Year {news.year} "</small>{words.headline(news)}</li>
+    for news in @entries key "{news.year} {words.headline(news.event, [news.plant])}" {
+      <li><small>"Year {news.year} "</small>{words.headline(news.event, [news.plant])}</li>
     }
   </ol>
 }
