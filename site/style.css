@@ -278,6 +278,7 @@ canvas { display: block; width: 100% }
 .choices small { color: var(--muted-foreground); font-size: 0.7rem; font-weight: 400 }
 
 dialog h2 { font-size: 1.6rem }
+#gap-mistake { display: block; min-height: 1lh; margin-top: 0.3rem; color: var(--trouble) }
 dialog.transplant { width: min(48rem, 100vw - 1rem); max-width: none }
 .pair { display: grid; grid-template-columns: 1fr 1fr; gap: 1rem; margin-top: 1rem }
 .pair canvas { aspect-ratio: 1; border-radius: 0.9rem }

@@ -35,7 +35,15 @@ view GapChooser(on.close) {
       <p class="muted">
         "This race will be forgotten. The same number always brings the same seedlings and storms, so you can try again, or challenge a friend."
       </p>
-      <label>"Gap number" <input inputmode="numeric" value={edit @gap}/></label>
+      <div>
+        <label>
+          "Gap number"
+          <input inputmode="numeric" aria-describedby="gap-mistake" value={edit @gap}/>
+        </label>
+        <small id="gap-mistake" role="status">
+          if @gap is none { "Choose a number from 1 to 9999." }
+        </small>
+      </div>
       <footer>
         <button type="button" on.click={@gap = 1 + Random.below(9999)}>
           <Icon name={icons.dices}/>"Any gap"
