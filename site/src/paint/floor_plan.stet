@@ -7,6 +7,7 @@ import ../rules/stand { Stand }
 import ../words
 import ./brush { Frame, Pen, Point }
 import ./color
+import ./compass
 
 // In centimeters.
 const span = 1440.0
@@ -52,7 +53,7 @@ pub fn spot_at(frame: Frame, point: Point) -> Spot {
 
 pub fn paint(pen: Pen, frame: Frame, plan: FloorPlan) {
   paint_light(pen, frame, plan.readings)
-  brush.label(pen, "N", Point { x: frame.width / 2.0, y: 7.0 }, size: 10)
+  compass.paint(pen, frame)
   (from, to) = (place(frame, plan.plants[plan.mover].spot), place(frame, plan.target))
   mark = if plan.is_allowed or from == to { "#fff" } else { "#ff6f55" }
   brush.line(pen, [from, to], mark, 1.5)
@@ -61,7 +62,10 @@ pub fn paint(pen: Pen, frame: Frame, plan: FloorPlan) {
     at = place(frame, plant.spot)
     brush.disc(pen, at, 7.5, color.shadow.css())
     brush.disc(pen, at, 5.5, color.foliage(plant.species).css())
-    brush.label(pen, words.name(id), Point { x: at.x, y: at.y - 17.0 }, size: 11)
+
+    // At the top of the map, a name goes under its stem, so that it can't cover the N.
+    y = if at.y < 34.0 { at.y + 17.0 } else { at.y - 17.0 }
+    brush.label(pen, words.name(id), Point { x: at.x, y }, size: 11)
   }
 
   brush.hoop(pen, to, 10.0, color.shadow.css(), 5.0)

@@ -1,15 +1,16 @@
-// The upward view: one mark for each patch of a Sky. It's what you'd see if you faced north and
-// tipped your head back, so south is at the top and east is on the right.
+// The upward view: one mark for each patch of a Sky. It's laid out like a sun-path chart, with
+// north at the top and east on the right.
 import browser
 import math { pi, tau }
 import ../rules/canopy { Cover, Patch, forest_openness }
 import ../rules/dome
 import ../rules/sky { Sky }
-import ../rules/space { Vec, heading }
+import ../rules/space { Vec }
 import ../rules/species { Species }
 import ../words
 import ./brush { Frame, Pen, Point, noise }
 import ./color { Color }
+import ./compass
 
 // The room round the dome for the points of the compass.
 const margin = 16.0
@@ -26,14 +27,14 @@ pub fn place(frame: Frame, direction: Vec) -> Point {
   radius = dome_radius(frame)
   Point {
     x: frame.width / 2.0 + direction.east * radius,
-    y: frame.height / 2.0 + direction.north * radius,
+    y: frame.height / 2.0 - direction.north * radius,
   }
 }
 
 // The level part of the direction that's painted at a point.
 pub fn direction_at(frame: Frame, point: Point) -> Vec {
   middle = frame.width / 2.0
-  Vec { east: point.x - middle, north: point.y - middle }.times(1.0 / dome_radius(frame))
+  Vec { east: point.x - middle, north: middle - point.y }.times(1.0 / dome_radius(frame))
 }
 
 pub fn paint(pen: Pen, frame: Frame, upward: Upward) {
@@ -51,10 +52,7 @@ pub fn paint(pen: Pen, frame: Frame, upward: Upward) {
   pen.restore()
   brush.hoop(pen, zenith, dome_radius(frame), "#2c4a40", 4.0)
   paint_names(pen, frame, upward)
-  for quarter, letter in ["N", "E", "S", "W"] {
-    rim = heading(F64(quarter) * tau / 4.0).times(1.0 + 10.0 / dome_radius(frame))
-    brush.label(pen, letter, place(frame, rim), tint: color.hex(0x9db8ab), size: 10)
-  }
+  compass.paint(pen, frame)
 }
 
 // Under old trees the leaves overlap, and only the chinks show any blue.

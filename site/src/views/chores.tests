@@ -1,5 +1,6 @@
 import test_tabs { BrowserTab, css, wait }
 import ../helpers { open_page, open_saved, text_of, untended }
+import ../rules/dome
 import ../rules/game { Game, opening_gap }
 import ../rules/plant { Plant, Spot }
 import ../rules/stand { Stand }
@@ -153,5 +154,46 @@ test "all that the page says of a move's cost is true of each species" {
   tab.click("Plant it here")
   for said in [offer, text_of(tab, ".condition li:last-child")] {
     expect is_true_of_move(said, promised_growth(tab), settled)
+  }
+}
+
+// Whether the cream of a name, or the gray of a compass point, is within four pixels of a place.
+fn has_lettering(tab: BrowserTab, picture: Str, x: F64, y: F64) -> Bool {
+  for index in 0..81 {
+    pixel = tab.color_at(css(picture), x + F64(index % 9 - 4), y + F64(index / 9 - 4))
+    if pixel.r > 120 and pixel.b <= pixel.g < pixel.b + 25 { return true }
+  }
+
+  false
+}
+
+test "a rival is on the same side of the map as of the sky beside it, and both have four points" {
+  set_time_limit(180s)
+  (bo, cleo, hana) = (1, 2, 7)
+  stand = Game.restore(untended(2, 12)).now
+  tab = open_saved(untended(2, 12))
+  tab.click("Hana")
+  tab.click("Transplant")
+  wait(1s)
+  stems = stand.plants.map(plant => plan_position(tab, plant.spot.east, plant.spot.north))
+  expect stems[cleo].1 > stems[hana].1 and stems[bo].0 < stems[hana].0
+  sky = stand.sky_over(hana, :top)
+  middle = tab.bounding_box(css("#preview")).width / 2.0
+  for rival in [bo, cleo] {
+    expect has_lettering(tab, "#plan", stems[rival].0, stems[rival].1 - 17.0)
+    shade = dome.directions.filter(it => sky.patches[dome.patch_at(it)].cover == :plant(rival))
+    x = middle + (middle - 16.0) * shade.sum(it => it.east) / F64(shade.size)
+    y = middle - (middle - 16.0) * shade.sum(it => it.north) / F64(shade.size)
+    expect if rival == cleo { y > middle } else { x < middle }
+    expect has_lettering(tab, "#preview", x, y)
+    expect not has_lettering(tab, "#preview", x, 2.0 * middle - y)
+  }
+
+  for picture in ["#plan", "#preview", "#sky"] {
+    size = tab.bounding_box(css(picture)).width
+    for edge in [6.0, size - 6.0] {
+      expect has_lettering(tab, picture, edge, size / 2.0)
+      expect has_lettering(tab, picture, size / 2.0, edge)
+    }
   }
 }

@@ -59,3 +59,19 @@ test "tracing the day comes back to where it began, unless the hour is moved" {
   wait(2s)
   expect text_of(tab, ".hour b") == "10:00 am"
 }
+
+test "December's sun is below the middle of the sky at noon, and to its right in the morning" {
+  set_time_limit(120s)
+  tab = open_page()
+  tab.type("Day of the year", "354")
+  middle = tab.bounding_box(css("#sun")).width / 2.0
+
+  // At noon it's 40 degrees south of overhead. Its ring is 7.5 pixels from its center.
+  for (minute, right, down) in [(720, 0.0, 0.649), (540, 0.649, 0.570)] {
+    (x, y) = (middle + (middle - 16.0) * right, middle + (middle - 16.0) * down + 7.5)
+    expect tab.color_at(css("#sun"), x, y).a == 0
+    tab.type("Time of day", "{minute}")
+    wait(500ms)
+    expect tab.color_at(css("#sun"), x, y).a > 150
+  }
+}
