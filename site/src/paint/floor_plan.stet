@@ -13,6 +13,7 @@ import ./compass
 const span = 1440.0
 const tile = 70
 const tiles_from_middle = 10
+const tiles_across = 2 * tiles_from_middle + 1
 
 pub data Reading { spot: Spot, light: Light }
 
@@ -72,25 +73,40 @@ pub fn paint(pen: Pen, frame: Frame, plan: FloorPlan) {
   brush.hoop(pen, to, 10.0, mark, 2.5)
 }
 
-// The colors run from the darkest spot to the brightest, so that small differences show.
+// The browser blends the readings as it enlarges them.
 fn paint_light(pen: Pen, frame: Frame, readings: [Reading]) {
-  lights = readings.map(reading => reading.light)
-  (least, most) = (lights.min() else return, lights.max() else return)
-  side = frame.width * F64(tile) / span + 1.0
+  pixels = light_pixels(readings) else return
+  middle = place(frame, Spot { east: 0, north: 0 })
+  side = frame.width * F64(tiles_across * tile) / span
   pen.save()
-  brush.disc(
-    pen,
-    place(frame, Spot { east: 0, north: 0 }),
-    frame.width * F64(clearing_radius) / span,
-    "#000",
-  )
+  brush.disc(pen, middle, frame.width * F64(clearing_radius) / span, "#000")
   pen.clip()
-  for reading in readings {
-    share = F64(reading.light - least) / F64(max(1, most - least))
-    at = place(frame, reading.spot)
-    pen.fill_style = color.hex(0x12332c).mixed(color.hex(0xedc95f), share * share).css()
-    pen.fill_rect(at.x - side / 2.0, at.y - side / 2.0, side, side)
+  pen.image_smoothing_quality = :high
+  pen.draw_image(pixels, middle.x - side / 2.0, middle.y - side / 2.0, side, side)
+  pen.restore()
+}
+
+// A picture with one pixel for each tile. The colors run from the darkest spot to the brightest, so
+// that small differences show.
+fn light_pixels(readings: [Reading]) -> HTMLCanvasElement? {
+  lights = readings.map(reading => reading.light)
+  (least, most) = (try lights.min(), try lights.max())
+  canvas = document.create_element("canvas")
+  canvas.width = tiles_across
+  canvas.height = tiles_across
+  pen = try canvas.get_context("2d")
+
+  // The first coat spills onto the tiles beyond the survey, which would otherwise darken the rim.
+  for spill in [1, 0] {
+    for reading in readings {
+      share = F64(reading.light - least) / F64(max(1, most - least))
+      x = tiles_from_middle + reading.spot.east / tile
+      y = tiles_from_middle - reading.spot.north / tile
+      pen.fill_style = color.hex(0x12332c).mixed(color.hex(0xedc95f), share * share).css()
+      pen.fill_rect(x - spill, y, 1 + 2 * spill, 1)
+      pen.fill_rect(x, y - spill, 1, 1 + 2 * spill)
+    }
   }
 
-  pen.restore()
+  canvas
 }

@@ -1,5 +1,6 @@
 import test_tabs { BrowserTab, css, wait }
 import ../helpers { open_page, open_saved, text_of, untended }
+import ../paint/floor_plan
 import ../rules/dome
 import ../rules/game { Game, opening_gap }
 import ../rules/plant { Plant, Spot }
@@ -82,6 +83,31 @@ test "the map is brighter to the north, where the southern sun lands" {
   (x, north_y) = plan_position(tab, 0, 600)
   (_, south_y) = plan_position(tab, 0, -600)
   expect tab.color_at(css("#plan"), x, north_y).r > tab.color_at(css("#plan"), x, south_y).r + 50
+}
+
+fn red_at(tab: BrowserTab, east: Int, north: Int) -> Int {
+  (x, y) = plan_position(tab, east, north)
+  tab.color_at(css("#plan"), x, y).r
+}
+
+test "the map's light has no steps, and keeps its colors out to the rim" {
+  set_time_limit(180s)
+  tab = open_saved(untended(2, 12))
+  tab.click("Hana")
+  tab.click("Transplant")
+  wait(1s)
+
+  // This line runs from deep shade into the goldest ground, a pixel at a time.
+  reds = List.filled_by(56, step => red_at(tab, 350 + 4 * step, -280))
+  expect reds[55] - reds[0] > 180
+  for step in 1..reds.size { expect (reds[step] - reds[step - 1]).abs() <= 8 }
+
+  readings = floor_plan.survey(Game.restore(untended(2, 12)).now, 7)
+  lights = readings.map(it => it.light).sorted()
+  for reading in readings.filter(it => it.spot.north == -280 and 490 <= it.spot.east.abs() <= 560) {
+    share = F64(reading.light - lights[0]) / F64(lights[lights.size - 1] - lights[0])
+    expect F64(red_at(tab, reading.spot.east, -280)).is_near(18.0 + 219.0 * share * share, 8.0)
+  }
 }
 
 test "the spade stops the running years, and putting it down costs nothing" {
