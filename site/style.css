@@ -329,8 +329,9 @@ figcaption {
 }
 .notebook h2 { font-size: 1.35rem; font-style: italic }
 .notebook p, .journal small { color: var(--muted-foreground) }
-#heights { height: 20rem }
+#heights { flex-grow: 1; height: 20rem }
 #rings { width: min(100%, 19rem); aspect-ratio: 1; margin-inline: auto }
+#ring-strip { height: 6rem }
 
 .journal { max-height: 32rem; margin: 0; padding: 0; overflow-y: auto; list-style: none }
 .journal small { display: inline-block; width: 3.8rem; white-space: pre }

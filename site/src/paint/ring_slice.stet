@@ -3,7 +3,7 @@ import browser
 import math { tau }
 import ../rules/plant { Ring }
 import ./brush { Frame, Pen, Point }
-import ./color
+import ./color { Color }
 
 const bark = color.hex(0x3d2c1c)
 const dim_wood = color.hex(0xa06a38)
@@ -17,13 +17,17 @@ pub fn paint(pen: Pen, frame: Frame, rings: [Ring]) {
   pen.fill()
   for ring in reverse rings {
     outline(pen, frame, F64(remaining) * scale)
-    pen.fill_style = dim_wood.mixed(bright_wood, (F64(ring.light) / 1000.0).sqrt()).css()
+    pen.fill_style = wood_color(ring).css()
     pen.fill()
     pen.stroke_style = bark.css(0.8)
     pen.line_width = min(2.0, 0.3 * F64(ring.width) * scale)
     pen.stroke()
     remaining -= ring.width
   }
+}
+
+pub fn wood_color(ring: Ring) -> Color {
+  dim_wood.mixed(bright_wood, (F64(ring.light) / 1000.0).sqrt())
 }
 
 // No trunk is quite round.

@@ -1,5 +1,6 @@
 // The forester's notebook: the race so far, the chosen trunk's rings, and the journal.
 import ../paint/height_chart { Climb, HeightChart }
+import ../paint/ring_strip { RingStrip }
 import ../state/race
 import ../words
 import ./picture { Picture }
@@ -35,10 +36,16 @@ view Rings() {
   live waited = race.plant.years_waited
 
   <Picture id="rings" aria-label="A slice through its trunk" subject={:rings(race.plant.rings)}/>
+  <Picture
+    id="ring-strip"
+    aria-label="{@count.with_noun("bar", "bars")}, with {@waited} before the giant fell"
+    subject={:ring_strip(RingStrip { rings: race.plant.rings, years_waited: @waited })}
+  />
   <p class="ring-count">
     "{@count.with_noun("ring", "rings")}: {@waited} from the giant’s shade and {@count - @waited} since. "
     "The trunk is {(race.plant.trunk_radius() * 200.0).to_fixed(1)} cm across, and paler wood grew in better light."
   </p>
+  <p>"Each ring has a bar, oldest on the left. A taller bar is a wider ring."</p>
 }
 
 view Journal() {

@@ -64,6 +64,72 @@ test "an old trunk's slice has a line where each year's wood ends" {
   for index, line in lines { expect line.is_near(ends[index], 0.5) }
 }
 
+// In pixels.
+data Bar { left: F64, width: F64 }
+
+// The strip's bars stand 72 pixels down, and this reads across them just above that.
+fn painted_bars(tab: BrowserTab, density: F64 = 1.0) -> List<Bar> {
+  var bars = List<Bar>(), run = 0
+  dots = (tab.bounding_box(css("#ring-strip")).width * density).to_int_clamped()
+  for dot in 0..dots {
+    opacity = tab.color_at(css("#ring-strip"), (F64(dot) + 0.5) / density, 69.5).a
+    expect opacity is 0 | 255
+    if opacity == 0 and run > 0 {
+      bars.push(Bar { left: F64(dot - run) / density, width: F64(run) / density })
+    }
+
+    run = if opacity == 0 { 0 } else { run + 1 }
+  }
+
+  bars
+}
+
+// How many bars are to the left of each space that has the giant's mark under it.
+fn marked_places(tab: BrowserTab, bars: [Bar]) -> List<Int> {
+  var places = List<Int>()
+  for index in 1..bars.size {
+    space = (bars[index - 1].left + bars[index - 1].width + bars[index].left) / 2.0
+    if tab.color_at(css("#ring-strip"), space, 76.5).a > 128 { places.push(index) }
+  }
+
+  places
+}
+
+test "on a phone, each ring has a bar of its own, and the giant's fall is marked" {
+  set_time_limit(400s)
+  tab = open_saved(untended(2, 80))
+  (name, count, waited, density) =
+    each(("Kit", 87, 7, 1.0), ("Faye", 90, 10, 1.0), ("Faye", 90, 10, 1.5), ("Hana", 23, 1, 1.0))
+  tab.resize(360, 740, pixel_ratio: density)
+  tab.click(name)
+  wait(1s)
+  bars = painted_bars(tab, density)
+  expect bars.size == count and bars.all(bar => bar.width == bars[0].width and bar.width >= 2.0)
+  expect marked_places(tab, bars) == [waited]
+}
+
+test "the strip follows the replay, and each bar's height shows its ring's width" {
+  set_time_limit(180s)
+  tab = open_saved(untended(2, 80))
+  tab.resize(360, 740)
+  tab.click("Kit")
+  tab.click("Replay from the ground")
+  tab.type("Year of the replay", "12")
+  wait(1s)
+  bars = painted_bars(tab)
+  expect bars.size == 19 and marked_places(tab, bars) == [7]
+  widths = Game.restore(untended(2, 12)).now.plants[kit].rings.map(ring => ring.width)
+  widest = widths.max() else panic("Kit has rings")
+  for index, bar in bars {
+    // Every bar has 4 pixels, and the widest ring has the other 68.
+    top = 68.0 - 68.0 * F64(widths[index]) / F64(widest)
+    expect tab.color_at(css("#ring-strip"), bar.left + 1.0, top + 1.0).a == 255
+    if top >= 1.0 {
+      expect tab.color_at(css("#ring-strip"), bar.left + 1.0, top - 1.0).a == 0
+    }
+  }
+}
+
 test "the chosen plant's line passes through its height in each year" {
   set_time_limit(120s)
   tab = open_saved(untended(2, 30))

@@ -4,6 +4,7 @@ import ../paint/brush { Frame, Pen }
 import ../paint/floor_plan { FloorPlan }
 import ../paint/height_chart { HeightChart }
 import ../paint/ring_slice
+import ../paint/ring_strip { RingStrip }
 import ../paint/scene { Scene }
 import ../paint/stamps { Stamps }
 import ../paint/sun_path { SunPath }
@@ -18,6 +19,7 @@ pub type Subject =
   | floor_plan(FloorPlan)
   | heights(HeightChart)
   | rings(List<Ring>)
+  | ring_strip(RingStrip)
 
 var foliage = Stamps()
 
@@ -29,6 +31,7 @@ fn paint(pen: Pen, frame: Frame, subject: Subject) {
     :floor_plan(shown) => floor_plan.paint(pen, frame, shown)
     :heights(shown) => height_chart.paint(pen, frame, shown)
     :rings(shown) => ring_slice.paint(pen, frame, shown)
+    :ring_strip(shown) => ring_strip.paint(pen, frame, shown)
   }
 }
 
