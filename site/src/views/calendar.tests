@@ -77,7 +77,7 @@ test "the roster warns of hunger and of old age in plants that aren't chosen" {
 test "a dying plant is told only the fate that it will meet" {
   set_time_limit(120s)
   (gap, year, name, warning, news) = each(
-    (7, 37, "Bo", "Will starve this year", "Bo starved in the shade."),
+    (7, 37, "Bo", "Will starve this year", "Bo and Dov starved in the shade."),
     (21, 32, "Luz", "Will die of old age this year", "Luz died of old age."),
   )
   tab = open_saved(untended(gap, year))
