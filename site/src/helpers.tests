@@ -1,6 +1,6 @@
 import json
 import test_tabs { BrowserTab, TestColor, css, open_tab, wait }
-import ./rules/chore { Chore, PlantId }
+import ./rules/chore { Chore, PlantId, Rival }
 import ./rules/game { Game, GapNumber, Record, opening_gap }
 import ./rules/space { Vec }
 import ./words
@@ -58,4 +58,21 @@ pub fn race_favoring(favorite: PlantId, years: Int) -> Game {
   }
 
   game
+}
+
+pub fn cut_for(plant: PlantId, rival: Rival) -> Chore { Chore { plant, work: :cut_back(rival) } }
+
+// The opening gap, with six cuts for Cleo: Bo twice, and then the neighbors to the east-northeast,
+// the north, the northeast and the north again. It stops before the chore of year `years`.
+pub fn six_cuts(years: Size) -> Record {
+  cuts: List<(Int, Rival)> = [
+    (20, :plant(1)), (30, :plant(1)), (35, :neighbor(2)), (40, :neighbor(0)), (45, :neighbor(1)), (50, :neighbor(0)),
+  ]
+
+  var record = untended(opening_gap, years)
+  for (year, rival) in cuts {
+    if year < years { record.past_chores[year] = cut_for(2, rival) }
+  }
+
+  record
 }

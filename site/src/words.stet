@@ -1,6 +1,8 @@
 // How the page names and prints things.
+import math { tau }
 import ./rules/canopy { Patch }
-import ./rules/chore { PlantId, Refusal }
+import ./rules/chore { PlantId, Refusal, Rival }
+import ./rules/neighbor { Neighbor }
 import ./rules/news { Event }
 import ./rules/plant { Death, Plant }
 import ./rules/shape { Leaf }
@@ -13,6 +15,25 @@ const names: List<Text> = [
 ]
 
 pub fn name(id: PlantId) -> Text { names[id] }
+
+const compass_points: List<Text> = [
+  "north", "north-northeast", "northeast", "east-northeast", "east", "east-southeast", "southeast",
+  "south-southeast", "south", "south-southwest", "southwest", "west-southwest", "west",
+  "west-northwest", "northwest", "north-northwest",
+]
+
+fn compass_point(bearing: F64) -> Text {
+  nearest = (bearing / tau * F64(compass_points.size)).round().to_int_clamped()
+  compass_points[nearest.floor_mod(compass_points.size)]
+}
+
+// As in "Bo" or "the north neighbor".
+pub fn rival_name(rival: Rival, neighbors: [Neighbor]) -> Text {
+  match rival {
+    :plant(id) => name(id)
+    :neighbor(index) => "the {compass_point(neighbors[index].bearing)} neighbor"
+  }
+}
 
 pub table species_name(species: Species) -> Str {
   :trumpet   => "trumpet tree"
@@ -85,12 +106,13 @@ fn name_list(ids: [PlantId]) -> Text {
   if others.is_empty() { last } else { "{others.join(", ")} and {last}" }
 }
 
-pub fn headline(event: Event, plants: [PlantId]) -> Text {
+pub fn headline(event: Event, plants: [PlantId], neighbors: [Neighbor]) -> Text {
   who = name_list(plants)
   match event {
     :tended(:clear_vines) => "You cleared {who}’s vines."
     :tended(:stake) => "You staked {who}."
     :tended(:transplant(_)) => "You transplanted {who}."
+    :tended(:cut_back(rival)) => "You cut back {rival_name(rival, neighbors)} for {who}."
     :climbed_by_vine => "A vine found {who}."
     :snapped => "The storm snapped {who}."
     :died(:shade) => "{who} starved in the shade."
@@ -117,7 +139,7 @@ pub fn epitaph(death: Death) -> Text {
   }
 }
 
-pub table excuse(refusal: Refusal) -> Str {
+pub table excuse(refusal: Refusal) -> Text {
   :race_over        => "The race is over"
   :already_tended   => "Next year"
   :dead             => "It’s dead"
@@ -127,6 +149,10 @@ pub table excuse(refusal: Refusal) -> Str {
   :too_tall         => "Over 4 m tall"
   :outside_clearing => "That’s outside the clearing"
   :crowded          => "That’s too close to a stem"
+  :no_cuts_left     => "No cuts left"
+  :in_roof          => "In the roof"
+  :cut_lately(year) => "Cut in year {year}"
+  :gives_no_light   => "It would give no more light"
 }
 
 pub fn what_if(winner: PlantId?, untended_winner: PlantId?) -> Text {

@@ -12,9 +12,15 @@ pub const clearing_radius = 650
 pub const elbow_room = 90
 
 pub type PlantId = Int where 0 <= it < seedling_count
-pub type Work = clear_vines | stake | transplant(Spot)
+
+// Whose crown is cut. A neighbor goes by its index, which in an edited save may be any number.
+pub type Rival = plant(PlantId) | neighbor(Int)
+pub type Work = clear_vines | stake | transplant(Spot) | cut_back(Rival)
+
+// `plant` is the one that the work is done for.
 pub data Chore { plant: PlantId, work: Work }
 
+pub Rival is Json
 pub Work is Json
 pub Chore is Json
 
@@ -28,8 +34,12 @@ pub type Refusal =
   | too_tall
   | outside_clearing
   | crowded
+  | no_cuts_left
+  | in_roof
+  | cut_lately(year: Int)
+  | gives_no_light
 
-// What README.md allows, in its own numbers.
+// What README.md allows, in its own numbers. A cut has to meet the rules in cut.stet too.
 pub spec fn is_possible(chore: Chore, plants: [Plant]) -> Bool {
   require plants.size == seedling_count
 
@@ -38,6 +48,7 @@ pub spec fn is_possible(chore: Chore, plants: [Plant]) -> Bool {
     :clear_vines => plant.vines > 0
     :stake => plant.height < 1000 and plant.stake_years <= 0
     :transplant(spot) => plant.height <= 400 and is_free_ground(spot, plants)
+    :cut_back(_) => true
   }
 }
 
@@ -94,6 +105,7 @@ pub fn Work.done_to(self, plant: Plant) -> Plant {
     :clear_vines => plant.stake_years
     :stake => 8
     :transplant(_) => 0
+    :cut_back(_) => plant.stake_years
   }
 
   // Nothing else about the plant changes.
@@ -112,5 +124,8 @@ pub fn Work.done_to(self, plant: Plant) -> Plant {
 
     // The stake stays behind, but the vines come along in the root ball.
     :transplant(spot) => Plant { ..plant, spot, shock_years: settling_years, stake_years: 0 }
+
+    // It's the rival that changes.
+    :cut_back(_) => plant
   }
 }

@@ -44,16 +44,18 @@ fn seedling(species: Species, spot: Spot, edit rng: Rng) -> Plant {
   }
 }
 
+// They're in order, clockwise from north.
 pub fn neighbors(seed: Int) -> List<Neighbor> {
+  claim every neighbor in result { neighbor.first_edge == neighbor.edge }
+
   var rng = random.stream(seed, -1)
   var ring = List<Neighbor>()
   for index in 0..neighbor_count {
-    ring.push(Neighbor {
-      bearing: tau * (F64(index) + 0.3 * rng.float()) / F64(neighbor_count),
-      crown_height: rng.between(2330, 2560),
-      edge: rng.between(880, 1060),
-      pace: u8(rng.between(7, 12)),
-    })
+    bearing = tau * (F64(index) + 0.3 * rng.float()) / F64(neighbor_count)
+    crown_height = rng.between(2330, 2560)
+    edge = rng.between(880, 1060)
+    pace = u8(rng.between(7, 12))
+    ring.push(Neighbor { bearing, crown_height, edge, first_edge: edge, pace })
   }
 
   ring

@@ -1,15 +1,23 @@
 import ../helpers { race_favoring }
-import ./chore { PlantId }
+import ./chore { PlantId, Rival }
 import ./plant { Spot }
 
 type Offset = Int where -700 <= it <= 700
-type Move = clear(PlantId) | stake(PlantId) | move(PlantId, Offset, Offset) | take_back | wait
+
+type Move =
+  | clear(PlantId)
+  | stake(PlantId)
+  | move(PlantId, Offset, Offset)
+  | cut(PlantId, Rival)
+  | take_back
+  | wait
 
 fn play(edit game: Game, move: Move) {
   match move {
     :clear(plant) => game.tend(Chore { plant, work: :clear_vines })
     :stake(plant) => game.tend(Chore { plant, work: :stake })
     :move(plant, east, north) => game.tend(Chore { plant, work: :transplant(Spot { east, north }) })
+    :cut(plant, rival) => game.tend(Chore { plant, work: :cut_back(rival) })
     :take_back => game.take_back_chore()
     :wait => game.pass_year()
   }

@@ -6,10 +6,11 @@ import ./space { heading, meters }
 const trunk_distance = 1350
 const outward_reach = 500
 const crown_half_depth = 350
+const cut_depth = 200
 
 // `bearing` is in radians from north. `edge` is how far its crown is from the middle of the gap,
-// and `pace` is how much nearer that comes in a year.
-pub data Neighbor { bearing: F64, crown_height: Int, edge: Int, pace: u8 }
+// `first_edge` is how far it was in year 0, and `pace` is how much nearer it comes in a year.
+pub data Neighbor { bearing: F64, crown_height: Int, edge: Int, first_edge: Int, pace: u8 }
 
 pub fn Neighbor.shape(self) -> Shape {
   outer_edge = trunk_distance + outward_reach
@@ -36,6 +37,12 @@ pub fn Neighbor.after_year(self, rivals: [Shape]) -> Neighbor {
 
   if @edge < @pace or rivals.any(rival => are_touching(@shape(), rival)) { return self }
   Neighbor { ..self, edge: @edge - @pace }
+}
+
+pub fn Neighbor.cut_back(self) -> Neighbor {
+  claim identical(result, Neighbor { ..self, edge: min(@edge + 200, @first_edge) })
+
+  Neighbor { ..self, edge: min(@edge + cut_depth, @first_edge) }
 }
 
 // Twigs can mingle a little before either crown has to stop.

@@ -251,6 +251,14 @@ fn Plant.lean_after(self, growth: Growth, season: Season) -> Percent {
   (@lean + strain + gusts - 1).clamp(0, greatest_lean)
 }
 
+pub fn Plant.cut_back(self) -> Plant {
+  // It loses a third of its breadth, rounded down, and nothing else.
+  claim if @breadth >= 0 { 0 <= @breadth - 3 * (@breadth - result.breadth) < 3 }
+  claim self == Plant { ..result, breadth: @breadth }
+
+  Plant { ..self, breadth: @breadth - @breadth / 3 }
+}
+
 fn Plant.snapped(self) -> Plant {
   Plant { ..self, height: @height - @height / 2, breadth: @breadth - @breadth / 3, lean: 0 }
 }

@@ -1,6 +1,7 @@
 // The whole gap in one year: twelve plants, their neighbors, and the skies that they make.
 import ./canopy { Canopy, Cover, Crown, Percent, forest_openness, roof_height }
-import ./chore { Chore, PlantId, Refusal, is_possible }
+import ./chore { Chore, PlantId, Refusal, Rival, is_possible }
+import ./cut { Cut, are_sparing, may_cut }
 import ./dome
 import ./founding { seedling_count }
 import ./neighbor { Neighbor, are_touching, only_creeps_inward }
@@ -17,14 +18,17 @@ pub const last_year = 80
 
 pub type Year = Int where 0 <= it <= last_year
 
+// `cuts` has all that the race has had so far, with the latest last.
 pub type Stand {
   pub readonly seed: Int,
   pub readonly year: Year,
   pub readonly plants: List<Plant>,
   pub readonly neighbors: List<Neighbor>,
   pub readonly chore_done: Chore? = none,
+  pub readonly cuts: List<Cut> = [],
 }
   claim @plants.size == seedling_count
+  claim are_sparing(@cuts)
 
   // A trunk has one ring for each year that it waited, and one for each year that it has lived
   // since.
@@ -99,7 +103,10 @@ pub fn Stand.light_of(self, id: PlantId) -> Light {
 
 // There's time for exactly one chore in each of the eighty years.
 pub spec fn allows(stand: Stand, chore: Chore) -> Bool {
-  stand.year < 80 and stand.chore_done is none and is_possible(chore, stand.plants)
+  stand.year < 80
+    and stand.chore_done is none
+    and is_possible(chore, stand.plants)
+    and if chore.work is :cut_back(rival) { may_cut(stand, chore.plant, rival) } else { true }
 }
 
 pub fn Stand.refusal(self, chore: Chore) -> Refusal? {
@@ -107,7 +114,8 @@ pub fn Stand.refusal(self, chore: Chore) -> Refusal? {
 
   if @is_over() { return :race_over }
   if @chore_done is not none { return :already_tended }
-  chore.obstacle(@plants)
+  if chore.obstacle(@plants) is some(obstacle) { return obstacle }
+  if chore.work is :cut_back(rival) { cut.refusal(self, chore.plant, rival) } else { none }
 }
 
 pub fn Stand.tended(self, chore: Chore) -> Stand fails Refusal {
@@ -118,21 +126,41 @@ pub fn Stand.tended(self, chore: Chore) -> Stand fails Refusal {
   }
 
   claim if succeeds {
-    result.seed == @seed and identical(result.neighbors, @neighbors)
+    result.seed == @seed and result.neighbors.size == @neighbors.size
+  }
+
+  claim if succeeds {
+    every index, before in @neighbors {
+      is_cut = chore.work == :cut_back(:neighbor(index))
+      identical(result.neighbors[index], if is_cut { before.cut_back() } else { before })
+    }
   }
 
   // A chore touches one plant, and never makes it bigger, older or alive again.
   claim if succeeds {
     every id, before in @plants {
       after = result.plants[id]
-      (id == chore.plant or after == before)
-        and after.rings == before.rings
-        and (after.height, after.breadth, after.death)
-          == (before.height, before.breadth, before.death)
+      if chore.work == :cut_back(:plant(id)) {
+        after == before.cut_back()
+      } else {
+        (id == chore.plant or after == before) and after.breadth == before.breadth
+      }
+    }
+  }
+
+  claim if succeeds {
+    every id, before in @plants {
+      after = result.plants[id]
+      after.rings == before.rings and (after.height, after.death) == (before.height, before.death)
     }
   }
 
   if @refusal(chore) is some(refusal) { fail refusal }
+  if chore.work is :cut_back(rival) {
+    cuts = (copy @cuts) + [Cut { year: @year, rival }]
+    return Stand { ..@with_cut(rival), chore_done: chore, cuts }
+  }
+
   @with_chore(chore)
 }
 
@@ -141,6 +169,17 @@ fn Stand.with_chore(self, chore: Chore) -> Stand {
   var plants = copy @plants
   plants[chore.plant] = chore.work.done_to(@plants[chore.plant])
   Stand { ..copy self, plants, chore_done: chore }
+}
+
+// Nor does this, and it leaves the cut uncounted.
+fn Stand.with_cut(self, rival: Rival) -> Stand {
+  var plants = copy @plants, neighbors = copy @neighbors
+  match rival {
+    :plant(id) => plants[id] = @plants[id].cut_back()
+    :neighbor(index) => neighbors[index] = @neighbors[index].cut_back()
+  }
+
+  Stand { ..copy self, plants, neighbors }
 }
 
 fn Stand.season_of(self, id: PlantId) -> Season {
@@ -160,6 +199,7 @@ fn Stand.season_of(self, id: PlantId) -> Season {
 pub fn Stand.next_year(self) -> Stand {
   require not @is_over()
   claim result.year == @year + 1 and result.seed == @seed and result.chore_done is none
+  claim result.cuts == @cuts
   claim every id in 0..seedling_count { follows(@plants[id], result.plants[id], @season_of(id)) }
   claim every id in 0..seedling_count { result.plants[id] == @plants[id].after(@season_of(id)) }
 
@@ -194,7 +234,7 @@ pub fn Stand.next_year(self) -> Stand {
   plants = List.filled_by(seedling_count, id => @plants[id].after(@season_of(id)))
   rivals = plants.filter(plant => plant.is_alive()).map(shape_of)
   neighbors = @neighbors.map(neighbor => neighbor.after_year(rivals))
-  Stand { seed: @seed, year: @year + 1, plants, neighbors }
+  Stand { seed: @seed, year: @year + 1, plants, neighbors, cuts: copy @cuts }
 }
 
 // What this year will bring a plant, if nothing more is done.
@@ -245,4 +285,9 @@ pub fn Stand.light_at(self, id: PlantId, spot: Spot) -> Light {
   claim if allows(self, move) { result == @tended(move).light_of(id) }
 
   @with_chore(Chore { plant: id, work: :transplant(spot) }).light_of(id)
+}
+
+// The light that a plant would have if a crown were cut, even one that may not be.
+pub fn Stand.light_after_cut(self, id: PlantId, rival: Rival) -> Light {
+  @with_cut(rival).light_of(id)
 }

@@ -74,7 +74,14 @@ test "a crown in the roof stops the neighbors" {
 
 test "a neighbor stops for the crown that it touches, and not for a low or a far one" {
   // Its crown reaches from 5.5 m east of the middle, and is 24 m up.
-  eastern = Neighbor { bearing: math.tau / 4.0, crown_height: 2400, edge: 550, pace: 10 }
+  eastern = Neighbor {
+    bearing: math.tau / 4.0,
+    crown_height: 2400,
+    edge: 550,
+    first_edge: 900,
+    pace: 10,
+  }
+
   (rival, edge) = each(
     (tree(:mahogany, 2580, 600, 350), 550),
     (tree(:mahogany, 2580, 600, 300), 540),  // Their twigs mingle by half a meter.

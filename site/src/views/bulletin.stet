@@ -7,7 +7,8 @@ import ./outcome { Outcome }
 
 pub view Bulletin() {
   live latest = race.journal.filter(news => news.year == race.stand.year)
-  live headlines = stories(@latest).map(story => words.headline(story.event, story.plants))
+  live headlines =
+    stories(@latest).map(story => words.headline(story.event, story.plants, race.stand.neighbors))
 
   <div class="bulletin" role="status">
     if race.stand.year == 0 and race.journal.is_empty() { <Welcome/> }

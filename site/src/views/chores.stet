@@ -9,7 +9,7 @@ pub view Chores() {
   <section class="chores" aria-label="This year’s chore" tabindex="-1">
     if race.stand.chore_done is some(done) {
       <p class="done">
-        <span>{words.headline(:tended(done.work), [done.plant])}</span>
+        <span>{words.headline(:tended(done.work), [done.plant], race.stand.neighbors)}</span>
         <button class="small" on.click={race.take_back_chore()}>
           <Icon name={icons.undo_2}/>"Take it back"
         </button>

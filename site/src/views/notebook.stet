@@ -1,6 +1,7 @@
 // The forester's notebook: the race so far, the chosen trunk's rings, and the journal.
 import ../paint/height_chart { Climb, HeightChart }
 import ../paint/ring_strip { RingStrip }
+import ../rules/news { News }
 import ../state/race
 import ../words
 import ./picture { Picture }
@@ -48,6 +49,10 @@ view Rings() {
   <p>"Each ring has a bar, oldest on the left. A taller bar is a wider ring."</p>
 }
 
+fn line_for(news: News) -> Text {
+  words.headline(news.event, [news.plant], race.stand.neighbors)
+}
+
 view Journal() {
   live entries = race.journal.filter(news => news.year <= race.stand.year).reversed()
 
@@ -55,8 +60,8 @@ view Journal() {
     <p>"The giant has only just fallen. Your chores and the forest’s news will go here."</p>
   }
   <ol class="journal" tabindex="0" aria-label="The journal, latest first">
-    for news in @entries key "{news.year} {words.headline(news.event, [news.plant])}" {
-      <li><small>"Year {news.year} "</small>{words.headline(news.event, [news.plant])}</li>
+    for news in @entries key "{news.year} {line_for(news)}" {
+      <li><small>"Year {news.year} "</small>{line_for(news)}</li>
     }
   </ol>
 }
