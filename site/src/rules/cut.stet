@@ -1,6 +1,7 @@
-// Which crowns may be cut back for a plant.
-import ./chore { PlantId, Refusal, Rival }
-import ./stand { Stand, Year, is_in_roof }
+// Which crowns may be cut back for a plant, and what each cut would give it.
+import ./chore { Chore, PlantId, Refusal, Rival }
+import ./sky { Light }
+import ./stand { Stand, Year, allows, is_in_roof }
 
 const cuts_per_race = 6
 const years_between_cuts = 10
@@ -50,6 +51,38 @@ pub fn refusal(stand: Stand, id: PlantId, rival: Rival) -> Refusal? {
   if protection(stand, rival) is some(reason) { return reason }
   if stand.light_after_cut(id, rival) <= stand.light_of(id) { return :gives_no_light }
   none
+}
+
+// `light` is what the cut would give, and `protection` is why the crown can't be cut.
+pub data Offer { rival: Rival, light: Light, protection: Refusal? }
+
+// Every crown whose cutting would raise a plant's light, best first.
+pub fn offers(stand: Stand, id: PlantId) -> List<Offer> {
+  claim every rival: Rival {
+    (any offer in result { offer.rival == rival }) == would_help(stand, id, rival)
+  }
+
+  claim every offer in result {
+    (offer.protection is not none) == is_spared(stand, offer.rival)
+  }
+
+  claim every index in 1..result.size { result[index - 1].light >= result[index].light }
+
+  // A cut gives exactly the light that was offered.
+  claim every offer in result {
+    chore = Chore { plant: id, work: :cut_back(offer.rival) }
+    if allows(stand, chore) { stand.tended(chore).light_of(id) == offer.light }
+  }
+
+  present = stand.light_of(id)
+  rivals_of(stand, id)
+    .map(rival => Offer {
+      rival,
+      light: stand.light_after_cut(id, rival),
+      protection: protection(stand, rival),
+    })
+    .filter(offer => offer.light > present)
+    .sorted_by(offer => -Int(offer.light))
 }
 
 // Why this crown can't be cut for any plant, if it can't.

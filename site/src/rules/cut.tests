@@ -91,3 +91,46 @@ test "an edited save is followed only up to a cut that breaks a rule" {
   record.past_chores[year] = cut_for(cleo, rival)
   expect Game.restore(record).record() == six_cuts(year)
 }
+
+test "the offers are best first, and the two that tie are clockwise from north" {
+  found = offers(left_alone(20), cleo).map(offer => (offer.rival, offer.light))
+  expect found[..5] == [
+    (:plant(bo), 191),
+    (:neighbor(2), 150),
+    (:neighbor(4), 146),
+    (:neighbor(3), 144),
+    (:neighbor(9), 144),
+  ]
+  expect found.size == 11 and found[10] == (:neighbor(5), 141)
+  expect offers(Stand(2), cleo).is_empty()
+}
+
+// Plants come before neighbors.
+fn place_in_tie(rival: Rival) -> Int {
+  match rival {
+    :plant(id) => id
+    :neighbor(index) => 12 + index
+  }
+}
+
+test "each plant's offers are in order, and each is refused for its reason or keeps its promise" {
+  set_time_limit(120s)
+  stand = Game.restore(six_cuts(each(12, 29, 49))).now
+  var mixed_ties = 0
+  for id, plant in stand.plants {
+    if not plant.is_alive() { continue }
+    found = offers(stand, id)
+    expect found == found.sorted_by(offer => (-Int(offer.light), place_in_tie(offer.rival)))
+    for index, offer in found {
+      chore = cut_for(id, offer.rival)
+      expect stand.refusal(chore) == offer.protection
+      if offer.protection is none { expect stand.tended(chore).light_of(id) == offer.light }
+      if offer.rival is :plant(_)
+          and found[index..].any(it => it.rival is :neighbor(_) and it.light == offer.light) {
+        mixed_ties += 1
+      }
+    }
+  }
+
+  expect mixed_ties > 0
+}
