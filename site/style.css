@@ -260,13 +260,13 @@ canvas { display: block; width: 100% }
 }
 .done { color: var(--sun) }
 .done button { font: 0.8rem var(--font-sans) }
-.choices { display: grid; grid-template-columns: repeat(3, 1fr); gap: 0.3rem }
+.choices { display: grid; grid-template-columns: 1fr 1fr; gap: 0.3rem }
 .choices button {
   display: grid;
   justify-items: center;
   gap: 0.15rem;
   height: auto;
-  padding: 0.55rem 0.2rem;
+  padding: 0.35rem 0.2rem;
 }
 .choices button:disabled {
   opacity: 1;
@@ -279,7 +279,7 @@ canvas { display: block; width: 100% }
 
 dialog h2 { font-size: 1.6rem }
 #gap-mistake { display: block; min-height: 1lh; margin-top: 0.3rem; color: var(--trouble) }
-dialog.transplant { width: min(48rem, 100vw - 1rem); max-width: none }
+dialog:is(.transplant, .cut-back) { width: min(48rem, 100vw - 1rem); max-width: none }
 .pair { display: grid; grid-template-columns: 1fr 1fr; gap: 1rem; margin-top: 1rem }
 .pair canvas { aspect-ratio: 1; border-radius: 0.9rem }
 figure { margin: 0 }
@@ -292,6 +292,27 @@ figcaption {
 #plan { cursor: crosshair; touch-action: none }
 .verdict { flex: 1 1 15rem; align-self: center }
 .verdict b { color: var(--sun) }
+
+.offers, .offers [role="radiogroup"] { display: grid; align-content: start; gap: 0.25rem }
+.offers label {
+  display: flex;
+  align-items: center;
+  gap: 0.5rem;
+  min-height: 2.2rem;
+  padding: 0.2rem 0.6rem;
+  border-radius: 0.5rem;
+  background: var(--muted);
+  font-weight: 400;
+  line-height: 1.2;
+  cursor: pointer;
+}
+.offers label:has(:checked) { box-shadow: inset 0 0 0 1.5px var(--sun); color: var(--sun) }
+.offers label:has(:disabled) { background: none; color: var(--muted-foreground); cursor: default }
+.offers input { flex: none; margin: 0 }
+.offers span { flex: 1 }
+.offers span::first-letter { text-transform: uppercase }
+.offers small { white-space: nowrap }
+.offers b { font-variant-numeric: tabular-nums }
 
 /* The replay */
 

@@ -7,6 +7,7 @@ import ./rules/news { Event }
 import ./rules/plant { Death, Plant }
 import ./rules/shape { Leaf }
 import ./rules/species { Species }
+import ./rules/stand { Stand }
 import ./rules/sun { Day, noon }
 import ./rules/trouble { Trouble }
 
@@ -153,6 +154,20 @@ pub table excuse(refusal: Refusal) -> Text {
   :in_roof          => "In the roof"
   :cut_lately(year) => "Cut in year {year}"
   :gives_no_light   => "It would give no more light"
+}
+
+// What a cut would take from a crown.
+pub fn loss(rival: Rival, stand: Stand) -> Text {
+  match rival {
+    :plant(id) => {
+      (before, after) = (stand.plants[id].breadth, stand.plants[id].cut_back().breadth)
+      "{name(id)} goes from {exact_length(before)} to {exact_length(after)} wide."
+    }
+    :neighbor(index) => {
+      neighbor = stand.neighbors[index]
+      "Its edge goes back {exact_length(neighbor.cut_back().edge - neighbor.edge)}."
+    }
+  }
 }
 
 pub fn what_if(winner: PlantId?, untended_winner: PlantId?) -> Text {

@@ -58,7 +58,7 @@ test "a starving plant's reserve counts down, and running years stop when it die
   wait(2s)
   expect text_of(tab, ".year b") == "14" and tab.is_visible("Eli starved in the shade.")
   expect text_of(tab, ".prospects").starts_with("Starved in year 14.")
-  expect text_of(tab, ".choices small") == "It’s dead | It’s dead | It’s dead"
+  expect text_of(tab, ".choices small") == "It’s dead | It’s dead | It’s dead | It’s dead"
 }
 
 test "the roster warns of hunger and of old age in plants that aren't chosen" {

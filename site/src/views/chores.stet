@@ -1,8 +1,10 @@
 // This year's one chore.
 import icons { Icon }
 import ../rules/chore { Chore, Refusal, Work, stake_lifetime }
+import ../rules/cut { cuts_left }
 import ../state/race
 import ../words
+import ./cut_back { CutDialog }
 import ./transplant { TransplantDialog }
 
 pub view Chores() {
@@ -29,8 +31,15 @@ fn refusal_of_any_move() -> Refusal? {
   if refusal == :crowded { none } else { refusal }
 }
 
+// Likewise, a plant never gains by cutting itself, so any other refusal would hold for every crown.
+fn refusal_of_any_cut() -> Refusal? {
+  refusal = refusal_of(:cut_back(:plant(race.chosen)))
+  if refusal == :gives_no_light { none } else { refusal }
+}
+
 view Choices() {
   var is_digging = false
+  var is_cutting = false
 
   <div class="choices">
     <Choice
@@ -60,7 +69,19 @@ view Choices() {
     >
       <Icon name={icons.shovel}/>
     </Choice>
+    <Choice
+      label="Cut back"
+      hint="{cuts_left(race.stand).with_noun("cut", "cuts")} left"
+      refusal={refusal_of_any_cut()}
+      on.choose={
+        race.pause()
+        @is_cutting = true
+      }
+    >
+      <Icon name={icons.axe}/>
+    </Choice>
   </div>
+  if @is_cutting { <CutDialog on.close={@is_cutting = false}/> }
   if @is_digging { <TransplantDialog on.close={@is_digging = false}/> }
 }
 
