@@ -17,8 +17,8 @@ const margin = 16.0
 
 const chinks_per_patch = 0.15
 
-// `species` has each plant's.
-pub data Upward { sky: Sky, species: List<Species> }
+// `species` has each plant's, and `marked` has the indexes of the patches that get a gold dot.
+pub data Upward { sky: Sky, species: List<Species>, marked: List<Int> = [] }
 
 fn dome_radius(frame: Frame) -> F64 { max(1.0, frame.width / 2.0 - margin) }
 fn patch_width(frame: Frame) -> F64 { 2.0 * dome_radius(frame) / F64(dome.patches_across) }
@@ -49,6 +49,7 @@ pub fn paint(pen: Pen, frame: Frame, upward: Upward) {
   }
 
   paint_chinks(pen, frame, upward.sky)
+  paint_marks(pen, frame, upward)
   pen.restore()
   brush.hoop(pen, zenith, dome_radius(frame), "#2c4a40", 4.0)
   paint_names(pen, frame, upward)
@@ -82,6 +83,18 @@ fn paint_chinks(pen: Pen, frame: Frame, sky: Sky) {
     between_leaves = place(frame, dome.directions[index]).moved(tau * noise(index, 4), 0.6 * side)
     fill_oval(pen, between_leaves, side * side * gathered, pi * noise(index, 6))
     gathered = 0.0
+  }
+}
+
+// Each has a dark edge, so that it shows on blue sky and on a quamwood's yellow leaves. A patch that
+// stays in the gloom has gained little, so its dot is small.
+fn paint_marks(pen: Pen, frame: Frame, upward: Upward) {
+  for index in upward.marked {
+    at = place(frame, dome.directions[index])
+    is_in_gloom = upward.sky.patches[index].openness <= forest_openness
+    radius = patch_width(frame) * if is_in_gloom { 0.17 } else { 0.32 }
+    brush.disc(pen, at, 1.35 * radius, color.shadow.css(0.6))
+    brush.disc(pen, at, radius, color.sunlight.css())
   }
 }
 

@@ -91,6 +91,21 @@ pub fn Sky.open_share(self) -> Light {
   share(@patches.sum(patch => patch.openness), 100 * @patches.size)
 }
 
+// The indexes of the patches that pass more light than they did before.
+pub fn Sky.brightened_since(self, before: Sky) -> List<Int> {
+  require before.patches.size == @patches.size
+  claim every index in 0..@patches.size {
+    result.has(index) == (@patches[index].openness > before.patches[index].openness)
+  }
+
+  var found = List<Int>()
+  for index, patch in @patches {
+    if patch.openness > before.patches[index].openness { found.push(index) }
+  }
+
+  found
+}
+
 pub fn Sky.patch_for(self, beam: Beam) -> Patch { @patches[dome.patch_at(beam.direction)] }
 
 // A day's sunshine, in minutes of unshaded sun. Half-shaded minutes count as halves.

@@ -1,9 +1,11 @@
 // Choosing a crown to cut back, by the light that each would give.
 import widgets/dialog
+import ../paint/upward { Upward }
 import ../rules/chore { Chore, Rival }
 import ../rules/cut { Offer }
 import ../state/race
 import ../words
+import ./picture { Picture }
 
 const first_rows = 5
 
@@ -29,25 +31,28 @@ pub view CutDialog(on.close) {
     <p class="muted">
       "{words.name(race.chosen)} has {words.percent(race.light)} of full daylight now."
     </p>
-    <div class="offers">
-      if @offers.is_empty() {
-        <p>"No cut would give {words.name(race.chosen)} more light."</p>
-      } else {
-        <div role="radiogroup" aria-label="The crown to cut, and the light that it would give">
-          // Show all goes when it's pressed, so the first of its rows takes the focus.
-          for index, row in @rows key row.rival {
-            <Row
-              offer={row}
-              is_picked={row.rival == @picked}
-              takes_focus={index == first_rows}
-              on.pick={@wanted = row.rival}
-            />
-          }
-        </div>
-      }
-      if @rows.size < @offers.size {
-        <button class="ghost small" on.click={@shows_all = true}>"Show all"</button>
-      }
+    <div class="pair">
+      <div class="offers">
+        if @offers.is_empty() {
+          <p>"No cut would give {words.name(race.chosen)} more light."</p>
+        } else {
+          <div role="radiogroup" aria-label="The crown to cut, and the light that it would give">
+            // Show all goes when it's pressed, so the first of its rows takes the focus.
+            for index, row in @rows key row.rival {
+              <Row
+                offer={row}
+                is_picked={row.rival == @picked}
+                takes_focus={index == first_rows}
+                on.pick={@wanted = row.rival}
+              />
+            }
+          </div>
+        }
+        if @rows.size < @offers.size {
+          <button class="ghost small" on.click={@shows_all = true}>"Show all"</button>
+        }
+      </div>
+      <Preview chore={if @refusal is none { @chore } else { none }}/>
     </div>
     <footer>
       <p class="verdict" role="status">
@@ -85,4 +90,37 @@ view Row(offer: Offer, is_picked: Bool, takes_focus: Bool, on.pick) {
     if offer.protection is some(reason) { <small>{words.excuse(reason)}</small> }
     <b>{words.percent(offer.light)}</b>
   </label>
+}
+
+// The top leaf's sky, as the chore would leave it.
+view Preview(chore: Chore?) {
+  live after = if chore is some(work) {
+    race.stand.tended(work) catch _ { race.stand }
+  } else {
+    race.stand
+  }
+
+  live sky = @after.sky_over(race.chosen, :top)
+  live overhead = Upward {
+    sky: @sky,
+    species: @after.plants.map(plant => plant.species),
+    marked: @sky.brightened_since(race.stand.sky_over(race.chosen, :top)),
+  }
+
+  <figure>
+    <Picture
+      id="preview"
+      aria-label="{words.percent(@sky.open_share())} of the sky is open"
+      subject={:upward(@overhead)}
+    />
+    <figcaption>
+      if chore is none {
+        "Looking up from its top leaf now"
+      } else if @overhead.marked.is_empty() {
+        "This cut brightens only its lower leaves"
+      } else {
+        "After the cut, with gold dots where it’s brighter"
+      }
+    </figcaption>
+  </figure>
 }

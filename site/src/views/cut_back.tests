@@ -1,7 +1,8 @@
 import json
-import test_tabs { BrowserTab, css, wait }
+import test_tabs { BrowserTab, TestColor, css, wait }
 import ../helpers { cut_for, open_page, open_saved, six_cuts, text_of, untended }
-import ../rules/game { Record }
+import ../rules/dome
+import ../rules/game { Game, Record }
 
 with test_tabs
 
@@ -194,4 +195,52 @@ test "the sixth cut is the last, also after a reload" {
   expect tab.is_disabled("Cut back") and cut_hint(tab) == "No cuts left"
   tab.click("Bo")
   expect cut_hint(tab) == "It’s dead"
+}
+
+fn has_dot(tab: BrowserTab, patch: Int) -> Bool {
+  middle = tab.bounding_box(css("#preview")).width / 2.0
+  x = middle + (middle - 16.0) * dome.directions[patch].east
+  y = middle - (middle - 16.0) * dome.directions[patch].north
+  tab.color_at(css("#preview"), x, y) == TestColor { r: 0xff, g: 0xe0, b: 0x8a, a: 255 }
+}
+
+test "a picked row shows the top leaf's sky after the cut, with a dot on what it brightens" {
+  set_time_limit(300s)
+  (number, rival, stride): (Int, Rival, Int) = each((1, :plant(1), 5), (2, :neighbor(2), 1))
+  stand = Game.restore(untended(2, 20)).now
+  before = stand.sky_over(2, :top).patches
+  after = stand.tended(cut_for(2, rival)).sky_over(2, :top).patches
+  tab = open_saved(untended(2, 20))
+  tab.resize(1280, 800, pixel_ratio: 2.0)
+  tab.click(css(".leaves button:last-child"))
+  tab.click("Cut back")
+  wait(1s)
+
+  changed = List.filled_by(before.size, index => index).filter(it => before[it] != after[it])
+  brighter = changed.filter(it => after[it].openness > before[it].openness)
+  expect brighter.size > 10 and not brighter[..10].any(it => has_dot(tab, it))
+  pick(tab, number)
+  wait(1s)
+  expect text_of(tab, "figcaption") == "After the cut, with gold dots where it’s brighter"
+  for index in 0..before.size {
+    // Dov's name is painted over the dots here.
+    direction = dome.directions[index]
+    if (direction.east + 0.48).abs() < 0.1 and (direction.north + 0.78).abs() < 0.06 { continue }
+    if index % (if changed.has(index) { stride } else { 29 }) == 0 {
+      expect has_dot(tab, index) == brighter.has(index)
+    }
+  }
+
+  promised = tab.attribute(css("#preview"), "aria-label") else ""
+  tab.click("Cut it back")
+  tab.click(css(".leaves button:first-child"))
+  expect tab.attribute(css("#sky"), "aria-label") == "Looking up, {promised}"
+}
+
+test "a cut that the top leaf wouldn't see is said to help the others" {
+  set_time_limit(120s)
+  tab = open_dialog(untended(2, 12), "Ada")
+  expect text_of(tab, "figcaption") == "Looking up from its top leaf now"
+  tab.click(css(".offers span", text: "Cleo"))
+  expect text_of(tab, "figcaption") == "This cut brightens only its lower leaves"
 }
