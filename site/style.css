@@ -90,6 +90,7 @@ canvas { display: block; width: 100% }
   color: var(--trouble);
 }
 .marks svg { display: block; width: 0.8rem; height: 0.8rem }
+.mark-leader { color: var(--sun) }
 .mark-vines { color: #d39ae8 }
 .mark-leaning { color: var(--foreground) }
 
@@ -350,6 +351,7 @@ figcaption {
 }
 .notebook h2 { font-size: 1.35rem; font-style: italic }
 .notebook p, .journal small { color: var(--muted-foreground) }
+.notebook .lead { color: var(--foreground); font-size: 1rem }
 #heights { flex-grow: 1; height: 20rem }
 #rings { width: min(100%, 19rem); aspect-ratio: 1; margin-inline: auto }
 #ring-strip { height: 6rem }

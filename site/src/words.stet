@@ -170,13 +170,19 @@ pub fn loss(rival: Rival, stand: Stand) -> Text {
   }
 }
 
+pub fn lead(leader: PlantId?) -> Text {
+  id = leader else return "None of the twelve is in the roof."
+  "{name(id)} leads, with the broadest crown in the roof."
+}
+
 pub fn what_if(winner: PlantId?, untended_winner: PlantId?) -> Text {
   if winner == untended_winner { return "Left alone, it would have gone the same way." }
   who = if untended_winner is some(id) { name(id) } else { "the neighbors" }
   "Left alone, it would have gone to {who}."
 }
 
-pub fn summary(plant: Plant, troubles: [Trouble]) -> Text {
+pub fn summary(plant: Plant, troubles: [Trouble], is_leader: Bool) -> Text {
   warnings = troubles.map(trouble => " · {warning(trouble, plant)}").join("")
-  "A {species_name(plant.species)}{warnings}"
+  rank = if is_leader { " · Leads the race" } else { "" }
+  "A {species_name(plant.species)}{rank}{warnings}"
 }

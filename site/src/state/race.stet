@@ -37,6 +37,7 @@ pub live is_storm_due = @stand.weather().is_stormy and not @stand.is_over()
 pub live troubles = troubles_of(@chosen)
 pub live outlook = @stand.outlook_of(@chosen)
 live will_starve = @outlook is some(:dies(:shade))
+pub live leader = @stand.closer()
 pub live journal = @game.journal()
 
 // Nothing more can befall a plant once the race is over.

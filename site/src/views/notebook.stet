@@ -24,6 +24,7 @@ view Race() {
     is_alive: race.stand.plants[id].is_alive(),
   })
 
+  <p class="lead">{words.lead(race.leader)}</p>
   <Picture
     id="heights"
     aria-label="Each plant’s height, year by year"

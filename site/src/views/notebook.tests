@@ -1,3 +1,4 @@
+import json
 import test_tabs { BrowserTab, TestColor, css, wait }
 import ../helpers { look_closely_at, open_page, open_saved, text_of, untended }
 import ../rules/game { Game }
@@ -142,6 +143,27 @@ test "the chosen plant's line passes through its height in each year" {
     y = (box.height - 24.0) * (1.0 - F64(game.stand_in(year).plants[kit].height) / 3500.0)
     expect tab.color_at(css("#heights"), x, y) == TestColor { r: 0x35, g: 0xb8, b: 0x96, a: 255 }
   }
+}
+
+fn lead_and_marks(tab: BrowserTab) -> (Text, Text) {
+  (text_of(tab, ".lead"), text_of(tab, ".roster button:has(.mark-leader) b"))
+}
+
+test "the leader is named and marked from the year that it reaches the roof, in the replay too" {
+  set_time_limit(300s)
+  nobody: (Text, Text) = ("None of the twelve is in the roof.", "")
+  kit_leads: (Text, Text) = ("Kit leads, with the broadest crown in the roof.", "Kit")
+  tab = open_saved(untended(2, 52))
+  expect lead_and_marks(tab) == nobody
+  tab.click("Next year")
+  expect lead_and_marks(tab) == kit_leads
+  expect tab.attribute("Kit", "data-tip") == "A sapodilla · Leads the race"
+  tab.store(:local, "race", json.encode(untended(2, 80)))
+  tab.click("Replay from the ground")
+  tab.type("Year of the replay", "52")
+  expect lead_and_marks(tab) == nobody
+  tab.type("Year of the replay", "53")
+  expect lead_and_marks(tab) == kit_leads
 }
 
 test "the journal has the latest first, and forgets a chore that's taken back" {

@@ -14,7 +14,7 @@ pub view Roster() {
         class="plain {plant.species.name}"
         class.dead={not plant.is_alive()}
         aria-label={words.name(id)}
-        data-tip={words.summary(plant, troubles)}
+        data-tip={words.summary(plant, troubles, id == race.leader)}
         aria-pressed={id == race.chosen}
         on.click={race.look_from(id)}
       >
@@ -24,6 +24,7 @@ pub view Roster() {
           if plant.is_alive() { {words.length(plant.height)} } else { "dead" }
         </small>
         <span class="marks">
+          if id == race.leader { <span class="mark-leader"><Icon name={icons.crown}/></span> }
           for trouble in troubles { <Mark kind={trouble}/> }
         </span>
       </button>
