@@ -349,10 +349,11 @@ figcaption {
   background: var(--card);
   font-size: 0.85rem;
 }
+.notebook header { display: flex; align-items: center; justify-content: space-between }
 .notebook h2 { font-size: 1.35rem; font-style: italic }
 .notebook p, .journal small { color: var(--muted-foreground) }
 .notebook .lead { color: var(--foreground); font-size: 1rem }
-#heights { flex-grow: 1; height: 20rem }
+#race-chart { flex-grow: 1; height: 20rem }
 #rings { width: min(100%, 19rem); aspect-ratio: 1; margin-inline: auto }
 #ring-strip { height: 6rem }
 

@@ -2,6 +2,7 @@
 import math { tau }
 import ./rules/canopy { Patch }
 import ./rules/chore { PlantId, Refusal, Rival }
+import ./rules/game { Measure }
 import ./rules/neighbor { Neighbor }
 import ./rules/news { Event }
 import ./rules/plant { Death, Plant }
@@ -56,6 +57,11 @@ pub table leaf_name(leaf: Leaf) -> Str {
   :east  => "East"
   :south => "South"
   :west  => "West"
+}
+
+pub table measure_name(measure: Measure) -> Str {
+  :height => "Height"
+  :breadth => "Breadth"
 }
 
 pub fn percent(thousandths: Int) -> Text { "{thousandths / 10}.{thousandths % 10}%" }

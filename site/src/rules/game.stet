@@ -113,13 +113,15 @@ pub fn Game.journal(self) -> List<News> {
   entries
 }
 
-// A plant's height in each year that it was alive, up to and including `last`.
-pub fn Game.heights_of(self, id: PlantId, last: Year) -> List<Int> {
-  var heights = List<Int>()
+pub type Measure = height | breadth
+
+// A plant's size in each year that it was alive, up to and including `last`.
+pub fn Game.sizes_of(self, id: PlantId, measure: Measure, last: Year) -> List<Int> {
+  var sizes = List<Int>()
   for year in 0..=last {
     plant = if year < @past.size { @past[year].plants[id] } else { @now.plants[id] }
-    if plant.is_alive() { heights.push(plant.height) }
+    if plant.is_alive() { sizes.push(if measure == :height { plant.height } else { plant.breadth }) }
   }
 
-  heights
+  sizes
 }

@@ -1,6 +1,7 @@
 // The forester's notebook: the race so far, the chosen trunk's rings, and the journal.
-import ../paint/height_chart { Climb, HeightChart }
+import ../paint/race_chart { Climb, RaceChart }
 import ../paint/ring_strip { RingStrip }
+import ../rules/game { Measure }
 import ../rules/news { News }
 import ../state/race
 import ../words
@@ -9,7 +10,7 @@ import ./standings { Standings }
 
 pub view Notebook() {
   <div class="notebook">
-    <section><h2>"The race"</h2><Race/></section>
+    <section><Race/></section>
     <section><h2>"{words.name(race.chosen)}’s rings"</h2><Rings/></section>
     <section><h2>"Still standing"</h2><Standings/></section>
     <section><h2>"Journal"</h2><Journal/></section>
@@ -17,18 +18,29 @@ pub view Notebook() {
 }
 
 view Race() {
+  var measure = Measure.height
   live climbs = List.filled_by(race.stand.plants.size, id => Climb {
     id,
     species: race.stand.plants[id].species,
-    heights: race.game.heights_of(id, race.stand.year),
+    sizes: race.game.sizes_of(id, @measure, race.stand.year),
     is_alive: race.stand.plants[id].is_alive(),
   })
 
+  <header>
+    <h2>"The race"</h2>
+    <div class="segmented" role="group" aria-label="What the chart shows">
+      for choice in Measure.all {
+        <button aria-pressed={choice == @measure} on.click={@measure = choice}>
+          {words.measure_name(choice)}
+        </button>
+      }
+    </div>
+  </header>
   <p class="lead">{words.lead(race.leader)}</p>
   <Picture
-    id="heights"
-    aria-label="Each plant’s height, year by year"
-    subject={:heights(HeightChart { climbs: @climbs, chosen: race.chosen })}
+    id="race-chart"
+    aria-label="Each plant’s {@measure.name}, year by year"
+    subject={:race_chart(RaceChart { measure: @measure, climbs: @climbs, chosen: race.chosen })}
   />
   <p>"After eighty years, the gap goes to the broadest living crown that has reached the roof."</p>
 }

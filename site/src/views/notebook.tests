@@ -1,6 +1,6 @@
 import json
 import test_tabs { BrowserTab, TestColor, css, wait }
-import ../helpers { look_closely_at, open_page, open_saved, text_of, untended }
+import ../helpers { look_closely_at, open_page, open_saved, six_cuts, text_of, untended }
 import ../rules/game { Game }
 
 with test_tabs
@@ -137,12 +137,51 @@ test "the chosen plant's line passes through its height in each year" {
   tab.click("Kit")
   wait(1s)
   game = Game.restore(untended(2, 30))
-  box = tab.bounding_box(css("#heights"))
+  box = tab.bounding_box(css("#race-chart"))
   for year in [5, 20, 30] {
     x = 40.0 + (box.width - 60.0) * F64(year) / 80.0
     y = (box.height - 24.0) * (1.0 - F64(game.stand_in(year).plants[kit].height) / 3500.0)
-    expect tab.color_at(css("#heights"), x, y) == TestColor { r: 0x35, g: 0xb8, b: 0x96, a: 255 }
+    expect tab.color_at(css("#race-chart"), x, y) == TestColor { r: 0x35, g: 0xb8, b: 0x96, a: 255 }
   }
+}
+
+// The chart's color for a year, at a share of the way to its top.
+fn chart_color(tab: BrowserTab, year: Int, share: F64) -> TestColor {
+  box = tab.bounding_box(css("#race-chart"))
+  x = 40.0 + (box.width - 60.0) * F64(year) / 80.0
+  tab.color_at(css("#race-chart"), x, (box.height - 24.0) * (1.0 - share))
+}
+
+test "six cuts win the gap for Cleo, and the Breadth chart and the replay show Bo's two" {
+  set_time_limit(400s)
+  tab = open_saved(six_cuts(79))
+  tab.click("Next year")
+  wait(1s)
+  expect text_of(tab, ".story h2") == "Cleo closed the gap"
+  expect text_of(tab, ".story em") == "Left alone, it would have gone to Kit."
+  expect text_of(tab, ".size span") == "31.93 m tall | 15.36 m wide"
+  expect text_of(tab, ".ring-count").starts_with("85 rings")
+  tab.click("Bo")
+  wait(1s)
+  expect text_of(tab, ".segmented [aria-pressed=true]") == "Height"
+  expect chart_color(tab, 15, 24.0 / 35.0).a > 60
+  tab.click(css(".segmented button", text: "Breadth"))
+  wait(1s)
+
+  // The roof's line is gone, both from where it was and from 24 m on this scale of 25.
+  expect chart_color(tab, 15, 24.0 / 35.0).a == 0 and chart_color(tab, 15, 24.0 / 25.0).a == 0
+  game = Game.restore(six_cuts(31))
+  breadths = List.filled_by(32, year => game.stand_in(year).plants[1].breadth)
+  expect breadths[20] < breadths[19] - 200 and breadths[30] < breadths[29] - 200
+  for year in [10, 19, 20, 29, 30] {
+    expect chart_color(tab, year, F64(breadths[year]) / 2500.0)
+      == TestColor { r: 0xa5, g: 0xd6, b: 0x6f, a: 255 }
+  }
+
+  tab.click("Replay from the ground")
+  tab.type("Year of the replay", "20")
+  expect text_of(tab, ".size span") == "11.41 m tall | 7.04 m wide"
+  expect tab.texts(css(".bulletin p")).has("You cut back Bo for Cleo.")
 }
 
 fn lead_and_marks(tab: BrowserTab) -> (Text, Text) {

@@ -2,7 +2,7 @@
 import browser
 import ../paint/brush { Frame, Pen }
 import ../paint/floor_plan { FloorPlan }
-import ../paint/height_chart { HeightChart }
+import ../paint/race_chart { RaceChart }
 import ../paint/ring_slice
 import ../paint/ring_strip { RingStrip }
 import ../paint/scene { Scene }
@@ -17,7 +17,7 @@ pub type Subject =
   | sun_path(SunPath)
   | scene(Scene)
   | floor_plan(FloorPlan)
-  | heights(HeightChart)
+  | race_chart(RaceChart)
   | rings(List<Ring>)
   | ring_strip(RingStrip)
 
@@ -29,7 +29,7 @@ fn paint(pen: Pen, frame: Frame, subject: Subject) {
     :sun_path(shown) => sun_path.paint(pen, frame, shown)
     :scene(shown) => scene.paint(pen, frame, shown, @foliage)
     :floor_plan(shown) => floor_plan.paint(pen, frame, shown)
-    :heights(shown) => height_chart.paint(pen, frame, shown)
+    :race_chart(shown) => race_chart.paint(pen, frame, shown)
     :rings(shown) => ring_slice.paint(pen, frame, shown)
     :ring_strip(shown) => ring_strip.paint(pen, frame, shown)
   }
