@@ -281,7 +281,10 @@ canvas { display: block; width: 100% }
 dialog h2 { font-size: 1.6rem }
 #gap-mistake { display: block; min-height: 1lh; margin-top: 0.3rem; color: var(--trouble) }
 dialog:is(.transplant, .cut-back) { width: min(48rem, 100vw - 1rem); max-width: none }
-.pair { display: grid; grid-template-columns: 1fr 1fr; gap: 1rem; margin-top: 1rem }
+
+/* Only the middle scrolls, so the buttons are always in view. */
+dialog:is(.transplant, .cut-back)[open] { display: flex; flex-direction: column }
+.pair { display: grid; grid-template-columns: 1fr 1fr; gap: 1rem; margin-top: 1rem; overflow-y: auto }
 .pair canvas { aspect-ratio: 1; border-radius: 0.9rem }
 figure { margin: 0 }
 figcaption {
@@ -289,12 +292,18 @@ figcaption {
   color: var(--muted-foreground);
   font-size: 0.85rem;
   text-align: center;
+  text-wrap: balance;
 }
-#plan { cursor: crosshair; touch-action: none }
+#plan { cursor: crosshair; touch-action: none; outline-offset: -2px }
 .verdict { flex: 1 1 15rem; align-self: center }
 .verdict b { color: var(--sun) }
 
 .offers, .offers [role="radiogroup"] { display: grid; align-content: start; gap: 0.25rem }
+
+/* A long list scrolls by itself, so the sky stays in view too. */
+.cut-back .pair { grid-template-rows: minmax(6rem, 1fr) }
+.offers { overflow-y: auto }
+.offers button { outline-offset: -2px }
 .offers label {
   display: flex;
   align-items: center;
@@ -395,8 +404,11 @@ figcaption {
   .bulletin { inset: 0.5rem 0.5rem auto; max-width: none; font-size: 0.78rem }
   .bulletin h2 { font-size: 1.1rem }
   .bulletin .welcome { margin-top: 22vw }
-  .pair { grid-template-columns: 1fr }
-  .pair figure + figure { width: 60%; margin-inline: auto }
+  dialog:is(.transplant, .cut-back) { padding: 1rem }
+  dialog:is(.transplant, .cut-back) footer { margin-top: 0.5rem }
+  .pair { grid-template-columns: 1fr; gap: 0.5rem; margin-top: 0.5rem }
+  .pair figure + figure { display: grid; grid-template-columns: 1fr 1fr; align-items: center }
+  .cut-back figure canvas { width: min(100%, 12.75rem); margin-inline: auto }
 
   /* The table does without the species and the rings. */
   .notebook :is(th, td):is(:nth-child(2), :last-child) { display: none }

@@ -1,7 +1,6 @@
 import json
 import ../helpers { cut_for, six_cuts, untended }
 import ./game { Game, Record }
-import ./plant { Plant }
 
 const ada = 0
 const bo = 1
