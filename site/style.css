@@ -404,6 +404,10 @@ figcaption {
   .bulletin { inset: 0.5rem 0.5rem auto; max-width: none; font-size: 0.78rem }
   .bulletin h2 { font-size: 1.1rem }
   .bulletin .welcome { margin-top: 22vw }
+
+  /* The winner may be anywhere in the scene, so the last year's news goes under it. */
+  .bulletin.ending { position: static; justify-items: stretch; padding: 0.5rem 0.5rem 0 }
+
   dialog:is(.transplant, .cut-back) { padding: 1rem }
   dialog:is(.transplant, .cut-back) footer { margin-top: 0.5rem }
   .pair { grid-template-columns: 1fr; gap: 0.5rem; margin-top: 0.5rem }

@@ -16,7 +16,8 @@ view Page() {
     <div class="field">
       <header class="masthead"><h1>"After the Giant Falls"</h1><Calendar/><StartOver/></header>
       <div class="stage">
-        <div class="scenery"><Clearing/><Bulletin/><ReplayBar/></div>
+        <div class="scenery"><Clearing/><ReplayBar/></div>
+        <Bulletin/>
         <SunControls/>
       </div>
       <Roster/>

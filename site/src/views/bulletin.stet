@@ -10,7 +10,7 @@ pub view Bulletin() {
   live headlines =
     stories(@latest).map(story => words.headline(story.event, story.plants, race.stand.neighbors))
 
-  <div class="bulletin" role="status">
+  <div class="bulletin" class.ending={race.stand.is_over()} role="status">
     if race.stand.year == 0 and race.journal.is_empty() { <Welcome/> }
     if race.stand.is_over() { <Outcome/> }
     for headline in @headlines { <p>{headline}</p> }

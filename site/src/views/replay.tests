@@ -22,6 +22,17 @@ test "the last year names the winner, and who would have won without help" {
   expect not tab.is_visible("Next year") and not tab.is_visible("Stake")
 }
 
+test "on a phone, the ending is in view, and covers neither the winner's crown nor its name" {
+  set_time_limit(240s)
+  tab = open_saved(untended(2, 80))
+  tab.resize(360, 740)
+  wait(1s)
+  expect text_of(tab, ".story h2") == "Kit closed the gap"
+  (scene, card) = (tab.bounding_box(css("#scene")), tab.bounding_box(css(".bulletin")))
+  expect scene.y >= 0.0 and scene.height > 390.0
+  expect card.y >= scene.y + scene.height and card.y + card.height <= 740.0
+}
+
 test "a neglected gap can go to the neighbors" {
   set_time_limit(120s)
   expect text_of(open_saved(untended(8, 80)), ".story h2") == "The neighbors took the gap"
