@@ -66,7 +66,8 @@ pub fn cut_for(plant: PlantId, rival: Rival) -> Chore { Chore { plant, work: :cu
 // the north, the northeast and the north again. It stops before the chore of year `years`.
 pub fn six_cuts(years: Size) -> Record {
   cuts: List<(Int, Rival)> = [
-    (20, :plant(1)), (30, :plant(1)), (35, :neighbor(2)), (40, :neighbor(0)), (45, :neighbor(1)), (50, :neighbor(0)),
+    (20, :plant(1)), (30, :plant(1)), (35, :neighbor(2)), (40, :neighbor(0)), (45, :neighbor(1)),
+    (50, :neighbor(0)),
   ]
 
   var record = untended(opening_gap, years)

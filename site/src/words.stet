@@ -60,7 +60,7 @@ pub table leaf_name(leaf: Leaf) -> Str {
 }
 
 pub table measure_name(measure: Measure) -> Str {
-  :height => "Height"
+  :height  => "Height"
   :breadth => "Breadth"
 }
 

@@ -15,7 +15,7 @@ const faint = color.hex(0xa3bbaf)
 data Scale { top: Int, step: Int }
 
 table scale_of(measure: Measure) -> Scale {
-  :height => Scale { top: 35, step: 10 }
+  :height  => Scale { top: 35, step: 10 }
   :breadth => Scale { top: 25, step: 5 }
 }
 

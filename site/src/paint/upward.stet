@@ -86,8 +86,8 @@ fn paint_chinks(pen: Pen, frame: Frame, sky: Sky) {
   }
 }
 
-// Each has a dark edge, so that it shows on blue sky and on a quamwood's yellow leaves. A patch that
-// stays in the gloom has gained little, so its dot is small.
+// Each has a dark edge, so that it shows on blue sky and on a quamwood's yellow leaves. A patch
+// that stays in the gloom has gained little, so its dot is small.
 fn paint_marks(pen: Pen, frame: Frame, upward: Upward) {
   for index in upward.marked {
     at = place(frame, dome.directions[index])

@@ -1,7 +1,7 @@
 // Which crowns may be cut back for a plant, and what each cut would give it.
 import ./chore { Chore, PlantId, Refusal, Rival }
 import ./sky { Light }
-import ./stand { Stand, Year, allows, is_in_roof }
+import ./stand { Stand, Year, is_in_roof }
 
 const cuts_per_race = 6
 const years_between_cuts = 10
@@ -27,13 +27,24 @@ spec fn is_spared(stand: Stand, rival: Rival) -> Bool {
     or any cut in stand.cuts { cut.rival == rival and stand.year - cut.year < 10 }
 }
 
-spec fn would_help(stand: Stand, id: PlantId, rival: Rival) -> Bool {
-  is_other_crown = match rival {
+spec fn is_other_crown(stand: Stand, id: PlantId, rival: Rival) -> Bool {
+  match rival {
     :plant(other) => other != id and stand.plants[other].is_alive()
     :neighbor(index) => 0 <= index < stand.neighbors.size
   }
+}
 
-  is_other_crown and stand.light_after_cut(id, rival) > stand.light_of(id)
+spec fn would_help(stand: Stand, id: PlantId, rival: Rival) -> Bool {
+  is_other_crown(stand, id, rival) and stand.light_after_cut(id, rival) > stand.light_of(id)
+}
+
+// The cut that was this year's chore, if there was one.
+pub spec fn cuts_in(stand: Stand) -> [Cut] {
+  if stand.chore_done?.work is some(:cut_back(rival)) {
+    [Cut { year: stand.year, rival }]
+  } else {
+    []
+  }
 }
 
 pub fn cuts_left(stand: Stand) -> Int {
@@ -71,7 +82,7 @@ pub fn offers(stand: Stand, id: PlantId) -> List<Offer> {
   // A cut gives exactly the light that was offered.
   claim every offer in result {
     chore = Chore { plant: id, work: :cut_back(offer.rival) }
-    if allows(stand, chore) { stand.tended(chore).light_of(id) == offer.light }
+    if stand.tended(chore) returns after { after.light_of(id) == offer.light }
   }
 
   present = stand.light_of(id)
@@ -96,6 +107,8 @@ fn protection(stand: Stand, rival: Rival) -> Refusal? {
 
 // The other living plants in roster order, and then the neighbors clockwise from north.
 fn rivals_of(stand: Stand, id: PlantId) -> List<Rival> {
+  claim every rival: Rival { result.has(rival) == is_other_crown(stand, id, rival) }
+
   var rivals = List<Rival>()
   for other, plant in stand.plants {
     if other != id and plant.is_alive() { rivals.push(:plant(other)) }

@@ -1,6 +1,7 @@
 // One race, with every year of it kept for the replay.
 import json { Json }
 import ./chore { Chore, PlantId, Refusal }
+import ./cut { cuts_in }
 import ./news { News }
 import ./stand { Stand, Year, allows }
 
@@ -33,6 +34,10 @@ pub type Game {
   } else {
     identical(@now, @untended)
   }
+
+  // The cuts that count toward the limits are just those that the replay and the save have.
+  claim @untended.cuts == @past.flat_map(stand => cuts_in(stand))
+  claim @now.cuts == @untended.cuts + cuts_in(@now)
 
 pub fn Game.new(gap: GapNumber) -> Game {
   Game { gap, past: [], untended: Stand(gap), now: Stand(gap) }
@@ -120,7 +125,9 @@ pub fn Game.sizes_of(self, id: PlantId, measure: Measure, last: Year) -> List<In
   var sizes = List<Int>()
   for year in 0..=last {
     plant = if year < @past.size { @past[year].plants[id] } else { @now.plants[id] }
-    if plant.is_alive() { sizes.push(if measure == :height { plant.height } else { plant.breadth }) }
+    if plant.is_alive() {
+      sizes.push(if measure == :height { plant.height } else { plant.breadth })
+    }
   }
 
   sizes

@@ -1,7 +1,7 @@
 // The whole gap in one year: twelve plants, their neighbors, and the skies that they make.
 import ./canopy { Canopy, Cover, Crown, Percent, forest_openness, roof_height }
 import ./chore { Chore, PlantId, Refusal, Rival, is_possible }
-import ./cut { Cut, are_sparing, may_cut }
+import ./cut { Cut, are_sparing, cuts_in, may_cut }
 import ./dome
 import ./founding { seedling_count }
 import ./neighbor { Neighbor, are_touching, only_creeps_inward }
@@ -155,6 +155,19 @@ pub fn Stand.tended(self, chore: Chore) -> Stand fails Refusal {
     }
   }
 
+  // Every cut is counted. It leaves its plant better lit, and costs no crown in the roof its
+  // breadth.
+  claim if succeeds { result.cuts == @cuts + cuts_in(result) }
+  claim if succeeds and chore.work is :cut_back(_) {
+    result.light_of(chore.plant) > @light_of(chore.plant)
+  }
+
+  claim if succeeds {
+    every id, before in @plants {
+      if is_in_roof(before) { result.plants[id].breadth == before.breadth }
+    }
+  }
+
   if @refusal(chore) is some(refusal) { fail refusal }
   if chore.work is :cut_back(rival) {
     cuts = (copy @cuts) + [Cut { year: @year, rival }]
@@ -282,7 +295,7 @@ pub fn Stand.closer(self) -> PlantId? {
 // The light that a plant would have at another spot, even one that it may not be moved to.
 pub fn Stand.light_at(self, id: PlantId, spot: Spot) -> Light {
   spec move = Chore { plant: id, work: :transplant(spot) }
-  claim if allows(self, move) { result == @tended(move).light_of(id) }
+  claim if @tended(move) returns moved { result == moved.light_of(id) }
 
   @with_chore(Chore { plant: id, work: :transplant(spot) }).light_of(id)
 }

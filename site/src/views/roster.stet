@@ -24,7 +24,9 @@ pub view Roster() {
           if plant.is_alive() { {words.length(plant.height)} } else { "dead" }
         </small>
         <span class="marks">
-          if id == race.leader { <span class="mark-leader"><Icon name={icons.crown}/></span> }
+          if id == race.leader {
+            <span class="mark-leader"><Icon name={icons.crown}/></span>
+          }
           for trouble in troubles { <Mark kind={trouble}/> }
         </span>
       </button>
