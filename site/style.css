@@ -259,8 +259,8 @@ canvas { display: block; width: 100% }
   min-height: 1.9rem;
   font: italic 1.05rem var(--font-heading);
 }
-.done { color: var(--sun) }
-.done button { font: 0.8rem var(--font-sans) }
+.done { gap: 0.5rem; color: var(--sun) }
+.done button { flex: none; font: 0.8rem var(--font-sans) }
 .choices { display: grid; grid-template-columns: 1fr 1fr; gap: 0.3rem }
 .choices button {
   display: grid;
@@ -367,7 +367,8 @@ figcaption {
 #ring-strip { height: 6rem }
 
 .journal { max-height: 32rem; margin: 0; padding: 0; overflow-y: auto; list-style: none }
-.journal small { display: inline-block; width: 3.8rem; white-space: pre }
+.journal li { padding-inline-start: 3.8rem; text-indent: -3.8rem }
+.journal small { display: inline-block; width: 3.8rem; text-indent: 0; white-space: pre }
 .notebook .link { color: var(--species); font-weight: 600 }
 
 /* Phones and narrow windows */
