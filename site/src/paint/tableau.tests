@@ -1,4 +1,4 @@
-import ../helpers { untended }
+import ../helpers { cut_for, untended }
 
 const cleo = 2
 const eli = 4
@@ -17,4 +17,15 @@ test "a dead plant is bare when its death is news, and then rots away" {
   bare = Tableau.at(game, 14.0).figures[eli]
   expect bare.greenness == 0.0 and bare.soundness > 0.5
   expect Tableau.at(game, 18.0).figures[eli].soundness == 0.0
+}
+
+test "the scene has a cut crown in the year of the cut" {
+  var game = Game.restore(untended(2, 12))
+  uncut = Tableau.at(game, 12.0)
+  game.tend(cut_for(5, :plant(cleo)))
+  expect Tableau.at(game, 12.0).figures[cleo].shape.radius.is_near(0.99, 0.0001)
+  game.take_back_chore()
+  game.tend(cut_for(10, :neighbor(2)))
+  expect Tableau.at(game, 12.0).neighbors[2].radius
+    .is_near(uncut.neighbors[2].radius - 0.66, 0.0001)
 }
