@@ -48,11 +48,17 @@ pub fn Game.tend(edit self, chore: Chore) fails Refusal {
   claim if fails { identical(self, old self) } else { @now.chore_done == chore }
   claim identical(self, Game { ..old self, now: @now })
 
+  // It only adds its own line to the journal, at the end.
+  claim if succeeds { @journal() == (old self).journal() + chore_lines(@now) }
+
   @now = @now.tended(chore)
 }
 
 pub fn Game.take_back_chore(edit self) {
   claim identical(self, Game { ..old self, now: old @untended })
+
+  // It only removes the chore's line from the journal.
+  claim (old self).journal() == @journal() + chore_lines(old @now)
 
   @now = @untended
 }
@@ -104,8 +110,42 @@ pub fn Game.catch_up(edit self, record: Record) {
   }
 }
 
+// The line for a year's chore, if one was done.
+spec fn chore_lines(stand: Stand) -> [News] {
+  chore = stand.chore_done else return []
+  [News { year: stand.year, plant: chore.plant, event: :tended(chore.work) }]
+}
+
+// A journal has every chore and all that each passing year brought, once, and nothing else.
+spec fn is_journal(lines: [News], past: [Frozen<Stand>], now: Stand) -> Bool {
+  lines.all_distinct(it => it) and tells_of_chores(lines, past, now) and tells_of_years(lines, past)
+}
+
+spec fn tells_of_chores(lines: [News], past: [Frozen<Stand>], now: Stand) -> Bool {
+  every line: News {
+    stand = if 0 <= line.year < past.size { past[line.year].value } else { now }
+    if line.event is :tended(_) { lines.has(line) == chore_lines(stand).has(line) }
+  }
+}
+
+// What a year brought is judged by growing it again, so the chore that came afterward has no say.
+spec fn tells_of_years(lines: [News], past: [Frozen<Stand>]) -> Bool {
+  every line: News {
+    if line.event is :tended(_) {
+      true
+    } else if 1 <= line.year <= past.size {
+      earlier = past[line.year - 1].value
+      if earlier.next_year() returns later { lines.has(line) == news.is_true(line, earlier, later) }
+    } else {
+      not lines.has(line)
+    }
+  }
+}
+
 // Everything that has happened, in order.
 pub fn Game.journal(self) -> List<News> {
+  claim is_journal(result, @past, @now)
+
   var entries = List<News>()
   for year in 0..=@now.year {
     stand = @stand_in(year)

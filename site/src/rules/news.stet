@@ -8,7 +8,7 @@ pub type Event = tended(Work) | climbed_by_vine | snapped | died(Cause) | reache
 // `year` is the first in which it could be seen.
 pub data News { year: Int, plant: PlantId, event: Event }
 
-spec fn is_true(news: News, earlier: Stand, later: Stand) -> Bool {
+pub spec fn is_true(news: News, earlier: Stand, later: Stand) -> Bool {
   (before, after) = (earlier.plants[news.plant], later.plants[news.plant])
   news.year == later.year and befell(news.event, before, after, earlier.weather().is_stormy)
 }
@@ -24,8 +24,9 @@ spec fn befell(event: Event, before: Plant, after: Plant, was_stormy: Bool) -> B
 }
 
 pub fn between(earlier: Stand, later: Stand) -> List<News> {
-  // All that befell a plant is news, and nothing else is.
+  // All that befell a plant is news once, and nothing else is.
   claim every news: News { result.has(news) == is_true(news, earlier, later) }
+  claim result.all_distinct(it => it)
 
   var found = List<News>()
   for id, before in earlier.plants {
