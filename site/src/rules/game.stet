@@ -16,12 +16,13 @@ pub data Record { gap: GapNumber, past_chores: List<Chore?> = [], chore: Chore? 
 pub Record is Json
 
 // `past` has each finished year as it stood after its chore, and `untended` is this year before
-// its.
+// its. `chronicle` is the journal up to this year's chore.
 pub type Game {
   pub readonly gap: GapNumber,
   past: List<Frozen<Stand>>,
   untended: Stand,
   pub readonly now: Stand,
+  chronicle: List<News>,
 }
   claim @past.size == @now.year and @untended.year == @now.year
   claim every year, stand in @past { stand.year == year }
@@ -39,8 +40,10 @@ pub type Game {
   claim @untended.cuts == @past.flat_map(stand => cuts_in(stand))
   claim @now.cuts == @untended.cuts + cuts_in(@now)
 
+  claim is_journal(@chronicle, @past, @untended)
+
 pub fn Game.new(gap: GapNumber) -> Game {
-  Game { gap, past: [], untended: Stand(gap), now: Stand(gap) }
+  Game { gap, past: [], untended: Stand(gap), now: Stand(gap), chronicle: [] }
 }
 
 pub fn Game.tend(edit self, chore: Chore) fails Refusal {
@@ -72,7 +75,13 @@ pub fn Game.pass_year(edit self) {
 
   if @now.is_over() { return }
   next = @now.next_year()
+
+  // The news is written down as the year arrives, since a chore can wipe out the signs of it.
+  @chronicle = @journal() + news.between(@now, next)
   @past.push(Frozen.of(@now))
+  prove @chronicle.all_distinct(it => it)
+  prove tells_of_chores(@chronicle, @past, next)
+  prove tells_of_years(@chronicle, @past)
   @untended = next
   @now = next
 }
@@ -146,16 +155,8 @@ spec fn tells_of_years(lines: [News], past: [Frozen<Stand>]) -> Bool {
 pub fn Game.journal(self) -> List<News> {
   claim is_journal(result, @past, @now)
 
-  var entries = List<News>()
-  for year in 0..=@now.year {
-    stand = @stand_in(year)
-    if year > 0 { entries.append(news.between(@stand_in(year - 1), stand)) }
-    if stand.chore_done is some(chore) {
-      entries.push(News { year, plant: chore.plant, event: :tended(chore.work) })
-    }
-  }
-
-  entries
+  chore = @now.chore_done else return @chronicle
+  @chronicle + [News { year: @now.year, plant: chore.plant, event: :tended(chore.work) }]
 }
 
 pub type Measure = height | breadth
