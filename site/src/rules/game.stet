@@ -2,6 +2,7 @@
 import json { Json }
 import ./chore { Chore, PlantId, Refusal }
 import ./cut { cuts_in }
+import ./founding { seedling_count }
 import ./news { News }
 import ./stand { Stand, Year, allows }
 
@@ -11,18 +12,26 @@ pub type GapNumber = Int where 1 <= it <= 9999, "Choose a number from 1 to 9999.
 // Everyone's first gap is one where no long-lived seedling is a lost cause.
 pub const opening_gap: GapNumber = 2
 
-// All that has to be saved, since the rest follows from it.
-pub data Record { gap: GapNumber, past_chores: List<Chore?> = [], chore: Chore? = none }
+// All that has to be saved, since the rest follows from it. A clearing that was done for the player
+// is among the chores like any other, so the ticks have no say in how a race regrows.
+pub data Record {
+  gap: GapNumber,
+  past_chores: List<Chore?> = [],
+  chore: Chore? = none,
+  ticked: Set<PlantId> = Set(),
+}
+
 pub Record is Json
 
 // `past` has each finished year as it stood after its chore, and `untended` is this year before
-// its. `chronicle` is the journal up to this year's chore.
+// its. `chronicle` is the journal up to this year's chore. `ticked` has the plants to keep clear.
 pub type Game {
   pub readonly gap: GapNumber,
   past: List<Frozen<Stand>>,
   untended: Stand,
   pub readonly now: Stand,
   chronicle: List<News>,
+  pub readonly ticked: Set<PlantId>,
 }
   claim @past.size == @now.year and @untended.year == @now.year
   claim every year, stand in @past { stand.year == year }
@@ -43,7 +52,7 @@ pub type Game {
   claim is_journal(@chronicle, @past, @untended)
 
 pub fn Game.new(gap: GapNumber) -> Game {
-  Game { gap, past: [], untended: Stand(gap), now: Stand(gap), chronicle: [] }
+  Game { gap, past: [], untended: Stand(gap), now: Stand(gap), chronicle: [], ticked: Set() }
 }
 
 pub fn Game.tend(edit self, chore: Chore) fails Refusal {
@@ -66,7 +75,33 @@ pub fn Game.take_back_chore(edit self) {
   @now = @untended
 }
 
+// Only this plant is cleared, so a clearing of another that was taken back isn't done again.
+pub fn Game.tick(edit self, id: PlantId) {
+  @ticked.add(id)
+  @keep_clear(id)
+}
+
+pub fn Game.untick(edit self, id: PlantId) { @ticked.swap_remove(id) }
+
+// A tick only counts, and shows, while its plant can still be tended.
+pub fn Game.is_kept_clear(self, id: PlantId) -> Bool {
+  @ticked.has(id) and @now.plants[id].is_alive() and not @now.is_over()
+}
+
+// Presses Clear vines for a ticked plant. It's the year's one chore, and is refused like any other.
+fn Game.keep_clear(edit self, id: PlantId) {
+  if not @ticked.has(id) { return }
+  @tend(Chore { plant: id, work: :clear_vines }) catch _ { return }
+}
+
+// If the new year finds vines on several ticked plants, its chore goes to the first in the roster.
 pub fn Game.pass_year(edit self) {
+  @grow_year()
+  for id in 0..seedling_count { @keep_clear(id) }
+}
+
+// Brings the next year, with its chore still to do.
+fn Game.grow_year(edit self) {
   claim @now.year == min(old @now.year + 1, 80)
   claim if old @now.year < 80 { identical(@now, (old @now).next_year()) }
 
@@ -94,7 +129,8 @@ pub fn Game.stand_in(self, year: Year) -> Stand {
 }
 
 pub fn Game.record(self) -> Record {
-  Record { gap: @gap, past_chores: @past.map(stand => stand.chore_done), chore: @now.chore_done }
+  past_chores = @past.map(stand => stand.chore_done)
+  Record { gap: @gap, past_chores, chore: @now.chore_done, ticked: @ticked }
 }
 
 pub fn Game.restore(record: Record) -> Game {
@@ -108,6 +144,7 @@ pub fn Game.restore(record: Record) -> Game {
 pub fn Game.catch_up(edit self, record: Record) {
   shared_years = record.past_chores[..min(@past.size, record.past_chores.size)]
   if record.gap != @gap or shared_years != @record().past_chores { self = Game(record.gap) }
+  @ticked = record.ticked
   @take_back_chore()
   chores = record.past_chores + [record.chore]
   for year in @now.year..chores.size {
@@ -115,7 +152,7 @@ pub fn Game.catch_up(edit self, record: Record) {
       @tend(chore) catch _ { return }
     }
 
-    if year < record.past_chores.size { @pass_year() }
+    if year < record.past_chores.size { @grow_year() }
   }
 }
 

@@ -1,4 +1,4 @@
-import ../helpers { race_favoring }
+import ../helpers { race_favoring, untended }
 import ./chore { PlantId, Rival }
 import ./plant { Spot }
 
@@ -10,6 +10,8 @@ type Move =
   | move(PlantId, Offset, Offset)
   | cut(PlantId, Rival)
   | take_back
+  | tick(PlantId)
+  | untick(PlantId)
   | wait
 
 fn play(edit game: Game, move: Move) {
@@ -19,6 +21,8 @@ fn play(edit game: Game, move: Move) {
     :move(plant, east, north) => game.tend(Chore { plant, work: :transplant(Spot { east, north }) })
     :cut(plant, rival) => game.tend(Chore { plant, work: :cut_back(rival) })
     :take_back => game.take_back_chore()
+    :tick(plant) => game.tick(plant)
+    :untick(plant) => game.untick(plant)
     :wait => game.pass_year()
   }
 }
@@ -59,6 +63,8 @@ test "a game catches up with a record that's ahead, behind, or of another race" 
     Record { gap: 1 },
     Record { gap: 1, past_chores: [stake, none] },
     Record { gap: 5, past_chores: [none, none] },
+    Record { gap: 1, past_chores: [none], chore: stake, ticked: Set.of([3]) },
+    Record { gap: 2, past_chores: [none, none], ticked: Set.of([4, 7]) },
   )
   game.catch_up(record)
   expect game.record() == record and game == Game.restore(record)
@@ -99,5 +105,92 @@ test "in the opening gap, any seedling but a trumpet tree can be tended to a win
   set_time_limit(180s)
   for favorite, plant in Stand(opening_gap).plants {
     if plant.species != :trumpet { expect race_favoring(favorite, 80).now.closer() == favorite }
+  }
+}
+
+// In the opening gap, Hana starts with vines, and others find Eli, Ivo and Faye in years 1, 2
+// and 3.
+const eli = 4
+const faye = 5
+const hana = 7
+const ivo = 8
+
+fn clearing(plant: PlantId) -> Chore? { Chore { plant, work: :clear_vines } }
+
+test "a tick waits for next year if the chore is done, even if that's then taken back" {
+  var game = Game(opening_gap)
+  play(edit game, :stake(0))
+  game.tick(hana)
+  expect game.now.chore_done?.work == :stake and game.now.plants[hana].vines == 25
+  game.take_back_chore()
+  expect game.now.chore_done is none
+  game.pass_year()
+  expect game.now.chore_done == clearing(hana)
+  expect play(edit game, :stake(0)) fails Refusal.already_tended
+}
+
+test "ticked plants that all have vines are cleared one a year, in the roster's order" {
+  var game = Game.restore(untended(opening_gap, 3))
+  play(edit game, :stake(0))
+  for id in [ivo, eli, hana, faye] { game.tick(id) }
+  for id in [eli, faye, hana, ivo] {
+    game.pass_year()
+    expect game.now.chore_done == clearing(id)
+  }
+}
+
+test "a clearing that's taken back isn't done again by another plant's tick, but is by its own" {
+  var game = Game(opening_gap)
+  game.tick(hana)
+  game.take_back_chore()
+  game.tick(faye)
+  game.untick(faye)
+  game.untick(hana)
+  expect game.now.chore_done is none
+  game.tick(hana)
+  expect game.now.chore_done == clearing(hana)
+}
+
+test "a dead plant's vines don't hold up a living one's" {
+  var game = Game.restore(Record { ..untended(opening_gap, 13), ticked: Set.of([eli, hana]) })
+  game.pass_year()
+  expect not game.now.plants[eli].is_alive() and game.now.plants[eli].vines > 0
+  expect game.now.chore_done == clearing(hana)
+  expect game.is_kept_clear(hana) and not game.is_kept_clear(eli)
+}
+
+// This plays the ticks by hand, on a game that never hears of them.
+test "ticks do just what a player would who pressed Clear vines" (
+  gap: GapNumber,
+  first_ticks: [Bool; 12],
+  moves: [Move; 8],
+) {
+  set_time_limit(120s)
+  var game = Game(gap), by_hand = Game(gap), ticks = [false; 12]
+  var script = List<Move>()
+  for id, is_ticked in first_ticks {
+    if is_ticked { script.push(:tick(id)) }
+  }
+
+  for move in script + [:wait] + moves + [:wait] {
+    play(edit game, move) catch _ {}
+    match move {
+      :tick(id) => {
+        ticks[id] = true
+        play(edit by_hand, :clear(id)) catch _ {}
+      }
+      :untick(id) => ticks[id] = false
+      :wait => {
+        by_hand.pass_year()
+        for id, is_ticked in ticks {
+          if is_ticked {
+            play(edit by_hand, :clear(id)) catch _ {}
+          }
+        }
+      }
+      else => play(edit by_hand, move) catch _ {}
+    }
+
+    expect game.now == by_hand.now and game.journal() == by_hand.journal()
   }
 }
