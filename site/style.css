@@ -276,7 +276,9 @@ canvas { display: block; width: 100% }
   color: #7d8f86;
 }
 .choices span { display: flex; align-items: center; gap: 0.35rem }
-.choices small { color: var(--muted-foreground); font-size: 0.7rem; font-weight: 400 }
+.choices small, .keep-clear small { color: var(--muted-foreground); font-size: 0.7rem; font-weight: 400 }
+.keep-clear { display: flex; flex-wrap: wrap; align-items: center; justify-content: space-between }
+.keep-clear label { display: flex; align-items: center; gap: 0.5rem; min-height: 1.5rem; cursor: pointer }
 
 dialog h2 { font-size: 1.6rem }
 #gap-mistake { display: block; min-height: 1lh; margin-top: 0.3rem; color: var(--trouble) }

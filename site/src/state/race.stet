@@ -85,6 +85,16 @@ pub fn take_back_chore() {
   save()
 }
 
+// Unlike `tend`, this lets running years run on.
+pub fn set_kept_clear(is_ticked: Bool) {
+  vines = @plant.vines
+  if is_ticked { @game.tick(@chosen) } else { @game.untick(@chosen) }
+
+  // A clearing answers the notice that the years have stopped, as any chore does.
+  if @plant.vines != vines { @stopped_for = none }
+  save()
+}
+
 pub fn pause() {
   run_years.stop()
   @stopped_for = none

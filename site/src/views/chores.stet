@@ -20,7 +20,23 @@ pub view Chores() {
       <h3>"One chore this year"</h3>
     }
     <Choices/>
+    if race.plant.is_alive() { <KeepClear/> }
   </section>
+}
+
+view KeepClear() {
+  <div class="keep-clear">
+    <label>
+      <input
+        type="checkbox"
+        aria-describedby="keep-clear-hint"
+        checked={race.game.is_kept_clear(race.chosen)}
+        on.change={race.set_kept_clear(checked)}
+      />
+      "Keep it clear"
+    </label>
+    <small id="keep-clear-hint">"Each clearing takes the year’s chore"</small>
+  </div>
 }
 
 fn refusal_of(work: Work) -> Refusal? { race.stand.refusal(Chore { plant: race.chosen, work }) }
