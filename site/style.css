@@ -83,16 +83,18 @@ canvas { display: block; width: 100% }
 .roster .dead i { opacity: 0.08 }
 .marks {
   position: absolute;
-  inset: 0.25rem 0 auto;
+  inset: 0.25rem 0.1rem auto;
   display: flex;
   justify-content: center;
   gap: 0.15rem;
   color: var(--trouble);
 }
-.marks svg { display: block; width: 0.8rem; height: 0.8rem }
+.marks span { min-width: 0 }
+.marks svg { display: block; width: 0.8rem; max-width: 100%; height: 0.8rem }
 .mark-leader { color: var(--sun) }
 .mark-vines { color: #d39ae8 }
 .mark-leaning { color: var(--foreground) }
+.mark-kept-clear { color: #9fd8f0 }
 
 .lookout {
   grid-area: lookout;

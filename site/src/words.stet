@@ -187,8 +187,9 @@ pub fn what_if(winner: PlantId?, untended_winner: PlantId?) -> Text {
   "Left alone, it would have gone to {who}."
 }
 
-pub fn summary(plant: Plant, troubles: [Trouble], is_leader: Bool) -> Text {
+pub fn summary(plant: Plant, troubles: [Trouble], is_leader: Bool, is_kept_clear: Bool) -> Text {
   warnings = troubles.map(trouble => " · {warning(trouble, plant)}").join("")
   rank = if is_leader { " · Leads the race" } else { "" }
-  "A {species_name(plant.species)}{rank}{warnings}"
+  care = if is_kept_clear { " · Kept clear" } else { "" }
+  "A {species_name(plant.species)}{rank}{warnings}{care}"
 }

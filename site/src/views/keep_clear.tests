@@ -25,6 +25,18 @@ fn headlines(tab: BrowserTab) -> List<Text> { tab.texts(css(".bulletin p:not(.ur
 fn journal(tab: BrowserTab) -> List<Text> { tab.texts(css(".journal li")) }
 fn clearings(tab: BrowserTab) -> List<Text> { journal(tab).filter(it => it.contains("cleared")) }
 
+fn tip(tab: BrowserTab, name: Str) -> Text {
+  tab.attribute(css(".roster [aria-label={name}]"), "data-tip") else panic("it has no tip")
+}
+
+// The plants that have the roster's mark, which have to be just those whose tips say so.
+fn marked(tab: BrowserTab) -> List<Text> {
+  names = tab.texts(css(".roster b"))
+  found = names.filter(name => tab.count(css(".roster [aria-label={name}] .mark-kept-clear")) == 1)
+  expect found == names.filter(name => tip(tab, name).ends_with(" · Kept clear"))
+  found
+}
+
 fn vines(tab: BrowserTab) -> List<Text> {
   tab.texts(css(".condition li")).filter(it => it.starts_with("Vines"))
 }
@@ -38,9 +50,11 @@ test "a tick clears its own plant's vines at once, and unticking brings none bac
   expect vines(tab).is_empty() and text_of(tab, ".prospects b") == "15.8% | 2.12 m | 1.78 m"
   expect text_of(tab, ".done span") == "You cleared Hana’s vines."
   expect headlines(tab).last() == "You cleared Hana’s vines." and tab.is_disabled("Stake")
+  expect marked(tab) == ["Hana"]
+  expect tip(tab, "Hana") == "A quamwood · Will snap in this year’s storm · Kept clear"
   expect not is_ticked(tab, "Faye") and is_ticked(tab, "Hana")
   tab.click(box)
-  expect not tab.is_checked(box) and light(tab) == "15.8%"
+  expect not tab.is_checked(box) and light(tab) == "15.8%" and marked(tab).is_empty()
 }
 
 test "a clearing that's taken back waits for next year, even after a reload" {
@@ -158,10 +172,11 @@ test "a plant that's ticked in year 0 can win, and the replay tells of its clear
     expect text_of(tab, ".story h2") == "Juno closed the gap"
     expect text_of(tab, ".size span") == "28.91 m tall | 16.78 m wide"
     expect tab.is_visible("Left alone, it would have gone to Kit.") and not tab.is_visible(box)
+    expect marked(tab).is_empty()
     tab.click("Replay from the ground")
     tab.type("Year of the replay", "15")
     expect headlines(tab) == ["A vine found Juno.", "You cleared Juno’s vines."]
-    expect not tab.is_visible(box)
+    expect not tab.is_visible(box) and marked(tab).is_empty()
   }
 }
 
@@ -171,20 +186,20 @@ test "tabs share the ticks, a dead plant has no box, and starting over drops the
   second = open_page()
   for name in ["Ada", "Kit"] { tick(first, name) }
   wait(500ms)
-  expect is_ticked(second, "Ada") and is_ticked(second, "Kit")
+  expect is_ticked(second, "Ada") and is_ticked(second, "Kit") and marked(second) == ["Ada", "Kit"]
   second.click("Next year")
   wait(500ms)
   for tab in [first, second] {
     tab.click("Ada")
     expect tab.is_visible("Ada starved in the shade.") and not tab.is_visible(box)
-    expect is_ticked(tab, "Kit") and tab.is_visible(box)
+    expect is_ticked(tab, "Kit") and tab.is_visible(box) and marked(tab) == ["Kit"]
   }
 
   first.click("Start over")
   first.click("Begin")
   wait(500ms)
   for tab in [first, second] {
-    expect year(tab) == "0" and not is_ticked(tab, "Kit") and not is_ticked(tab, "Ada")
+    expect year(tab) == "0" and not is_ticked(tab, "Kit") and marked(tab).is_empty()
   }
 }
 
@@ -205,7 +220,7 @@ test "a save from before there were ticks has none, and goes on as it would have
   chores = `[null,null,null,{"plant":5,"work":"clear_vines"}]`
   tab.store(:local, "race", `{"gap":2,"past_chores":` + chores + `,"chore":null}`)
   tab.reload()
-  expect year(tab) == "4" and not is_ticked(tab, "Faye")
+  expect year(tab) == "4" and not is_ticked(tab, "Faye") and marked(tab).is_empty()
   expect journal(tab) == [
     "Year 3 You cleared Faye’s vines.",
     "Year 3 A vine found Faye.",
@@ -232,4 +247,16 @@ test "the box works by the keyboard, keeps the focus, and fits a phone" {
   expect tab.bounding_box(css(".keep-clear label")).height >= 24.0
   tab.press("space")
   expect not tab.is_checked(box) and tab.is_focused(box)
+}
+
+test "on a phone, the mark fits beside three warnings" {
+  set_time_limit(120s)
+  tab = open_saved(Record { ..untended(4, 6), ticked: Set.of([0]) })
+  tab.resize(360, 740)
+  expect tab.count(css(".roster [aria-label=Ada] .marks span")) == 4
+  tile = tab.bounding_box(css(".roster [aria-label=Ada]"))
+  for end in ["first", "last"] {
+    mark = tab.bounding_box(css(".roster [aria-label=Ada] .marks span:{end}-child svg"))
+    expect tile.x <= mark.x and mark.x + mark.width <= tile.x + tile.width and mark.width >= 9.0
+  }
 }

@@ -10,11 +10,12 @@ pub view Roster() {
   <div class="roster" role="group" aria-label="The twelve seedlings">
     for id, plant in race.stand.plants key id {
       troubles = race.troubles_of(id)
+      is_kept_clear = race.game.is_kept_clear(id)
       <button
         class="plain {plant.species.name}"
         class.dead={not plant.is_alive()}
         aria-label={words.name(id)}
-        data-tip={words.summary(plant, troubles, id == race.leader)}
+        data-tip={words.summary(plant, troubles, id == race.leader, is_kept_clear)}
         aria-pressed={id == race.chosen}
         on.click={race.look_from(id)}
       >
@@ -28,6 +29,7 @@ pub view Roster() {
             <span class="mark-leader"><Icon name={icons.crown}/></span>
           }
           for trouble in troubles { <Mark kind={trouble}/> }
+          if is_kept_clear { <span class="mark-kept-clear"><Icon name={icons.scissors}/></span> }
         </span>
       </button>
     }
