@@ -117,7 +117,7 @@ canvas { display: block; width: 100% }
 
 .dome {
   position: relative;
-  width: min(100%, max(17rem, 100dvh - 27rem));
+  width: min(100%, max(16rem, 100dvh - 29rem));
   aspect-ratio: 1;
   margin-inline: auto;
 }
@@ -281,6 +281,7 @@ canvas { display: block; width: 100% }
 .choices small, .keep-clear small { color: var(--muted-foreground); font-size: 0.7rem; font-weight: 400 }
 .keep-clear { display: flex; flex-wrap: wrap; align-items: center; justify-content: space-between }
 .keep-clear label { display: flex; align-items: center; gap: 0.5rem; min-height: 1.5rem; cursor: pointer }
+.keep-clear input { margin: 0 }
 
 dialog h2 { font-size: 1.6rem }
 #gap-mistake { display: block; min-height: 1lh; margin-top: 0.3rem; color: var(--trouble) }

@@ -260,3 +260,13 @@ test "on a phone, the mark fits beside three warnings" {
     expect tile.x <= mark.x and mark.x + mark.width <= tile.x + tile.width and mark.width >= 9.0
   }
 }
+
+test "on a laptop, the box and the roster are both on the first screen" {
+  set_time_limit(120s)
+  tab = open_page()
+  tab.resize(1280, 720)
+  for part in [".lookout", ".roster"] {
+    frame = tab.bounding_box(css(part))
+    expect frame.y + frame.height <= 720.0
+  }
+}
