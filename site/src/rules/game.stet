@@ -52,6 +52,8 @@ pub type Game {
   claim is_journal(@chronicle, @past, @untended)
 
 pub fn Game.new(gap: GapNumber) -> Game {
+  claim result.ticked.is_empty()
+
   Game { gap, past: [], untended: Stand(gap), now: Stand(gap), chronicle: [], ticked: Set() }
 }
 
@@ -77,11 +79,33 @@ pub fn Game.take_back_chore(edit self) {
 
 // Only this plant is cleared, so a clearing of another that was taken back isn't done again.
 pub fn Game.tick(edit self, id: PlantId) {
+  claim every other: PlantId {
+    @ticked.has(other) == (other == id or (old @ticked).has(other))
+  }
+
+  claim identical(self, Game { ..old self, now: @now, ticked: @ticked })
+  claim if allows(old @now, clearing(id)) {
+    @now.chore_done == clearing(id) and @now.plants[id].vines == 0
+  } else {
+    identical(@now, old @now)
+  }
+
+  // No other plant loses a vine by it.
+  claim every other, plant in old @now.plants { other == id or @now.plants[other] == plant }
+
   @ticked.add(id)
   @keep_clear(id)
 }
 
-pub fn Game.untick(edit self, id: PlantId) { @ticked.swap_remove(id) }
+pub fn Game.untick(edit self, id: PlantId) {
+  claim every other: PlantId {
+    @ticked.has(other) == (other != id and (old @ticked).has(other))
+  }
+
+  claim identical(self, Game { ..old self, ticked: @ticked })
+
+  @ticked.swap_remove(id)
+}
 
 // A tick only counts, and shows, while its plant can still be tended.
 pub fn Game.is_kept_clear(self, id: PlantId) -> Bool {
@@ -90,22 +114,68 @@ pub fn Game.is_kept_clear(self, id: PlantId) -> Bool {
 
 // Presses Clear vines for a ticked plant. It's the year's one chore, and is refused like any other.
 fn Game.keep_clear(edit self, id: PlantId) {
+  claim identical(self, Game { ..old self, now: @now })
+  claim if @ticked.has(id) and allows(old @now, clearing(id)) {
+    @now.chore_done == clearing(id)
+  } else {
+    identical(@now, old @now)
+  }
+
   if not @ticked.has(id) { return }
   @tend(Chore { plant: id, work: :clear_vines }) catch _ { return }
 }
 
 // If the new year finds vines on several ticked plants, its chore goes to the first in the roster.
 pub fn Game.pass_year(edit self) {
+  claim @now.year == min(old @now.year + 1, 80) and identical(@ticked, old @ticked)
+  claim if old @now.year < 80 { identical(@untended, (old @now).next_year()) }
+  claim if old @now.year == 80 { identical(@now, old @now) }
+
+  // The replay is a record of what happened, and no later year rewrites it.
+  claim every year in 0..=old @now.year { identical(@stand_in(year), (old self).stand_in(year)) }
+
+  claim if old @now.year < 80 { has_cleared_first(@now, @untended, @ticked, 12) }
+
+  // A plant that isn't ticked is left as it grew, and so is a whole race that has no ticks.
+  claim if old @now.year < 80 {
+    every id: PlantId { @ticked.has(id) or @now.plants[id] == @untended.plants[id] }
+  }
+
+  claim if old @now.year < 80 and @ticked.is_empty() { identical(@now, (old @now).next_year()) }
+
+  if @now.is_over() { return }
   @grow_year()
-  for id in 0..seedling_count { @keep_clear(id) }
+  spec grown = self
+  for id in 0..seedling_count {
+    invariant identical(self, Game { ..grown, now: @now })
+    invariant has_cleared_first(@now, @untended, @ticked, id)
+
+    @keep_clear(id)
+  }
+}
+
+spec fn clearing(plant: PlantId) -> Chore { Chore { plant, work: :clear_vines } }
+
+spec fn is_due(id: PlantId, stand: Stand, ticked: Set<PlantId>) -> Bool {
+  ticked.has(id) and stand.year < 80 and stand.plants[id].is_alive() and stand.plants[id].vines > 0
+}
+
+// Of the first `count` plants, the chore went to the first that was due a clearing, if one was.
+spec fn has_cleared_first(now: Stand, untended: Stand, ticked: Set<PlantId>, count: Int) -> Bool {
+  if now.chore_done is some(chore) {
+    chore.work == :clear_vines
+      and is_due(chore.plant, untended, ticked)
+      and every id: PlantId { id >= chore.plant or not is_due(id, untended, ticked) }
+  } else {
+    every id: PlantId { id >= count or not is_due(id, untended, ticked) }
+  }
 }
 
 // Brings the next year, with its chore still to do.
 fn Game.grow_year(edit self) {
   claim @now.year == min(old @now.year + 1, 80)
   claim if old @now.year < 80 { identical(@now, (old @now).next_year()) }
-
-  // The replay is a record of what happened, and no later year rewrites it.
+  claim identical(@ticked, old @ticked)
   claim every year in 0..=old @now.year { identical(@stand_in(year), (old self).stand_in(year)) }
 
   if @now.is_over() { return }
@@ -142,18 +212,41 @@ pub fn Game.restore(record: Record) -> Game {
 // Makes this the recorded game, without growing again the years that it has already. A record that
 // was edited by hand is followed only as far as it keeps the rules.
 pub fn Game.catch_up(edit self, record: Record) {
+  claim identical(@ticked, record.ticked)
+
+  // Whatever is ticked, each finished year has the chore that was saved, and no chore is added.
+  claim @past.size <= record.past_chores.size
+  claim every year, stand in @past { stand.chore_done == record.past_chores[year] }
+
+  // It goes to the record's end, unless it stops short at a chore that isn't allowed.
+  claim if saved_chore(record, @now.year) is some(chore) and not allows(@untended, chore) {
+    @now.chore_done is none
+  } else {
+    @now.chore_done == saved_chore(record, @now.year)
+      and @now.year == min(record.past_chores.size, 80)
+  }
+
   shared_years = record.past_chores[..min(@past.size, record.past_chores.size)]
   if record.gap != @gap or shared_years != @record().past_chores { self = Game(record.gap) }
   @ticked = record.ticked
   @take_back_chore()
   chores = record.past_chores + [record.chore]
   for year in @now.year..chores.size {
+    invariant @now.year == min(min(year, record.past_chores.size), 80)
+    invariant every earlier, stand in @past { stand.chore_done == record.past_chores[earlier] }
+    invariant @now.chore_done == if year < chores.size or year > 80 { none } else { record.chore }
+    invariant if year > 80 { chores[80] is none }
+
     if chores[year] is some(chore) {
       @tend(chore) catch _ { return }
     }
 
     if year < record.past_chores.size { @grow_year() }
   }
+}
+
+spec fn saved_chore(record: Record, year: Year) -> Chore? {
+  if year < record.past_chores.size { record.past_chores[year] } else { record.chore }
 }
 
 // The line for a year's chore, if one was done.

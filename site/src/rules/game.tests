@@ -115,7 +115,7 @@ const faye = 5
 const hana = 7
 const ivo = 8
 
-fn clearing(plant: PlantId) -> Chore? { Chore { plant, work: :clear_vines } }
+fn clearing_of(plant: PlantId) -> Chore? { Chore { plant, work: :clear_vines } }
 
 test "a tick waits for next year if the chore is done, even if that's then taken back" {
   var game = Game(opening_gap)
@@ -125,7 +125,7 @@ test "a tick waits for next year if the chore is done, even if that's then taken
   game.take_back_chore()
   expect game.now.chore_done is none
   game.pass_year()
-  expect game.now.chore_done == clearing(hana)
+  expect game.now.chore_done == clearing_of(hana)
   expect play(edit game, :stake(0)) fails Refusal.already_tended
 }
 
@@ -135,7 +135,7 @@ test "ticked plants that all have vines are cleared one a year, in the roster's 
   for id in [ivo, eli, hana, faye] { game.tick(id) }
   for id in [eli, faye, hana, ivo] {
     game.pass_year()
-    expect game.now.chore_done == clearing(id)
+    expect game.now.chore_done == clearing_of(id)
   }
 }
 
@@ -148,14 +148,14 @@ test "a clearing that's taken back isn't done again by another plant's tick, but
   game.untick(hana)
   expect game.now.chore_done is none
   game.tick(hana)
-  expect game.now.chore_done == clearing(hana)
+  expect game.now.chore_done == clearing_of(hana)
 }
 
 test "a dead plant's vines don't hold up a living one's" {
   var game = Game.restore(Record { ..untended(opening_gap, 13), ticked: Set.of([eli, hana]) })
   game.pass_year()
   expect not game.now.plants[eli].is_alive() and game.now.plants[eli].vines > 0
-  expect game.now.chore_done == clearing(hana)
+  expect game.now.chore_done == clearing_of(hana)
   expect game.is_kept_clear(hana) and not game.is_kept_clear(eli)
 }
 

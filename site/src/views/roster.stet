@@ -29,7 +29,9 @@ pub view Roster() {
             <span class="mark-leader"><Icon name={icons.crown}/></span>
           }
           for trouble in troubles { <Mark kind={trouble}/> }
-          if is_kept_clear { <span class="mark-kept-clear"><Icon name={icons.scissors}/></span> }
+          if is_kept_clear {
+            <span class="mark-kept-clear"><Icon name={icons.scissors}/></span>
+          }
         </span>
       </button>
     }
