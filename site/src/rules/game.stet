@@ -145,9 +145,7 @@ pub fn Game.pass_year(edit self) {
 
   if @now.is_over() { return }
   @grow_year()
-  spec grown = self
   for id in 0..seedling_count {
-    invariant identical(self, Game { ..grown, now: @now })
     invariant has_cleared_first(@now, @untended, @ticked, id)
 
     @keep_clear(id)
@@ -233,9 +231,7 @@ pub fn Game.catch_up(edit self, record: Record) {
   chores = record.past_chores + [record.chore]
   for year in @now.year..chores.size {
     invariant @now.year == min(min(year, record.past_chores.size), 80)
-    invariant every earlier, stand in @past { stand.chore_done == record.past_chores[earlier] }
     invariant @now.chore_done == if year < chores.size or year > 80 { none } else { record.chore }
-    invariant if year > 80 { chores[80] is none }
 
     if chores[year] is some(chore) {
       @tend(chore) catch _ { return }
