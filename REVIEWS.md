@@ -49,3 +49,52 @@ The tries with two windows were on a machine with no GPU, so a faster one may fa
 - **Should a save that can't be read be dropped in silence?** One that's cut short, has a chore for plant 12,
   or has a tick twice opens as a fresh gap 2, with no notice. README.md says only that an edited save is
   followed up to its first impossible chore.
+
+## 2027-01-08, at e46ccf0
+
+The last review covered saving, so I looked at one tab's controls, in the built page in Chromium: the timing of
+clicks, the tips, dragging, touch, the keyboard, the dialogs, sorting the standings and the replay's slider.
+In whole races in gaps 1, 417 and 9999, each of 18 cuts and 2 transplants gave the light that it promised, the
+cuts kept their limits, and a reload changed nothing. In native code, all 9999 gaps start with their stems apart
+and inside the clearing. Sixty whole races, forty of them with random chores, had no panic, stayed within the
+chart's scales, and regrew the same from their records. The two bugs above are still open.
+
+### Bugs
+
+**1. Pressing *Pause* can pass a year, and starve the plant that the years stopped for.**
+
+- *Input:* In gap 2's year 19, with no chores done, choose Hana and let the years run. In year 21 she has
+  "Starving, 1 year in reserve". Click *Pause* about a third of a second later, as year 22 arrives.
+- *Right:* The years stay in 21 or 22, where *Clear vines* still saves her. README.md says that they "stop in
+  a year in which it will starve", and the player asked for nothing but a pause.
+- *Seen:* Year 23, and "Hana starved in the shade." A year can't be taken back, so only starting over mends it.
+  With a click of 150 ms that began a quarter of a second into year 21, she died in 7 of 10 tries. In all ten
+  the button read "Pause" when it went down, and in those seven it read "Let years run" when it came up.
+  A click that begins just after the stop does the same. So does a double click on *Let years run* in year 21,
+  in 3 of 3 tries.
+
+**2. A tip in the roster keeps its old words as the years pass, even over a dead plant.**
+
+- *Input:* In gap 2's year 19, choose Kit, let the years run, and rest the pointer on Hana in the roster.
+- *Right:* The tip follows the year, or closes. In year 22 it should say "Will starve this year", and from
+  year 23 only "A quamwood".
+- *Seen:* It said "Starving, 2 years in reserve · Vines 66%" in year 22, and still did in year 31, over a
+  button that said "dead". Likewise from year 18, with Ada ticked and the pointer on her, year 24 had
+  "A trumpet tree · Will starve this year · Kept clear". The ticket says that a dead plant has no such ending.
+
+**3. The day's sunshine is cut off on a tablet or a small phone.** This one is only a blemish.
+
+- *Input:* In gap 2's year 60, choose Kit and set the day to September 30, on a screen 1024 pixels wide.
+- *Right:* "September 30 · 10 h 12 min of sun".
+- *Seen:* It ends at "min of s". It overruns by 14 pixels at a width of 360, and by 54 at 320. It fits at
+  375, 390 and 1100.
+
+### For the owner to decide
+
+- **Should a click on a crown choose the plant that's in front?** In gap 2's year 50, a click on the lower left of
+  Dov's crown chooses Juno, who is behind it. In each of years 30 and 50, 9 of 30 clicks on a mahogany's foliage
+  chose a plant of another species. README.md promises only that a click on one of a plant's five leaves works.
+- **Should a reload keep the chosen plant?** It always goes back to Cleo, even if she's dead. *Let years run*
+  then watches her, and no longer stops for the player's favorite.
+- **Should a finger be able to drag the sun north and south?** On a phone that scrolls the page instead. A scroll
+  that starts on the sky also moves the sun to where the finger landed.
