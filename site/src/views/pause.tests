@@ -1,3 +1,4 @@
+import json
 import test_tabs { BrowserTab, becomes_true, css, wait }
 import ../helpers { open_saved, text_of, untended }
 
@@ -73,4 +74,67 @@ test "a double click on Pause leaves the years paused" {
   tab.double_click("Pause")
   wait(3s)
   expect year(tab) == "41"
+}
+
+type Hand = mouse | finger | enter | space
+
+// A key that's held goes on repeating, as a real one does.
+fn hold_run_button(tab: BrowserTab, hand: Hand, time: Duration) {
+  match hand {
+    :mouse => {
+      tab.hover(css(".run"))
+      tab.pointer_down()
+      wait(time)
+      tab.pointer_up()
+    }
+    :finger => {
+      tab.finger_down(css(".run"), 20.0, 10.0)
+      wait(time)
+      tab.finger_up()
+    }
+    :enter | :space => {
+      tab.focus(css(".run"))
+      tab.key_down(hand.name)
+      for _ in 0..time.ms() / 500 {
+        wait(500ms)
+        tab.key_repeat(hand.name)
+      }
+
+      wait(Duration.from_ms(time.ms() % 500))
+      tab.key_up(hand.name)
+    }
+  }
+}
+
+type Stop = trouble | pause | other_tab
+
+test "no press that begins on Pause, or within a second of a stop, passes a year" {
+  set_time_limit(400s)
+  hand = each(Hand.all)
+  tab = open_saved(untended(2, 1))
+  tab.click("Faye")
+  presses: List<(Stop, Duration, Duration)> = [
+    (:trouble, -200ms, 0ms), (:trouble, -200ms, 300ms), (:trouble, -200ms, 2s),
+    (:trouble, 50ms, 0ms), (:trouble, 50ms, 2s), (:trouble, 900ms, 0ms), (:trouble, 900ms, 200ms),
+    (:pause, 900ms, 200ms), (:other_tab, 50ms, 0ms), (:other_tab, 900ms, 200ms),
+  ]
+
+  for (stop, lateness, held) in presses {
+    // Year 2 comes at once, and a vine finds Faye in year 3.
+    tab.store(:local, "race", json.encode(untended(2, 1)))
+    hold_run_button(tab, hand, 0ms)
+    expect year(tab) == "2" and tab.is_visible("Pause")
+    match stop {
+      :trouble => wait(450ms + lateness)
+      :pause => hold_run_button(tab, hand, 0ms)
+      :other_tab => tab.store(:local, "race", json.encode(untended(2, 4)))
+    }
+
+    if stop != :trouble { wait(lateness) }
+    expect tab.is_visible("Pause") == (lateness < 0ms)
+    year_at_press = year(tab)
+    hold_run_button(tab, hand, held)
+    wait(1100ms)
+    expect year(tab) == year_at_press and tab.is_visible("Let years run")
+  }
 }
