@@ -7,6 +7,7 @@ import ../rules/stand { Year, last_year }
 import ../rules/trouble { Trouble }
 
 const running_year = 450ms
+const time_to_rest = 1s
 const replayed_year = 280ms
 const time_to_lie_down = 1800ms
 
@@ -59,7 +60,7 @@ pub fn start(gap: GapNumber) {
 }
 
 fn follow_other_tab() {
-  pause()
+  pause_and_rest()
   end_replay()
   @was_overtaken = false
   @game.catch_up(@saved.value)
@@ -100,6 +101,19 @@ pub fn pause() {
   @stopped_for = none
 }
 
+// For a stop that a click may be chasing. Any other control stops the years by `pause` alone.
+pub fn pause_and_rest() {
+  if run_years.running { rest() }
+  pause()
+}
+
+// A late click on Pause can't be told from a wish to go on, so the years won't run during this.
+pub action rest() {
+  restart if running
+
+  await sleep(time_to_rest)
+}
+
 pub fn next_year() {
   pause()
   pass_year()
@@ -116,6 +130,7 @@ fn pass_year() {
 pub action run_years() {
   skip if running
 
+  if rest.running { return }
   @stopped_for = none
   loop {
     (known, was_alive) = (copy @troubles, @plant.is_alive())
@@ -130,6 +145,7 @@ pub action run_years() {
   }
 
   @stopped_for = @chosen
+  rest()
 }
 
 // Plays on from the year that's showing, or from the start if that's the last.
