@@ -4,6 +4,8 @@ import ../helpers { open_page, open_saved, text_of, untended }
 
 with test_tabs
 
+const notice = "That wasn’t done, because the race had moved on in another tab."
+
 test "a reload keeps the year and its chore, which can still be taken back" {
   set_time_limit(120s)
   tab = open_page()
@@ -54,7 +56,6 @@ test "a tab that slept through another's years doesn't erase them" {
   tab = open_saved(untended(2, 1))
   tab.store(:local, "race", json.encode(untended(2, 9)), is_heard: false)
   tab.click("Next year")
-  notice = "That wasn’t done, because the race had moved on in another tab."
   expect text_of(tab, ".year b") == "9" and tab.is_visible(notice)
   tab.click("Next year")
   expect not tab.is_visible(notice)
@@ -102,12 +103,29 @@ test "a race goes on while it can't be saved, and is saved once it can be" {
 
 test "an open tab keeps its race if the browser quietly drops the save" {
   set_time_limit(120s)
-  tab = open_saved(untended(5, 2))
+  tab = open_saved(untended(5, 30))
   remains: Str? = each(none, "[]")
   tab.store(:local, "race", remains, is_heard: false)
-  tab.click("Next year")
+  for year in ["31", "32"] {
+    tab.click("Next year")
+    expect text_of(tab, ".year b, .who h2") == "{year} | Cleo the quamwood"
+    expect not tab.is_visible(notice)
+  }
+
   tab.reload()
-  expect text_of(tab, ".year b") == "3"
+  expect text_of(tab, ".year b, .who h2") == "32 | Cleo the quamwood"
+}
+
+test "a tab that missed a return to the opening gap's first year drops its move, and says so" {
+  set_time_limit(120s)
+  tab = open_saved(each(untended(2, 5), Record { gap: 2, ticked: Set.of([10]) }))
+  tab.click("Kit")
+  tab.store(:local, "race", json.encode(untended(2, 0)), is_heard: false)
+  tab.click("Next year")
+  expect text_of(tab, ".year b") == "0" and not tab.is_checked("Keep it clear")
+  expect tab.is_visible(notice)
+  tab.reload()
+  expect text_of(tab, ".year b") == "0"
 }
 
 test "a save that can't be read gives a fresh race" {
