@@ -34,6 +34,10 @@ pub fn open_saved(record: Record) -> BrowserTab {
   tab
 }
 
+pub fn saved_race(tab: BrowserTab) -> Record? {
+  json.try_decode<Record>(try tab.stored(:local, "race"))
+}
+
 // A large, sharp screen, on which single leaves and rings can be told apart.
 pub fn look_closely_at(tab: BrowserTab, id: PlantId) {
   tab.resize(1500, 1000, pixel_ratio: 2.0)

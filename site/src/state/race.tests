@@ -1,10 +1,15 @@
 import json
-import test_tabs { wait }
-import ../helpers { open_page, open_saved, text_of, untended }
+import test_tabs { BrowserTab, css, wait }
+import ../helpers { open_page, open_saved, saved_race, text_of, untended }
 
 with test_tabs
 
 const notice = "That wasn’t done, because the race had moved on in another tab."
+
+// The count is of the roster's marks for ticks.
+fn race_on_show(tab: BrowserTab) -> (Text, Int) {
+  (text_of(tab, ".year, .roster, .journal"), tab.count(css(".mark-kept-clear")))
+}
 
 test "a reload keeps the year and its chore, which can still be taken back" {
   set_time_limit(120s)
@@ -126,6 +131,39 @@ test "a tab that missed a return to the opening gap's first year drops its move,
   expect tab.is_visible(notice)
   tab.reload()
   expect text_of(tab, ".year b") == "0"
+}
+
+test "whatever became of the save, a move gives the right race, on show and after a reload" {
+  set_time_limit(400s)
+  stake = Chore { plant: 2, work: :stake }
+  start = Record { gap: 5, past_chores: [none] }
+  (before, clicks, after): (Record, List<Text>, Record) = each(
+    (start, ["Next year"], untended(5, 2)),
+    (start, ["Let years run", "Transplant", "Cancel"], untended(5, 2)),
+    (start, ["Stake"], Record { ..start, chore: stake }),
+    (Record { ..start, chore: stake }, ["Take it back"], start),
+    (start, ["Keep it clear"], Record { ..start, ticked: Set.of([2]) }),
+    (start, ["Start over", "Begin"], untended(5, 0)),
+  )
+
+  // A move gives way to just a save that can be read, and holds some other race.
+  fates: List<(Text?, Record)> = [
+    (none, after),
+    (`{"gap":5,"past_ch`, after),
+    (json.encode(untended(2, 0)), untended(2, 0)),
+    (json.encode(after), after),
+  ]
+
+  tab = open_page()
+  for (text, right) in fates {
+    tab.store(:local, "race", json.encode(before))
+    tab.store(:local, "race", text, is_heard: false)
+    for label in clicks { tab.click(label) }
+    expect saved_race(tab) == right and tab.is_visible(notice) == (right != after)
+    shown = race_on_show(tab)
+    tab.reload()
+    expect race_on_show(tab) == shown
+  }
 }
 
 test "a save that can't be read gives a fresh race" {
