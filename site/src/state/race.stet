@@ -14,7 +14,10 @@ const time_to_lie_down = 1800ms
 // This also stands in for a save that's missing or can't be read.
 const unplayed = Record { gap: opening_gap }
 
-live saved = storage.slot("race", unplayed, on.outside_change: follow_other_tab())
+live saved =
+  storage.slot("race", unplayed, on.outside_change: if not @is_peeking { follow_other_tab() })
+
+var is_peeking = false
 
 pub var game = Game.restore(@saved.value)
 pub var chosen: PlantId = 2
@@ -66,10 +69,20 @@ fn follow_other_tab() {
   @game.catch_up(@saved.value)
 }
 
+// What's saved now, which this tab may not have heard of, or none if that's missing or unreadable.
+// The slot reports any change that it finds, but here the race on show mustn't follow.
+fn peek_at_save() -> Record? {
+  @is_peeking = true
+  @saved.read_again()
+  @is_peeking = false
+  @saved.found
+}
+
 // A tab that was asleep may have missed another's saves, and then its own change gives way to them.
 fn save() {
   (last_seen, record) = (copy @saved.value, @game.record())
-  @saved.change(newest => if newest == last_seen or newest == unplayed { newest = copy record })
+  newest = peek_at_save()
+  if newest is none or newest == last_seen { @saved.set(record) }
   is_behind = @saved.value != record
   if is_behind { follow_other_tab() }
   @was_overtaken = is_behind
