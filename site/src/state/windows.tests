@@ -1,6 +1,7 @@
 // Each real window has its own copy of the storage, which learns of another's saves a moment late.
 // So here each is in a browser of its own, and the test carries the saves between them.
 import json
+import random
 import test_tabs { BrowserTab, css, open_blank_tab, wait }
 import ../helpers { saved_race, text_of, untended }
 import ../rules/game { Record }
@@ -93,4 +94,72 @@ test "a move that stops another window's running years stands, and neither gets 
   wait(3s)
   expect saved_race(first) == untended(7, 0)
   for tab in [first, second] { expect year(tab) == "0" and not tab.is_visible(notice) }
+}
+
+// A save, and every move that went into it. A move is known by the step that made it.
+data Version { text: Text?, race: Record?, moves: List<Int> }
+
+fn version_in(tab: BrowserTab, moves: [Int]) -> Version {
+  Version { text: tab.stored(:local, "race"), race: saved_race(tab), moves }
+}
+
+type Step = tick | next_year | run_years | start_over | wait | hear | miss
+
+const steps: [Step] = [
+  :tick, :tick, :next_year, :run_years, :start_over, :wait, :wait, :hear, :hear, :hear, :hear,
+  :miss,
+]
+
+test "however saves cross, a window has the notice just if its last move isn't in the save" {
+  set_time_limit(400s)
+  var rng = random.new(each(1, 2, 3, 4))
+  tabs = ["first", "second"].map(name => open_window(name, untended(2, 0)))
+  var latest = version_in(tabs[0], [])
+  var copies = [copy latest, copy latest], last_moves: [Int?; 2] = [none, none]
+
+  // A lost move is as good as made if the other window reached the very same race.
+  var is_moot = [false, false]
+  drawn = List.filled_by(40, _ => (rng.below(2), steps[rng.below(steps.size)]))
+  for number, (who, step) in drawn + [(0, :hear), (1, :hear)] {
+    tab = tabs[who]
+    match step {
+      :tick => tab.click(box)
+      :next_year => tab.click("Next year")
+      :run_years => {
+        if tab.is_visible("Pause") or tab.is_disabled("Let years run") { continue }
+        tab.click("Let years run")
+      }
+      :start_over => start_over(tab, 1 + number % 3)
+      :wait => wait(460ms)
+      :hear | :miss => {
+        if latest.race == copies[who].race and latest.text != copies[who].text {
+          is_moot[who] = true
+        }
+
+        // Storing the text that's there already sends no event, even if the page has missed it.
+        copies[who] = latest
+        tab.store(:local, "race", none, is_heard: false)
+        tab.store(:local, "race", latest.text, is_heard: step == :hear)
+      }
+    }
+
+    is_move = step is :tick | :next_year | :run_years | :start_over
+    if is_move { (last_moves[who], is_moot[who]) = (number, false) }
+    for writer, window in tabs {
+      if window.stored(:local, "race") == copies[writer].text { continue }
+      new_moves: List<Int> = if is_move and writer == who { [number] } else { [] }
+      latest = version_in(window, copies[writer].moves + new_moves)
+      copies[writer] = latest
+    }
+
+    if not is_move and step != :hear { continue }
+    is_lost = last_moves[who] is some(move) and not copies[who].moves.has(move)
+    expect is_moot[who] or tab.is_visible(notice) == is_lost
+    race = copies[who].race else panic("no step removes the save")
+    expect year(tab) == "{race.past_chores.size}" and ticks(tab) == race.ticked.size
+  }
+
+  shown = tabs.map(tab => text_of(tab, ".year, .roster, .journal"))
+  for tab in tabs { tab.reload() }
+  expect tabs.map(tab => text_of(tab, ".year, .roster, .journal")) == shown and shown[0] == shown[1]
 }
