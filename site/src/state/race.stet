@@ -1,8 +1,10 @@
 // The race that's being run, and the leaf that's being looked up from.
+import page
 import storage
 import ../rules/chore { Chore, PlantId, Work }
-import ../rules/game { Game, GapNumber, Record, opening_gap }
+import ../rules/game { Game, GapNumber }
 import ../rules/shape { Leaf }
+import ../rules/sharing { Save, Tab, unplayed }
 import ../rules/stand { Year, last_year }
 import ../rules/trouble { Trouble }
 
@@ -11,23 +13,21 @@ const time_to_rest = 1s
 const replayed_year = 280ms
 const time_to_lie_down = 1800ms
 
-// This also stands in for a save that's missing or can't be read.
-const unplayed = Record { gap: opening_gap }
-
 live saved =
-  storage.slot("race", unplayed, on.outside_change: if not @is_peeking { follow_other_tab() })
+  storage.slot("race", unplayed, on.outside_change: if not @is_peeking { hear_other_tab() })
 
 var is_peeking = false
+var this_tab = Tab(page.uuid(), @saved.value)
 
-pub var game = Game.restore(@saved.value)
+pub var game = Game.restore(@saved.value.race.value)
 pub var chosen: PlantId = 2
 pub var leaf = Leaf.top
 
 // The plant for whose sake the years last stopped running.
 pub var stopped_for: PlantId? = none
 
-// Whether the last change was dropped, because another tab had changed the race first.
-pub var was_overtaken = false
+// Whether the last move here was lost, because another tab changed the race without it.
+pub live was_overtaken = @this_tab.was_overtaken()
 
 // This is none except while a finished race is being watched again.
 pub var replay_year: Year? = none
@@ -62,30 +62,38 @@ pub fn start(gap: GapNumber) {
   save()
 }
 
+fn hear_other_tab() {
+  @this_tab.hear(@saved.found)
+  follow_other_tab()
+}
+
 fn follow_other_tab() {
   pause_and_rest()
   end_replay()
-  @was_overtaken = false
-  @game.catch_up(@saved.value)
+  @game.catch_up(@this_tab.seen.race.value)
 }
 
 // What's saved now, which this tab may not have heard of, or none if that's missing or unreadable.
 // The slot reports any change that it finds, but here the race on show mustn't follow.
-fn peek_at_save() -> Record? {
+fn peek_at_save() -> Save? {
   @is_peeking = true
   @saved.read_again()
   @is_peeking = false
   @saved.found
 }
 
-// A tab that was asleep may have missed another's saves, and then its own change gives way to them.
-fn save() {
-  (last_seen, record) = (copy @saved.value, @game.record())
-  newest = peek_at_save()
-  if newest is none or newest == last_seen { @saved.set(record) }
-  is_behind = @saved.value != record
-  if is_behind { follow_other_tab() }
-  @was_overtaken = is_behind
+// A tab may have missed another's saves, and then its own change gives way to them. Returns whether
+// it stood. Every change is a move of the player's, except a year that runs by itself.
+fn save(is_move: Bool = true) -> ignorable Bool {
+  (race, newest) = (@game.record(), peek_at_save())
+  has_stood = if is_move {
+    @this_tab.move_to(race, newest)
+  } else {
+    @this_tab.run_on_to(race, newest)
+  }
+
+  if has_stood { @saved.set(@this_tab.seen) } else { follow_other_tab() }
+  has_stood
 }
 
 pub fn tend(work: Work) {
@@ -129,13 +137,14 @@ pub action rest() {
 
 pub fn next_year() {
   pause()
-  pass_year()
+  _ = pass_year(is_move: true)
 }
 
-fn pass_year() {
+fn pass_year(is_move: Bool) -> Bool {
   @game.pass_year()
-  save()
+  has_stood = save(is_move)
   if @game.now.is_over() and @game.now.closer() is some(winner) { look_from(winner) }
+  has_stood
 }
 
 // Passes one year after another, until the chosen plant dies, has a new trouble or is about to
@@ -145,10 +154,11 @@ pub action run_years() {
 
   if rest.running { return }
   @stopped_for = none
+  var is_first_year = true
   loop {
     (known, was_alive) = (copy @troubles, @plant.is_alive())
-    pass_year()
-    if @game.now.is_over() or @was_overtaken { return }
+    if not pass_year(is_move: is_first_year) or @game.now.is_over() { return }
+    is_first_year = false
     if @plant.is_alive() != was_alive or @troubles.any(it => not known.has(it)) { break }
     if @will_starve { break }
     await sleep(running_year)
@@ -165,7 +175,6 @@ pub action run_years() {
 pub action play_replay() {
   skip if running
 
-  @was_overtaken = false
   var year = @replay_year else last_year
   if year == last_year {
     year = 0

@@ -1,6 +1,7 @@
 import json
 import test_tabs { BrowserTab, css, wait }
 import ../helpers { open_page, open_saved, saved_race, text_of, untended }
+import ../rules/game { Record }
 
 with test_tabs
 

@@ -1,6 +1,6 @@
 import json
 import test_tabs { BrowserTab, TestColor, css, wait }
-import ../helpers { cut_for, open_page, open_saved, six_cuts, text_of, untended }
+import ../helpers { cut_for, open_page, open_saved, saved_race, six_cuts, text_of, untended }
 import ../rules/dome
 import ../rules/game { Game, Record }
 
@@ -190,7 +190,7 @@ test "the sixth cut is the last, also after a reload" {
   expect tab.texts(css(".prospects b"))[0] == "69.1%" and cut_hint(tab) == "Next year"
   tab.click("Next year")
   expect tab.is_disabled("Cut back") and cut_hint(tab) == "No cuts left"
-  expect tab.stored(:local, "race") == json.encode(six_cuts(51))
+  expect saved_race(tab) == six_cuts(51)
   tab.reload()
   expect tab.is_disabled("Cut back") and cut_hint(tab) == "No cuts left"
   tab.click("Bo")

@@ -1,6 +1,5 @@
-import json
 import test_tabs { css }
-import ../helpers { open_page, untended }
+import ../helpers { open_page, saved_race, untended }
 
 with test_tabs
 
@@ -20,5 +19,5 @@ test "a bad or empty gap number gets a sentence under it, until it's mended" {
   }
 
   tab.click("Begin")
-  expect tab.stored(:local, "race") == json.encode(untended(gap, 0))
+  expect saved_race(tab) == untended(gap, 0)
 }
