@@ -27,6 +27,7 @@ view Page() {
       </aside>
     </div>
     <Notebook/>
-    <tooltips.Tooltips/>
+    // A tip keeps the words that it opened with, so a new key closes it when any have changed.
+    <tooltips.Tooltips key={roster.tips}/>
   </main>
 }

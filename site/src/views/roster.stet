@@ -1,21 +1,27 @@
 // A button for each of the twelve, which fills up as it climbs toward the roof.
 import icons { Icon }
 import ../rules/canopy { roof_height }
+import ../rules/chore { PlantId }
 import ../rules/space { meters }
 import ../rules/trouble { Trouble }
 import ../state/race
 import ../words
 
+pub live tips = List.filled_by(race.stand.plants.size, id => tip_for(id))
+
+fn tip_for(id: PlantId) -> Text {
+  (plant, troubles) = (race.stand.plants[id], race.troubles_of(id))
+  words.summary(plant, troubles, id == race.leader, race.game.is_kept_clear(id))
+}
+
 pub view Roster() {
   <div class="roster" role="group" aria-label="The twelve seedlings">
     for id, plant in race.stand.plants key id {
-      troubles = race.troubles_of(id)
-      is_kept_clear = race.game.is_kept_clear(id)
       <button
         class="plain {plant.species.name}"
         class.dead={not plant.is_alive()}
         aria-label={words.name(id)}
-        data-tip={words.summary(plant, troubles, id == race.leader, is_kept_clear)}
+        data-tip={@tips[id]}
         aria-pressed={id == race.chosen}
         on.click={race.look_from(id)}
       >
@@ -28,8 +34,8 @@ pub view Roster() {
           if id == race.leader {
             <span class="mark-leader"><Icon name={icons.crown}/></span>
           }
-          for trouble in troubles { <Mark kind={trouble}/> }
-          if is_kept_clear {
+          for trouble in race.troubles_of(id) { <Mark kind={trouble}/> }
+          if race.game.is_kept_clear(id) {
             <span class="mark-kept-clear"><Icon name={icons.scissors}/></span>
           }
         </span>

@@ -64,9 +64,9 @@ test "whatever changes the race on show, no tip is left with other words than it
         }
       }
 
-      tips = tips_on_show(tab)
-      has_shown = has_shown or not tips.is_empty()
-      expect tips.all(tip => tip == tab.attribute(hana, "data-tip"))
+      shown = tips_on_show(tab)
+      has_shown = has_shown or not shown.is_empty()
+      expect shown.all(tip => tip == tab.attribute(hana, "data-tip"))
     }
 
     // The replay's years are shorter than the wait for a tip.
