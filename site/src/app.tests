@@ -1,5 +1,5 @@
 import test_tabs { BrowserTab, css, wait }
-import ./helpers { open_page, open_saved, untended }
+import ./helpers { open_page, open_saved, text_of, untended }
 
 with test_tabs
 
@@ -53,4 +53,26 @@ test "on a phone, both dialogs keep their buttons and their skies in view" {
   expect has_buttons_in_view(tab) and not tab.is_disabled("Cut it back")
   expect not tab.overflows_horizontally(css("dialog"))
     and not tab.overflows_horizontally(css(".offers"))
+}
+
+fn has_whole_sun_lines(tab: BrowserTab) -> Bool {
+  not tab.overflows_horizontally(css(".sun-controls, .sun-controls label, .sun-controls span"))
+    and not tab.overflows_horizontally(css("html"))
+}
+
+fn is_beside(tab: BrowserTab, left_target: Str, right_target: Str) -> Bool {
+  (left, right) = (tab.bounding_box(left_target), tab.bounding_box(right_target))
+  0.0 <= right.x - (left.x + left.width) <= 20.0 and (right.y - left.y).abs() < 8.0
+}
+
+test "a long day's sunshine is whole, and Start over is beside Next year" {
+  set_time_limit(180s)
+  tab = open_saved(untended(2, 60))
+  tab.click("Kit")
+  tab.type("Day of the year", "272")
+  expect text_of(tab, ".day span") == "September 30 · 10 h 12 min of sun"
+  for width in [320, 360, 1000, 1024] {
+    tab.resize(width, 800)
+    expect has_whole_sun_lines(tab) and is_beside(tab, "Next year", "Start over")
+  }
 }
