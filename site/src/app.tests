@@ -76,3 +76,23 @@ test "a long day's sunshine is whole, and Start over is beside Next year" {
     expect has_whole_sun_lines(tab) and is_beside(tab, "Next year", "Start over")
   }
 }
+
+test "at every width, the longest lines over the sliders are whole, and the buttons stay together" {
+  set_time_limit(400s)
+  tab = open_saved(untended(2, 60))
+  tab.click("Kit")
+  tab.type("Day of the year", "272")
+  tab.type("Time of day", "460")
+  expect text_of(tab, ".sun-controls span")
+    == "7:40 am · in a neighbor’s shade | September 30 · 10 h 12 min of sun"
+
+  // A layout is tightest at the first width that has it, which is one past a whole rem.
+  var widths: List<Int> = [320]
+  for rems in 20..=72 { widths.push(16 * rems + 1) }
+  for width in widths {
+    tab.resize(width, 500)
+    expect has_whole_sun_lines(tab)
+    expect is_beside(tab, "Let years run", "Next year")
+      and is_beside(tab, "Next year", "Start over")
+  }
+}
