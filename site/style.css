@@ -47,7 +47,9 @@ canvas { display: block; width: 100% }
 }
 
 .masthead { grid-area: masthead; display: flex; flex-wrap: wrap; align-items: center; gap: 0.5rem }
-.masthead h1 { font-size: 1.7rem; font-style: italic; margin-inline-end: auto }
+
+/* Words give way before a button does, so the buttons stay on one line. */
+.masthead h1 { flex: 1; font-size: 1.7rem; font-style: italic }
 
 .roster {
   grid-area: roster;
@@ -147,6 +149,7 @@ canvas { display: block; width: 100% }
 /* The sun */
 
 .stage {
+  container-type: inline-size;
   grid-area: stage;
   position: relative;
   display: grid;
@@ -158,7 +161,7 @@ canvas { display: block; width: 100% }
 
 .sun-controls {
   display: grid;
-  grid-template-columns: auto 3fr 2fr;
+  grid-template-columns: auto 3fr minmax(14rem, 2fr);
   align-items: center;
   gap: 0.4rem 1.2rem;
   padding: 0.5rem 0.9rem 0.6rem;
@@ -169,7 +172,6 @@ canvas { display: block; width: 100% }
   color: var(--muted-foreground);
   font-size: 0.82rem;
   font-weight: 400;
-  white-space: nowrap;
 }
 .sun-controls b { color: var(--foreground); font-variant-numeric: tabular-nums }
 .sun-controls label > :is(svg, input), .day::after { grid-area: 2 / 1; align-self: center }
@@ -206,6 +208,16 @@ canvas { display: block; width: 100% }
   border: 2px solid var(--card);
   border-radius: 50%;
   background: #fffdf0;
+}
+
+/* Each slider has room for its longest line, since one that wrapped would move it during a drag. */
+@container (max-width: 43rem) {
+  .sun-controls { grid-template-columns: auto minmax(0, 1fr); column-gap: 0.6rem }
+  .hour { grid-area: 1 / 1 / auto / span 2 }
+}
+
+@container (max-width: 23rem) {
+  .day { grid-area: 2 / 1 / auto / span 2 }
 }
 
 /* The scene */
@@ -378,6 +390,10 @@ figcaption {
 
 /* Phones and narrow windows */
 
+@media (62rem < width <= 66rem) {
+  .masthead h1 { font-size: 1.3rem }
+}
+
 @media (max-width: 62rem) {
   :root { --page-columns: minmax(0, 1fr) }
   .field {
@@ -400,13 +416,11 @@ figcaption {
 @media (max-width: 44rem) {
   /* The title scrolls away, and the year stays. */
   .masthead { top: -2.6rem; gap: 0.35rem }
-  .masthead h1 { width: 100%; line-height: 2.2rem }
-  .year { margin-inline-end: auto; font-size: 0.9rem }
+  .masthead h1 { flex-basis: 100%; line-height: 2.2rem }
+  .year { flex: 1; margin: 0; font-size: 0.9rem }
   .run { min-width: 7rem }
   .run svg { display: none }
   .roster { grid-template-columns: repeat(6, minmax(0, 1fr)) }
-  .sun-controls { grid-template-columns: auto minmax(0, 1fr); column-gap: 0.6rem }
-  .hour { grid-area: 1 / 1 / auto / span 2 }
   .bulletin { inset: 0.5rem 0.5rem auto; max-width: none; font-size: 0.78rem }
   .bulletin h2 { font-size: 1.1rem }
   .bulletin .welcome { margin-top: 22vw }
@@ -422,4 +436,12 @@ figcaption {
 
   /* The table does without the species and the rings. */
   .notebook :is(th, td):is(:nth-child(2), :last-child) { display: none }
+}
+
+@media (max-width: 22rem) {
+  .masthead { column-gap: 0.25rem }
+  .masthead > button:not(.icon) { padding-inline: 0.5rem }
+  .year { font-size: 0.8rem }
+  .year b { font-size: 1.25rem }
+  .run { min-width: 6.2rem }
 }
