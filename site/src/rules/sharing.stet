@@ -35,17 +35,19 @@ pub fn Tab.was_overtaken(self) -> Bool {
 
 // Takes in a save that's been made elsewhere, or none if it's been removed or spoiled.
 pub fn Tab.hear(edit self, newest: Save?) {
-  claim identical(@seen, newest else unplayed)
+  claim identical(self, Tab { ..old self, last_move: @last_move, seen: newest else unplayed })
 
-  // A move that's saved over with a different race is always reported.
+  // A move that's saved over with a different race is always reported, or else is still watched
+  // for.
+  spec is_counted = (newest else unplayed).moves.get(old @name) == old @moves_made
   claim if newest is some(save) and save.race != old @seen.race and old @last_move == :saved {
-    @was_overtaken() == not (old self).has_move_in(save)
+    @last_move == :saved and @was_overtaken() == not is_counted
   }
 
   // A report lasts through every save that lacks the move, and one that has the move brings none.
-  spec has_move = old @last_move != :dropped and (old self).has_move_in(newest else unplayed)
+  spec has_move = old @last_move != :dropped and is_counted
   claim if (old self).was_overtaken() and not has_move { @was_overtaken() }
-  claim if has_move { not @was_overtaken() }
+  claim if has_move { not @was_overtaken() and @last_move == old @last_move }
 
   // A move isn't lost if another tab made the very same one, or if the whole save is cleared later.
   is_moot = if newest is some(save) {
@@ -66,8 +68,9 @@ pub fn Tab.move_to(edit self, race: Record, newest: Save?) -> Bool {
   claim @was_overtaken() == not result
   claim if result { @seen.race.value == race } else { some(@seen) == newest }
 
-  // It goes on being watched for, and so do the other tabs' moves.
-  claim if result { @last_move == :saved }
+  // It's counted under a new number, and watched for. The other tabs' counts are passed on.
+  claim if result { @last_move == :saved and @moves_made == old @moves_made + 1 }
+  claim if result { @seen.moves.get(@name) == @moves_made }
   claim every other: Text {
     other == @name or @seen.moves.get(other) == (newest else old @seen).moves.get(other)
   }
