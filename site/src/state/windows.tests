@@ -84,6 +84,16 @@ test "a move that another window's running years save over gets the notice, unti
   expect year(second) == "44" and not second.is_visible(notice)
 }
 
+test "the notice stays through a replay, which isn't a move" {
+  set_time_limit(240s)
+  tab = open_window("first", untended(2, 78))
+  tab.store(:local, "race", json.encode(untended(2, 80)), is_heard: false)
+  tab.click("Next year")
+  wait(1s)
+  tab.click("Replay from the ground")
+  expect year(tab) == "0" and tab.is_visible(notice)
+}
+
 test "a move that stops another window's running years stands, and neither gets a notice" {
   set_time_limit(240s)
   (first, second) = open_windows()
