@@ -200,3 +200,44 @@ test "starting over needs a real gap number, and Cancel loses nothing" {
   tab.reload()
   expect text_of(tab, ".year b") == "0" and text_of(tab, ".who h2") == "Cleo the trumpet tree"
 }
+
+test "another tab's fresh start ends a replay, and a save that's heard to be gone brings gap 2" {
+  set_time_limit(180s)
+  tab = open_saved(untended(2, 80))
+  tab.click("Replay from the ground")
+  tab.type("Year of the replay", "30")
+  tab.click("Play the replay")
+  tab.store(:local, "race", json.encode(untended(7, 0)))
+  wait(3s)
+  expect text_of(tab, ".year b, .who h2") == "0 | Cleo the trumpet tree"
+  expect tab.count(css(".replay")) == 0 and not tab.is_visible(notice)
+  tab.store(:local, "race", none)
+  expect text_of(tab, ".year b, .who h2") == "0 | Cleo the mahogany" and not tab.is_visible(notice)
+}
+
+test "a save with every kind of chore opens, and is saved again in the same shape" {
+  set_time_limit(120s)
+  past = `{"plant":2,"work":"stake"},{"plant":11,"work":{"transplant":{"east":0,"north":0}}},`
+    + `null,{"plant":5,"work":"clear_vines"}`
+  cut = `{"plant":2,"work":{"cut_back":{"neighbor":2}}}`
+  tab = open_page()
+  tab.store(
+    :local,
+    "race",
+    `{"gap":2,"past_chores":[` + past + `],"chore":` + cut + `,"ticked":[7],"moves":{"a":3}}`,
+  )
+  tab.reload()
+  expect text_of(tab, ".year b") == "4"
+  expect text_of(tab, ".done span") == "You cut back the east-northeast neighbor for Cleo."
+  expect text_of(tab, ".size span") == "3.43 m tall | 1.73 m wide"
+  expect tab.texts(css(".prospects b"))[0] == "21.6%"
+  tab.click("Next year")
+  expect text_of(tab, ".size span") == "4.01 m tall | 1.92 m wide"
+  expect text_of(tab, ".done span") == "You cleared Hana’s vines."
+
+  // The last count is this tab's, under a random name.
+  rest = `"chore":{"plant":7,"work":"clear_vines"},"ticked":[7],"moves":{"a":3,"`
+  text = tab.stored(:local, "race") else panic("the year was saved")
+  expect text.starts_with(`{"gap":2,"past_chores":[` + past + "," + cut + "]," + rest)
+  expect text.ends_with(`":1}}`)
+}

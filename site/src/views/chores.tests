@@ -1,5 +1,5 @@
 import test_tabs { BrowserTab, css, wait }
-import ../helpers { open_page, open_saved, text_of, untended }
+import ../helpers { open_page, open_saved, saved_race, text_of, untended }
 import ../paint/floor_plan
 import ../rules/dome
 import ../rules/game { Game, opening_gap }
@@ -222,4 +222,64 @@ test "a rival is on the same side of the map as of the sky beside it, and both h
       expect has_lettering(tab, picture, size / 2.0, edge)
     }
   }
+}
+
+fn caption(tab: BrowserTab) -> Text { text_of(tab, "figure + figure figcaption") }
+fn preview_label(tab: BrowserTab) -> Text? { tab.attribute(css("#preview"), "aria-label") }
+
+test "the arrow keys show the present sky until the spot is free, and stop inside the clearing" {
+  set_time_limit(180s)
+  tab = open_saved(untended(2, 12))
+  tab.click("Hana")
+  tab.click("Transplant")
+  for presses in [0, 3] {
+    for _ in 0..presses { tab.press("right") }
+    expect caption(tab) == "Looking up from where it is"
+    expect preview_label(tab) == "7.5% of the sky is open"
+  }
+
+  expect text_of(tab, ".verdict") == "That’s too close to a stem"
+  tab.press("right")
+  expect caption(tab) == "Looking up from the new spot"
+  expect preview_label(tab) == "8.1% of the sky is open"
+  expect text_of(tab, ".verdict") == "Light: 8.6% now, 10.3% there"
+  for _ in 0..40 { tab.press("right") }
+  tab.click("Plant it here")
+  expect saved_race(tab)?.chore?.work == :transplant(Spot { east: 453, north: 454 })
+  expect text_of(tab, ".prospects")
+    .ends_with("This year’s storm will leave it 1.97 m tall and 1.67 m wide.")
+}
+
+test "the spot follows the left button while it's down, and no other" {
+  set_time_limit(120s)
+  tab = open_page()
+  tab.click("Transplant")
+  tab.right_click(css("#plan"))
+  expect text_of(tab, ".verdict") == "Click a spot, or use the arrow keys"
+  (corner, middle) = (plan_position(tab, 680, 680), plan_position(tab, 0, 0))
+  tab.point_at(css("#plan"), corner.0, corner.1)
+  tab.pointer_down()
+  expect text_of(tab, ".verdict") == "That’s outside the clearing"
+  tab.point_at(css("#plan"), middle.0, middle.1)
+  expect text_of(tab, ".verdict") == "Light: 21.9% now, 21.4% there"
+  tab.pointer_up()
+  tab.point_at(css("#plan"), corner.0, corner.1)
+  expect text_of(tab, ".verdict") == "Light: 21.9% now, 21.4% there"
+}
+
+fn hints(tab: BrowserTab, name: Str) -> Text {
+  tab.click(name)
+  text_of(tab, ".choices small")
+}
+
+test "each chore gives its first reason for being refused" {
+  set_time_limit(120s)
+  tab = open_saved(untended(2, 20))
+  expect hints(tab, "Bo") == "It has none | Too stout to bend | Over 4 m tall | 6 cuts left"
+  expect hints(tab, "Eli") == "It’s dead | It’s dead | It’s dead | It’s dead"
+  tab.click("Cleo")
+  tab.click("Stake")
+  expect hints(tab, "Eli") == "Next year | Next year | Next year | Next year"
+  tab.click("Next year")
+  expect hints(tab, "Cleo") == "It has none | It’s staked | Over 4 m tall | 6 cuts left"
 }

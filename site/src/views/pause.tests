@@ -138,3 +138,41 @@ test "no press that begins on Pause, or within a second of a stop, passes a year
     expect year(tab) == year_at_press and tab.is_visible("Let years run")
   }
 }
+
+test "the page says who the years stopped for until a control stops them, and not just a choice" {
+  set_time_limit(120s)
+  tab = open_with_hana(21)
+  tab.click("Let years run")
+  tab.click("Kit")
+  expect tab.is_visible("The years have stopped for Hana.")
+  tab.click("Cut back")
+  tab.click("Cancel")
+  expect not tab.is_visible("The years have stopped for Hana.")
+}
+
+test "Next year stops the years with no wait, and doesn't cut short the wait after Pause" {
+  set_time_limit(120s)
+  tab = open_saved(untended(2, 40))
+  for label in ["Ada", "Let years run", "Next year"] { tab.click(label) }
+  expect year(tab) == "42" and not tab.is_disabled("Let years run")
+  for label in ["Let years run", "Pause", "Next year"] { tab.click(label) }
+  expect year(tab) == "44" and tab.is_disabled("Let years run")
+}
+
+test "years that run to the end choose the winner, and stop for nobody" {
+  set_time_limit(180s)
+  ending = "Kit closed the gap | Left alone, it would have gone the same way."
+  tab = open_saved(untended(2, 77))
+  tab.click("Ada")
+  tab.click("Let years run")
+  wait(3s)
+  expect year(tab) == "80" and text_of(tab, ".story h2, .story em") == ending
+  expect text_of(tab, ".who h2") == "Kit the sapodilla"
+  expect not text_of(tab, ".bulletin").contains("The years have stopped")
+  tab.click("Bo")
+  expect text_of(tab, ".prospects").starts_with("Died of old age in year 34.")
+  tab.reload()
+  wait(1s)
+  expect text_of(tab, ".story h2, .story em") == ending
+  expect text_of(tab, ".who h2") == "Cleo the mahogany"
+}

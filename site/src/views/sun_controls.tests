@@ -75,3 +75,10 @@ test "December's sun is below the middle of the sky at noon, and to its right in
     expect tab.color_at(css("#sun"), x, y).a > 150
   }
 }
+
+test "a right click on the sky leaves the sun where it is" {
+  set_time_limit(120s)
+  tab = open_page()
+  tab.right_click(css("#sun"))
+  expect text_of(tab, ".sun-controls b") == "11:10 am | April 20"
+}
