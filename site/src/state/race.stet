@@ -1,33 +1,26 @@
 // The race that's being run, and the leaf that's being looked up from.
-import page
-import storage
 import ../rules/chore { Chore, PlantId, Work }
 import ../rules/game { Game, GapNumber }
 import ../rules/shape { Leaf }
-import ../rules/sharing { Save, Tab, unplayed }
 import ../rules/stand { Year, last_year }
 import ../rules/trouble { Trouble }
+import ./saving { shared_save }
 
 const running_year = 450ms
 const time_to_rest = 1s
 const replayed_year = 280ms
 const time_to_lie_down = 1800ms
 
-live saved =
-  storage.slot("race", unplayed, on.outside_change: if not @is_peeking { hear_other_tab() })
+live save = shared_save(on.hear: give_way())
 
-var is_peeking = false
-var this_tab = Tab(page.uuid(), @saved.value)
-
-pub var game = Game.restore(@saved.value.race.value)
+pub var game = Game.restore(@save.record)
 pub var chosen: PlantId = 2
 pub var leaf = Leaf.top
 
 // The plant for whose sake the years last stopped running.
 pub var stopped_for: PlantId? = none
 
-// Whether the last move here was lost, because another tab changed the race without it.
-pub live was_overtaken = @this_tab.was_overtaken()
+pub live was_overtaken = @save.was_overtaken
 
 // This is none except while a finished race is being watched again.
 pub var replay_year: Year? = none
@@ -59,52 +52,32 @@ pub fn start(gap: GapNumber) {
   pause()
   end_replay()
   @game = Game(gap)
-  save()
+  save_or_give_way()
 }
 
-fn hear_other_tab() {
-  @this_tab.hear(@saved.found)
-  follow_other_tab()
-}
-
-fn follow_other_tab() {
+// Drops the race on show for the one that another tab has saved.
+fn give_way() {
   pause_and_rest()
   end_replay()
-  @game.catch_up(@this_tab.seen.race.value)
+  @game.catch_up(@save.record)
 }
 
-// What's saved now, which this tab may not have heard of, or none if that's missing or unreadable.
-// The slot reports any change that it finds, but here the race on show mustn't follow.
-fn peek_at_save() -> Save? {
-  @is_peeking = true
-  @saved.read_again()
-  @is_peeking = false
-  @saved.found
-}
-
-// A tab may have missed another's saves, and then its own change gives way to them. Returns whether
-// it stood. Every change is a move of the player's, except a year that runs by itself.
-fn save(is_move: Bool = true) -> ignorable Bool {
-  (race, newest) = (@game.record(), peek_at_save())
-  has_stood = if is_move {
-    @this_tab.move_to(race, newest)
-  } else {
-    @this_tab.run_on_to(race, newest)
-  }
-
-  if has_stood { @saved.set(@this_tab.seen) } else { follow_other_tab() }
+// Returns whether the race on show stood.
+fn save_or_give_way(is_move: Bool = true) -> ignorable Bool {
+  has_stood = @save.try_save(@game.record(), is_move)
+  if not has_stood { give_way() }
   has_stood
 }
 
 pub fn tend(work: Work) {
   pause()
   @game.tend(Chore { plant: @chosen, work })
-  save()
+  save_or_give_way()
 }
 
 pub fn take_back_chore() {
   @game.take_back_chore()
-  save()
+  save_or_give_way()
 }
 
 // Unlike `tend`, this lets running years run on.
@@ -114,7 +87,7 @@ pub fn set_kept_clear(is_ticked: Bool) {
 
   // A clearing answers the notice that the years have stopped, as any chore does.
   if @plant.vines != vines { @stopped_for = none }
-  save()
+  save_or_give_way()
 }
 
 pub fn pause() {
@@ -142,7 +115,7 @@ pub fn next_year() {
 
 fn pass_year(is_move: Bool) -> Bool {
   @game.pass_year()
-  has_stood = save(is_move)
+  has_stood = save_or_give_way(is_move)
   if @game.now.is_over() and @game.now.closer() is some(winner) { look_from(winner) }
   has_stood
 }
