@@ -2,6 +2,7 @@
 import icons { Icon }
 import ../rules/news { stories }
 import ../state/race
+import ../state/years
 import ../words
 import ./outcome { Outcome }
 
@@ -20,7 +21,7 @@ pub view Bulletin() {
     if race.was_overtaken {
       <p class="urgent">"That wasn’t done, because the race had moved on in another tab."</p>
     }
-    if race.stopped_for is some(id) {
+    if years.stopped_for is some(id) {
       <p class="urgent">"The years have stopped for {words.name(id)}."</p>
     }
   </div>

@@ -3,6 +3,7 @@ import icons { Icon }
 import ../rules/chore { Chore, Refusal, Work, stake_lifetime }
 import ../rules/cut { cuts_left }
 import ../state/race
+import ../state/years
 import ../words
 import ./cut_back { CutDialog }
 import ./transplant { TransplantDialog }
@@ -79,7 +80,7 @@ view Choices() {
       hint="Find better light"
       refusal={refusal_of_any_move()}
       on.choose={
-        race.pause()
+        years.stop()
         @is_digging = true
       }
     >
@@ -90,7 +91,7 @@ view Choices() {
       hint="{cuts_left(race.stand).with_noun("cut", "cuts")} left"
       refusal={refusal_of_any_cut()}
       on.choose={
-        race.pause()
+        years.stop()
         @is_cutting = true
       }
     >

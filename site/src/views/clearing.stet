@@ -8,6 +8,7 @@ import ../paint/tableau { Tableau }
 import ../paint/tags
 import ../state/glide { glide }
 import ../state/race
+import ../state/replay
 import ../state/sundial
 import ./picture { Picture }
 
@@ -19,7 +20,7 @@ pub view Clearing() {
   var pointers = gestures.Pointers.new()
   live year = glide(F64(race.stand.year), 220.0)
   live instant = Tableau.at(race.game, @year.value)
-  live lying_down = glide(if race.replay_year is none { 0.0 } else { 1.0 }, 400.0)
+  live lying_down = glide(if replay.year is none { 0.0 } else { 1.0 }, 400.0)
   live place = poses.resting_place(race.game.now.plants.map(plant => plant.spot.point()))
   live pose = poses.between(
     poses.from_edge(@instant.year, @bearing),

@@ -3,6 +3,7 @@ import icons { Icon }
 import widgets/dialog
 import ../rules/game { GapNumber }
 import ../state/race
+import ../state/years
 
 pub view StartOver() {
   var is_asking = false
@@ -12,7 +13,7 @@ pub view StartOver() {
     aria-label="Start over"
     data-tip="Start over"
     on.click={
-      race.pause()
+      years.stop()
       @is_asking = true
     }
   >
