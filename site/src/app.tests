@@ -1,5 +1,5 @@
 import test_tabs { BrowserTab, css, wait }
-import ./helpers { open_page, open_saved, text_of, untended }
+import ./helpers { open_page, open_saved, text_of, untended, width_of }
 
 with test_tabs
 
@@ -10,7 +10,7 @@ test "the page and its dialogs fit a phone" {
   wait(1s)
   expect not tab.overflows_horizontally(css("html"))
   expect not tab.overflows_horizontally(css(".sun-controls"))
-  expect tab.bounding_box(css("table")).width <= 312.0
+  expect width_of(tab, "table") <= 312.0
   tab.click("Transplant")
   expect not tab.overflows_horizontally(css("dialog"))
 }

@@ -1,7 +1,4 @@
-import ../helpers { cut_for, untended }
-
-const cleo = 2
-const eli = 4
+import ../helpers { cleo, cut_for, eli, faye, kit, untended }
 
 test "a quarter of the way through a year, a crown has a quarter of that year's growth" {
   game = Game.restore(untended(2, 1))
@@ -22,10 +19,10 @@ test "a dead plant is bare when its death is news, and then rots away" {
 test "the scene has a cut crown in the year of the cut" {
   var game = Game.restore(untended(2, 12))
   uncut = Tableau.at(game, 12.0)
-  game.tend(cut_for(5, :plant(cleo)))
+  game.tend(cut_for(faye, :plant(cleo)))
   expect Tableau.at(game, 12.0).figures[cleo].shape.radius.is_near(0.99, 0.0001)
   game.take_back_chore()
-  game.tend(cut_for(10, :neighbor(2)))
+  game.tend(cut_for(kit, :neighbor(2)))
   expect Tableau.at(game, 12.0).neighbors[2].radius
     .is_near(uncut.neighbors[2].radius - 0.66, 0.0001)
 }

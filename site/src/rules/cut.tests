@@ -1,17 +1,9 @@
 import json
-import ../helpers { cut_for, six_cuts, untended }
+import ../helpers { ada, bo, cleo, cut_for, kit, left_alone, luz, six_cuts, untended }
 import ./game { Game, Record }
 
-const ada = 0
-const bo = 1
-const cleo = 2
-const kit = 10
-const luz = 11
-
-fn left_alone(years: Size) -> Stand { Game.restore(untended(2, years)).now }
-
 test "a cut takes a third of one plant's breadth, and every sky follows" {
-  before = left_alone(20)
+  before = left_alone(2, 20)
   after = before.tended(cut_for(cleo, :plant(bo)))
   var expected = copy before.plants
   expect expected[bo].breadth == 1055
@@ -25,7 +17,7 @@ test "a cut takes a third of one plant's breadth, and every sky follows" {
 
 test "a neighbor goes back 2 m or to where it began, and then creeps on" {
   (year, setback) = each((12, 132), (40, 200))
-  before = left_alone(year)
+  before = left_alone(2, year)
   after = before.tended(cut_for(kit, :neighbor(2)))
   var expected = copy before.neighbors
   expected[2].edge += setback
@@ -35,7 +27,7 @@ test "a neighbor goes back 2 m or to where it began, and then creeps on" {
 }
 
 test "only another living crown can be cut, and only if that gives more light" {
-  stand = left_alone(20)
+  stand = left_alone(2, 20)
   expect not stand.plants[ada].is_alive()
   useless: List<Rival> = [:plant(cleo), :plant(ada), :plant(luz), :neighbor(-1), :neighbor(11)]
   for rival in useless {
@@ -92,7 +84,7 @@ test "an edited save is followed only up to a cut that breaks a rule" {
 }
 
 test "the offers are best first, and the two that tie are clockwise from north" {
-  found = offers(left_alone(20), cleo).map(offer => (offer.rival, offer.light))
+  found = offers(left_alone(2, 20), cleo).map(offer => (offer.rival, offer.light))
   expect found[..5] == [
     (:plant(bo), 191),
     (:neighbor(2), 150),

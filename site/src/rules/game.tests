@@ -1,4 +1,4 @@
-import ../helpers { race_favoring, untended }
+import ../helpers { eli, faye, hana, ivo, race_favoring, untended }
 import ./chore { PlantId, Rival }
 import ./plant { Spot }
 
@@ -108,15 +108,10 @@ test "in the opening gap, any seedling but a trumpet tree can be tended to a win
   }
 }
 
-// In the opening gap, Hana starts with vines, and others find Eli, Ivo and Faye in years 1, 2
-// and 3.
-const eli = 4
-const faye = 5
-const hana = 7
-const ivo = 8
-
 fn clearing_of(plant: PlantId) -> Chore? { Chore { plant, work: :clear_vines } }
 
+// In the opening gap, Hana starts with vines, and others find Eli, Ivo and Faye in years 1, 2
+// and 3.
 test "a tick waits for next year if the chore is done, even if that's then taken back" {
   var game = Game(opening_gap)
   play(edit game, :stake(0))

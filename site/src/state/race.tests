@@ -1,15 +1,15 @@
 import json
 import test_tabs { BrowserTab, css, wait }
-import ../helpers { open_page, open_saved, saved_race, text_of, untended }
+import ../helpers {
+  cleo, hana, has_notice, keep_clear_box, kit, open_page, open_saved, saved_race, saved_text,
+  shown_light, shown_year, text_of, tick_count, untended, write_save, write_save_text,
+}
 import ../rules/game { Record }
 
 with test_tabs
 
-const notice = "That wasn’t done, because the race had moved on in another tab."
-
-// The count is of the roster's marks for ticks.
 fn race_on_show(tab: BrowserTab) -> (Text, Int) {
-  (text_of(tab, ".year, .roster, .journal"), tab.count(css(".mark-kept-clear")))
+  (text_of(tab, ".year, .roster, .journal"), tick_count(tab))
 }
 
 test "a reload keeps the year and its chore, which can still be taken back" {
@@ -21,7 +21,7 @@ test "a reload keeps the year and its chore, which can still be taken back" {
   tab.click("Clear vines")
   heights = text_of(tab, ".roster small")
   tab.reload()
-  expect text_of(tab, ".year b") == "1" and text_of(tab, ".roster small") == heights
+  expect shown_year(tab) == "1" and text_of(tab, ".roster small") == heights
   expect tab.is_visible("Staked for 7 years")
   tab.click("Take it back")
   tab.reload()
@@ -40,7 +40,7 @@ test "two tabs share one race, and one chore a year" {
   second.click("Cancel")
   second.click("Next year")
   wait(500ms)
-  expect text_of(first, ".year b") == "1" and first.is_visible("Staked for 7 years")
+  expect shown_year(first) == "1" and first.is_visible("Staked for 7 years")
 }
 
 test "when two tabs let the years run at once, the later one takes over" {
@@ -51,27 +51,27 @@ test "when two tabs let the years run at once, the later one takes over" {
   wait(1s)
   expect first.is_visible("Let years run")
   second.click("Pause")
-  year = text_of(second, ".year b")
+  year = shown_year(second)
   wait(2s)
-  expect year != "0" and text_of(first, ".year b") == year and text_of(second, ".year b") == year
+  expect year != "0" and shown_year(first) == year and shown_year(second) == year
   expect text_of(first, ".roster small") == text_of(second, ".roster small")
 }
 
 test "a tab that slept through another's years doesn't erase them" {
   set_time_limit(120s)
   tab = open_saved(untended(2, 1))
-  tab.store(:local, "race", json.encode(untended(2, 9)), is_heard: false)
+  write_save(tab, untended(2, 9), is_heard: false)
   tab.click("Next year")
-  expect text_of(tab, ".year b") == "9" and tab.is_visible(notice)
+  expect shown_year(tab) == "9" and has_notice(tab)
   tab.click("Next year")
-  expect not tab.is_visible(notice)
+  expect not has_notice(tab)
   tab.reload()
-  expect text_of(tab, ".year b") == "10"
+  expect shown_year(tab) == "10"
 }
 
 test "no control saves over a race that its tab hasn't seen, and the tab shows that race" {
   set_time_limit(300s)
-  stake = Chore { plant: 2, work: :stake }
+  stake = Chore { plant: cleo, work: :stake }
   (chore, clicks): (Chore?, List<Text>) = each(
     (none, ["Next year"]),
     (none, ["Let years run"]),
@@ -81,14 +81,14 @@ test "no control saves over a race that its tab hasn't seen, and the tab shows t
   )
   missed = each(untended(2, 3), untended(5, 1), Record {
     gap: 2,
-    chore: Chore { plant: 7, work: :clear_vines },
+    chore: Chore { plant: hana, work: :clear_vines },
   })
 
   tab = open_saved(Record { gap: 2, chore })
-  tab.store(:local, "race", json.encode(missed), is_heard: false)
+  write_save(tab, missed, is_heard: false)
   for label in clicks { tab.click(label) }
   wait(1s)
-  expect tab.stored(:local, "race") == json.encode(missed)
+  expect saved_text(tab) == json.encode(missed)
   shown = text_of(tab, ".year, .roster, .journal")
   tab.reload()
   expect text_of(tab, ".year, .roster, .journal") == shown
@@ -100,22 +100,22 @@ test "a race goes on while it can't be saved, and is saved once it can be" {
   if each(false, true) { tab.click("Stake") }
   tab.set_storage_full(true)
   for _ in 0..3 { tab.click("Next year") }
-  expect text_of(tab, ".year b") == "3"
+  expect shown_year(tab) == "3"
   tab.set_storage_full(false)
   tab.click("Next year")
   tab.reload()
-  expect text_of(tab, ".year b") == "4"
+  expect shown_year(tab) == "4"
 }
 
 test "an open tab keeps its race if the browser quietly drops the save" {
   set_time_limit(120s)
   tab = open_saved(untended(5, 30))
   remains: Str? = each(none, "[]")
-  tab.store(:local, "race", remains, is_heard: false)
+  write_save_text(tab, remains, is_heard: false)
   for year in ["31", "32"] {
     tab.click("Next year")
     expect text_of(tab, ".year b, .who h2") == "{year} | Cleo the quamwood"
-    expect not tab.is_visible(notice)
+    expect not has_notice(tab)
   }
 
   tab.reload()
@@ -124,26 +124,26 @@ test "an open tab keeps its race if the browser quietly drops the save" {
 
 test "a tab that missed a return to the opening gap's first year drops its move, and says so" {
   set_time_limit(120s)
-  tab = open_saved(each(untended(2, 5), Record { gap: 2, ticked: Set.of([10]) }))
+  tab = open_saved(each(untended(2, 5), Record { gap: 2, ticked: Set.of([kit]) }))
   tab.click("Kit")
-  tab.store(:local, "race", json.encode(untended(2, 0)), is_heard: false)
+  write_save(tab, untended(2, 0), is_heard: false)
   tab.click("Next year")
-  expect text_of(tab, ".year b") == "0" and not tab.is_checked("Keep it clear")
-  expect tab.is_visible(notice)
+  expect shown_year(tab) == "0" and not tab.is_checked(keep_clear_box)
+  expect has_notice(tab)
   tab.reload()
-  expect text_of(tab, ".year b") == "0"
+  expect shown_year(tab) == "0"
 }
 
 test "whatever became of the save, a move gives the right race, on show and after a reload" {
   set_time_limit(400s)
-  stake = Chore { plant: 2, work: :stake }
+  stake = Chore { plant: cleo, work: :stake }
   start = Record { gap: 5, past_chores: [none] }
   (before, clicks, after): (Record, List<Text>, Record) = each(
     (start, ["Next year"], untended(5, 2)),
     (start, ["Let years run", "Transplant", "Cancel"], untended(5, 2)),
     (start, ["Stake"], Record { ..start, chore: stake }),
     (Record { ..start, chore: stake }, ["Take it back"], start),
-    (start, ["Keep it clear"], Record { ..start, ticked: Set.of([2]) }),
+    (start, [keep_clear_box], Record { ..start, ticked: Set.of([cleo]) }),
     (start, ["Start over", "Begin"], untended(5, 0)),
   )
 
@@ -157,10 +157,10 @@ test "whatever became of the save, a move gives the right race, on show and afte
 
   tab = open_page()
   for (text, right) in fates {
-    tab.store(:local, "race", json.encode(before))
-    tab.store(:local, "race", text, is_heard: false)
+    write_save(tab, before)
+    write_save_text(tab, text, is_heard: false)
     for label in clicks { tab.click(label) }
-    expect saved_race(tab) == right and tab.is_visible(notice) == (right != after)
+    expect saved_race(tab) == right and has_notice(tab) == (right != after)
     shown = race_on_show(tab)
     tab.reload()
     expect race_on_show(tab) == shown
@@ -171,12 +171,12 @@ test "a save that can't be read gives a fresh race" {
   set_time_limit(120s)
   tab = open_page()
   tab.click("Next year")
-  tab.store(:local, "race", `{"gap": 0}`)
+  write_save_text(tab, `{"gap": 0}`)
   tab.reload()
-  expect text_of(tab, ".year b") == "0"
+  expect shown_year(tab) == "0"
   tab.click("Next year")
   tab.reload()
-  expect text_of(tab, ".year b") == "1" and tab.stored(:local, "race.unread") == `{"gap": 0}`
+  expect shown_year(tab) == "1" and tab.stored(:local, "race.unread") == `{"gap": 0}`
 }
 
 test "starting over needs a real gap number, and Cancel loses nothing" {
@@ -192,13 +192,13 @@ test "starting over needs a real gap number, and Cancel loses nothing" {
   tab.click("Any gap")
   expect not tab.is_disabled("Begin")
   tab.click("Cancel")
-  expect text_of(tab, ".year b") == "1"
+  expect shown_year(tab) == "1"
   tab.click("Start over")
   expect tab.value("Gap number") == "2"
   tab.type("Gap number", "1")
   tab.click("Begin")
   tab.reload()
-  expect text_of(tab, ".year b") == "0" and text_of(tab, ".who h2") == "Cleo the trumpet tree"
+  expect shown_year(tab) == "0" and text_of(tab, ".who h2") == "Cleo the trumpet tree"
 }
 
 test "another tab's fresh start ends a replay, and a save that's heard to be gone brings gap 2" {
@@ -207,12 +207,12 @@ test "another tab's fresh start ends a replay, and a save that's heard to be gon
   tab.click("Replay from the ground")
   tab.type("Year of the replay", "30")
   tab.click("Play the replay")
-  tab.store(:local, "race", json.encode(untended(7, 0)))
+  write_save(tab, untended(7, 0))
   wait(3s)
   expect text_of(tab, ".year b, .who h2") == "0 | Cleo the trumpet tree"
-  expect tab.count(css(".replay")) == 0 and not tab.is_visible(notice)
-  tab.store(:local, "race", none)
-  expect text_of(tab, ".year b, .who h2") == "0 | Cleo the mahogany" and not tab.is_visible(notice)
+  expect tab.count(css(".replay")) == 0 and not has_notice(tab)
+  write_save_text(tab, none)
+  expect text_of(tab, ".year b, .who h2") == "0 | Cleo the mahogany" and not has_notice(tab)
 }
 
 test "a save with every kind of chore opens, and is saved again in the same shape" {
@@ -221,23 +221,22 @@ test "a save with every kind of chore opens, and is saved again in the same shap
     + `null,{"plant":5,"work":"clear_vines"}`
   cut = `{"plant":2,"work":{"cut_back":{"neighbor":2}}}`
   tab = open_page()
-  tab.store(
-    :local,
-    "race",
+  write_save_text(
+    tab,
     `{"gap":2,"past_chores":[` + past + `],"chore":` + cut + `,"ticked":[7],"moves":{"a":3}}`,
   )
   tab.reload()
-  expect text_of(tab, ".year b") == "4"
+  expect shown_year(tab) == "4"
   expect text_of(tab, ".done span") == "You cut back the east-northeast neighbor for Cleo."
   expect text_of(tab, ".size span") == "3.43 m tall | 1.73 m wide"
-  expect tab.texts(css(".prospects b"))[0] == "21.6%"
+  expect shown_light(tab) == "21.6%"
   tab.click("Next year")
   expect text_of(tab, ".size span") == "4.01 m tall | 1.92 m wide"
   expect text_of(tab, ".done span") == "You cleared Hana’s vines."
 
   // The last count is this tab's, under a random name.
   rest = `"chore":{"plant":7,"work":"clear_vines"},"ticked":[7],"moves":{"a":3,"`
-  text = tab.stored(:local, "race") else panic("the year was saved")
+  text = saved_text(tab) else panic("the year was saved")
   expect text.starts_with(`{"gap":2,"past_chores":[` + past + "," + cut + "]," + rest)
   expect text.ends_with(`":1}}`)
 }

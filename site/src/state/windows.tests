@@ -1,19 +1,18 @@
 // Each real window has its own copy of the storage, which learns of another's saves a moment late.
 // So here each is in a browser of its own, and the test carries the saves between them.
-import json
 import random
-import test_tabs { BrowserTab, css, open_blank_tab, wait }
-import ../helpers { saved_race, text_of, untended }
+import test_tabs { BrowserTab, open_blank_tab, wait }
+import ../helpers {
+  has_notice, keep_clear_box, saved_race, saved_text, shown_year, text_of, tick_count, untended,
+  write_save, write_save_text,
+}
 import ../rules/game { Record }
 
 with test_tabs
 
-const notice = "That wasn’t done, because the race had moved on in another tab."
-const box = "Keep it clear"
-
 fn open_window(name: Str, record: Record) -> BrowserTab {
   tab = open_blank_tab(browser: name)
-  tab.store(:local, "race", json.encode(record))
+  write_save(tab, record)
   tab.visit("/")
   tab.set_frame_rate(4)
   tab
@@ -28,7 +27,7 @@ fn open_windows() -> (BrowserTab, BrowserTab) {
 }
 
 fn carry(from: BrowserTab, to: BrowserTab, is_heard: Bool = true) {
-  to.store(:local, "race", from.stored(:local, "race"), is_heard: is_heard)
+  write_save_text(to, saved_text(from), is_heard: is_heard)
 }
 
 fn start_over(tab: BrowserTab, gap: Int) {
@@ -37,33 +36,30 @@ fn start_over(tab: BrowserTab, gap: Int) {
   tab.click("Begin")
 }
 
-fn year(tab: BrowserTab) -> Text { text_of(tab, ".year b") }
-fn ticks(tab: BrowserTab) -> Int { tab.count(css(".mark-kept-clear")) }
-
 test "the notice outlasts another tab's years, and a move that stood gets none, even once undone" {
   set_time_limit(240s)
   (first, second) = open_windows()
   first.click("Next year")
   carry(first, second, is_heard: false)
   start_over(second, 7)
-  expect year(second) == "41" and saved_race(second) == untended(2, 41)
-  expect second.is_visible(notice)
+  expect shown_year(second) == "41" and saved_race(second) == untended(2, 41)
+  expect has_notice(second)
   for _ in 0..2 {
     first.click("Next year")
     carry(first, second)
   }
 
-  expect year(second) == "43" and second.is_visible(notice)
+  expect shown_year(second) == "43" and has_notice(second)
   second.click("Next year")
   carry(second, first)
-  for tab in [first, second] { expect year(tab) == "44" and not tab.is_visible(notice) }
-  second.click(box)
+  for tab in [first, second] { expect shown_year(tab) == "44" and not has_notice(tab) }
+  second.click(keep_clear_box)
   carry(second, first)
   first.click("Kit")
-  expect first.is_checked(box)
-  first.click(box)
+  expect first.is_checked(keep_clear_box)
+  first.click(keep_clear_box)
   carry(first, second)
-  for tab in [first, second] { expect ticks(tab) == 0 and not tab.is_visible(notice) }
+  for tab in [first, second] { expect tick_count(tab) == 0 and not has_notice(tab) }
 }
 
 test "a move that another window's running years save over gets the notice, until a reload" {
@@ -71,27 +67,27 @@ test "a move that another window's running years save over gets the notice, unti
   (first, second) = open_windows()
   first.click("Let years run")
   carry(first, second)
-  if each(false, true) { second.click(box) } else { start_over(second, 7) }
-  expect not second.is_visible(notice)
+  if each(false, true) { second.click(keep_clear_box) } else { start_over(second, 7) }
+  expect not has_notice(second)
   for later_year in ["42", "43", "44"] {
     wait(460ms)
     carry(first, second)
-    expect year(second) == later_year and ticks(second) == 0 and second.is_visible(notice)
+    expect shown_year(second) == later_year and tick_count(second) == 0 and has_notice(second)
   }
 
-  expect not first.is_visible(notice)
+  expect not has_notice(first)
   second.reload()
-  expect year(second) == "44" and not second.is_visible(notice)
+  expect shown_year(second) == "44" and not has_notice(second)
 }
 
 test "the notice stays through a replay, which isn't a move" {
   set_time_limit(240s)
   tab = open_window("first", untended(2, 78))
-  tab.store(:local, "race", json.encode(untended(2, 80)), is_heard: false)
+  write_save(tab, untended(2, 80), is_heard: false)
   tab.click("Next year")
   wait(1s)
   tab.click("Replay from the ground")
-  expect year(tab) == "0" and tab.is_visible(notice)
+  expect shown_year(tab) == "0" and has_notice(tab)
 }
 
 test "a move that stops another window's running years stands, and neither gets a notice" {
@@ -103,14 +99,14 @@ test "a move that stops another window's running years stands, and neither gets 
   carry(second, first, is_heard: each(false, true))
   wait(3s)
   expect saved_race(first) == untended(7, 0)
-  for tab in [first, second] { expect year(tab) == "0" and not tab.is_visible(notice) }
+  for tab in [first, second] { expect shown_year(tab) == "0" and not has_notice(tab) }
 }
 
 // A save, and every move that went into it. A move is known by the step that made it.
 data Version { text: Text?, race: Record?, moves: List<Int> }
 
 fn version_in(tab: BrowserTab, moves: [Int]) -> Version {
-  Version { text: tab.stored(:local, "race"), race: saved_race(tab), moves }
+  Version { text: saved_text(tab), race: saved_race(tab), moves }
 }
 
 type Step = tick | next_year | run_years | start_over | wait | hear | miss
@@ -133,7 +129,7 @@ test "however saves cross, a window has the notice just if its last move isn't i
   for number, (who, step) in drawn + [(0, :hear), (1, :hear)] {
     tab = tabs[who]
     match step {
-      :tick => tab.click(box)
+      :tick => tab.click(keep_clear_box)
       :next_year => tab.click("Next year")
       :run_years => {
         if tab.is_visible("Pause") or tab.is_disabled("Let years run") { continue }
@@ -148,15 +144,15 @@ test "however saves cross, a window has the notice just if its last move isn't i
 
         // Storing the text that's there already sends no event, even if the page has missed it.
         copies[who] = latest
-        tab.store(:local, "race", none, is_heard: false)
-        tab.store(:local, "race", latest.text, is_heard: step == :hear)
+        write_save_text(tab, none, is_heard: false)
+        write_save_text(tab, latest.text, is_heard: step == :hear)
       }
     }
 
     is_move = step is :tick | :next_year | :run_years | :start_over
     if is_move { (last_moves[who], is_moot[who]) = (number, false) }
     for writer, window in tabs {
-      if window.stored(:local, "race") == copies[writer].text { continue }
+      if saved_text(window) == copies[writer].text { continue }
       new_moves: List<Int> = if is_move and writer == who { [number] } else { [] }
       latest = version_in(window, copies[writer].moves + new_moves)
       copies[writer] = latest
@@ -164,9 +160,9 @@ test "however saves cross, a window has the notice just if its last move isn't i
 
     if not is_move and step != :hear { continue }
     is_lost = last_moves[who] is some(move) and not copies[who].moves.has(move)
-    expect is_moot[who] or tab.is_visible(notice) == is_lost
+    expect is_moot[who] or has_notice(tab) == is_lost
     race = copies[who].race else panic("no step removes the save")
-    expect year(tab) == "{race.past_chores.size}" and ticks(tab) == race.ticked.size
+    expect shown_year(tab) == "{race.past_chores.size}" and tick_count(tab) == race.ticked.size
   }
 
   shown = tabs.map(tab => text_of(tab, ".year, .roster, .journal"))

@@ -1,10 +1,7 @@
-import json
 import test_tabs { BrowserTab, becomes_true, css, wait }
-import ../helpers { open_saved, text_of, untended }
+import ../helpers { open_saved, shown_year, text_of, untended, write_save }
 
 with test_tabs
-
-fn year(tab: BrowserTab) -> Text { text_of(tab, ".year b") }
 
 // Unlike `click`, this doesn't mind what the button says, or whether it's available.
 fn click_run_button(tab: BrowserTab) {
@@ -24,27 +21,28 @@ test "holding Pause past a plant's last chance doesn't starve it" {
   set_time_limit(120s)
   tab = open_with_hana(19)
   tab.click("Let years run")
-  expect becomes_true(1s, () => year(tab) == "21")
+  expect becomes_true(1s, () => shown_year(tab) == "21")
   tab.hover("Pause")
   tab.pointer_down()
   wait(2500ms)
   tab.pointer_up()
   wait(1s)
-  expect year(tab) is "21" | "22" and text_of(tab, ".roster [aria-label=Hana] small") != "dead"
+  expect shown_year(tab) is "21" | "22"
+    and text_of(tab, ".roster [aria-label=Hana] small") != "dead"
 }
 
 test "a click just after the years stop does nothing, but a chore and Next year work at once" {
   set_time_limit(120s)
   tab = open_with_hana(19)
   tab.click("Let years run")
-  expect becomes_true(2s, () => year(tab) == "22")
+  expect becomes_true(2s, () => shown_year(tab) == "22")
   wait(200ms)
   click_run_button(tab)
-  expect year(tab) == "22" and tab.is_visible("Will starve this year")
+  expect shown_year(tab) == "22" and tab.is_visible("Will starve this year")
   expect tab.is_visible("The years have stopped for Hana.")
   tab.click("Clear vines")
   tab.click("Next year")
-  expect year(tab) == "23" and text_of(tab, ".size span") == "2.57 m tall | 1.86 m wide"
+  expect shown_year(tab) == "23" and text_of(tab, ".size span") == "2.57 m tall | 1.86 m wide"
 }
 
 test "a double press of Let years run passes one year, and the button is back in a second" {
@@ -58,12 +56,12 @@ test "a double press of Let years run passes one year, and the button is back in
     tab.press("enter")
   }
 
-  expect year(tab) == "22" and tab.is_visible("Will starve this year")
+  expect shown_year(tab) == "22" and tab.is_visible("Will starve this year")
   expect tab.is_disabled("Let years run") and tab.is_focused("Let years run")
   wait(1500ms)
   expect not tab.is_disabled("Let years run")
   tab.press("enter")
-  expect year(tab) == "23" and tab.is_visible("Hana starved in the shade.")
+  expect shown_year(tab) == "23" and tab.is_visible("Hana starved in the shade.")
 }
 
 test "a double click on Pause leaves the years paused" {
@@ -73,7 +71,7 @@ test "a double click on Pause leaves the years paused" {
   tab.click("Let years run")
   tab.double_click("Pause")
   wait(3s)
-  expect year(tab) == "41"
+  expect shown_year(tab) == "41"
 }
 
 type Hand = mouse | finger | enter | space
@@ -121,21 +119,21 @@ test "no press that begins on Pause, or within a second of a stop, passes a year
 
   for (stop, lateness, held) in presses {
     // Year 2 comes at once, and a vine finds Faye in year 3.
-    tab.store(:local, "race", json.encode(untended(2, 1)))
+    write_save(tab, untended(2, 1))
     hold_run_button(tab, hand, 0ms)
-    expect year(tab) == "2" and tab.is_visible("Pause")
+    expect shown_year(tab) == "2" and tab.is_visible("Pause")
     match stop {
       :trouble => wait(450ms + lateness)
       :pause => hold_run_button(tab, hand, 0ms)
-      :other_tab => tab.store(:local, "race", json.encode(untended(2, 4)))
+      :other_tab => write_save(tab, untended(2, 4))
     }
 
     if stop != :trouble { wait(lateness) }
     expect tab.is_visible("Pause") == (lateness < 0ms)
-    year_at_press = year(tab)
+    year_at_press = shown_year(tab)
     hold_run_button(tab, hand, held)
     wait(1100ms)
-    expect year(tab) == year_at_press and tab.is_visible("Let years run")
+    expect shown_year(tab) == year_at_press and tab.is_visible("Let years run")
   }
 }
 
@@ -154,9 +152,9 @@ test "Next year stops the years with no wait, and doesn't cut short the wait aft
   set_time_limit(120s)
   tab = open_saved(untended(2, 40))
   for label in ["Ada", "Let years run", "Next year"] { tab.click(label) }
-  expect year(tab) == "42" and not tab.is_disabled("Let years run")
+  expect shown_year(tab) == "42" and not tab.is_disabled("Let years run")
   for label in ["Let years run", "Pause", "Next year"] { tab.click(label) }
-  expect year(tab) == "44" and tab.is_disabled("Let years run")
+  expect shown_year(tab) == "44" and tab.is_disabled("Let years run")
 }
 
 test "years that run to the end choose the winner, and stop for nobody" {
@@ -166,7 +164,7 @@ test "years that run to the end choose the winner, and stop for nobody" {
   tab.click("Ada")
   tab.click("Let years run")
   wait(3s)
-  expect year(tab) == "80" and text_of(tab, ".story h2, .story em") == ending
+  expect shown_year(tab) == "80" and text_of(tab, ".story h2, .story em") == ending
   expect text_of(tab, ".who h2") == "Kit the sapodilla"
   expect not text_of(tab, ".bulletin").contains("The years have stopped")
   tab.click("Bo")

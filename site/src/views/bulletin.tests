@@ -1,14 +1,10 @@
-import test_tabs { BrowserTab, css }
-import ../helpers { open_saved, text_of, untended }
+import test_tabs { BrowserTab }
+import ../helpers {
+  faye, headlines, journal, juno, open_saved, shown_light, shown_year, text_of, untended,
+}
 import ../rules/chore { Chore }
 
 with test_tabs
-
-const faye = 5
-const juno = 9
-
-fn headlines(tab: BrowserTab) -> List<Text> { tab.texts(css(".bulletin p:not(.urgent)")) }
-fn journal(tab: BrowserTab) -> List<Text> { tab.texts(css(".journal li")) }
 
 fn lines_of_year(tab: BrowserTab, year: Int) -> List<Text> {
   journal(tab).filter_map(line => line.strip_prefix("Year {year} ").map(rest => Text(rest)))
@@ -27,8 +23,8 @@ test "plants that met the same event share a sentence, and each keeps its line i
     (8, 33, "Ada and Ivo died of old age. | Juno starved in the shade.", 3),
   )
   tab = open_saved(untended(gap, year))
-  expect text_of(tab, ".bulletin p:not(.urgent)") == sentences
-  expect tab.texts(css(".journal li")).count(line => line.starts_with("Year {year} ")) == lines
+  expect headlines(tab).join(" | ") == sentences
+  expect journal(tab).count(line => line.starts_with("Year {year} ")) == lines
 }
 
 test "clearing a new vine only adds a line, and taking it back only removes that line" {
@@ -90,7 +86,7 @@ test "a vine that a seedling starts with isn't news, but each that follows a cle
 test "a vine that comes to a plant that still has some isn't news" {
   set_time_limit(120s)
   tab = open_saved(untended(17, 2))
-  expect text_of(tab, ".year b") == "2" and journal(tab).is_empty()
+  expect shown_year(tab) == "2" and journal(tab).is_empty()
 }
 
 test "a vine that's cleared a year later is news only in the year that it came" {
@@ -114,6 +110,6 @@ test "a finished save grows as it did, and its journal and replay have the vine 
   tab.click("Replay from the ground")
   tab.type("Year of the replay", "15")
   expect headlines(tab) == ["A vine found Juno.", "You cleared Juno’s vines."]
-  expect tab.texts(css(".prospects b"))[0] == "12.6%"
+  expect shown_light(tab) == "12.6%"
   expect not text_of(tab, ".condition li").contains("Vines")
 }

@@ -1,5 +1,5 @@
 import test_tabs { css, wait }
-import ../helpers { open_page, open_saved, text_of, untended }
+import ../helpers { open_page, open_saved, shown_year, text_of, untended }
 
 with test_tabs
 
@@ -19,11 +19,11 @@ test "running years stop at Pause, and at Next year" {
   tab.click("Let years run")
   tab.click("Pause")
   wait(2s)
-  expect text_of(tab, ".year b") == "1"
+  expect shown_year(tab) == "1"
   tab.click("Let years run")
   tab.click("Next year")
   wait(2s)
-  expect text_of(tab, ".year b") == "3"
+  expect shown_year(tab) == "3"
 }
 
 test "running years stop for each new trouble, and an ignored warning comes true" {
@@ -56,7 +56,7 @@ test "a starving plant's reserve counts down, and running years stop when it die
   expect tab.count(css(".roster [aria-label=Eli] .mark-starving")) == 1
   tab.click("Let years run")
   wait(2s)
-  expect text_of(tab, ".year b") == "14" and tab.is_visible("Eli starved in the shade.")
+  expect shown_year(tab) == "14" and tab.is_visible("Eli starved in the shade.")
   expect text_of(tab, ".prospects").starts_with("Starved in year 14.")
   expect text_of(tab, ".choices small") == "It’s dead | It’s dead | It’s dead | It’s dead"
 }
@@ -108,7 +108,7 @@ test "running years stop for a starving plant's last chance, which can be taken 
   tab.click("Hana")
   tab.click("Let years run")
   wait(3s)
-  expect text_of(tab, ".year b") == "22"
+  expect shown_year(tab) == "22"
   expect tab.is_visible("Will starve this year")
     and tab.is_visible("The years have stopped for Hana.")
   if each(false, true) {
@@ -123,7 +123,7 @@ test "running years stop for a starving plant's last chance, which can be taken 
     expect tab.is_visible("Hana starved in the shade.")
   }
 
-  expect text_of(tab, ".year b") == "23"
+  expect shown_year(tab) == "23"
 }
 
 test "running years never starve the chosen plant, however late it was chosen" {
@@ -136,8 +136,8 @@ test "running years never starve the chosen plant, however late it was chosen" {
   tab.click(css(".roster .dead b", text: tab.texts(css(".roster .dead b"))[0]))
   tab.click("Let years run")
   tab.click(name)
-  expect text_of(tab, ".year b") == "{last_chance - years_to_spare}" and tab.is_visible("Pause")
+  expect shown_year(tab) == "{last_chance - years_to_spare}" and tab.is_visible("Pause")
   wait(2s)
-  expect text_of(tab, ".year b") == "{last_chance}" and tab.is_visible("Will starve this year")
+  expect shown_year(tab) == "{last_chance}" and tab.is_visible("Will starve this year")
   expect tab.is_visible("The years have stopped for {name}.")
 }

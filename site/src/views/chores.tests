@@ -1,16 +1,20 @@
 import test_tabs { BrowserTab, css, wait }
-import ../helpers { open_page, open_saved, saved_race, text_of, untended }
+import ../helpers {
+  ada, bo, cleo, faye, hana, kit, left_alone, open_page, open_saved, saved_race, shown_light,
+  shown_year, sky_position, text_of, untended, width_of,
+}
 import ../paint/floor_plan
 import ../rules/dome
 import ../rules/game { Game, opening_gap }
 import ../rules/plant { Plant, Spot }
+import ../rules/space { Vec }
 import ../rules/stand { Stand }
 
 with test_tabs
 
 // The map is 14.4 m across, with north at the top.
 fn plan_position(tab: BrowserTab, east: Int, north: Int) -> (F64, F64) {
-  size = tab.bounding_box(css("#plan")).width
+  size = width_of(tab, "#plan")
   (size * F64(720 + east) / 1440.0, size * F64(720 - north) / 1440.0)
 }
 
@@ -20,8 +24,6 @@ fn click_plan(tab: BrowserTab, east: Int, north: Int) {
   tab.pointer_down()
   tab.pointer_up()
 }
-
-fn shown_light(tab: BrowserTab) -> Text { tab.texts(css(".prospects b"))[0] }
 
 test "clearing vines opens the sky at once, uses up the year, and can be taken back" {
   set_time_limit(120s)
@@ -62,7 +64,7 @@ test "a transplant needs free ground, and gives the light that it promised" {
   expect tab.is_disabled("Plant it here")
   click_plan(tab, 600, 600)
   expect text_of(tab, ".verdict") == "That’s outside the clearing"
-  taken = Stand(opening_gap).plants[10].spot
+  taken = Stand(opening_gap).plants[kit].spot
   click_plan(tab, taken.east, taken.north)
   expect text_of(tab, ".verdict") == "That’s too close to a stem"
     and tab.is_disabled("Plant it here")
@@ -102,7 +104,7 @@ test "the map's light has no steps, and keeps its colors out to the rim" {
   expect reds[55] - reds[0] > 180
   for step in 1..reds.size { expect (reds[step] - reds[step - 1]).abs() <= 8 }
 
-  readings = floor_plan.survey(Game.restore(untended(2, 12)).now, 7)
+  readings = floor_plan.survey(left_alone(2, 12), hana)
   lights = readings.map(it => it.light).sorted()
   for reading in readings.filter(it => it.spot.north == -280 and 490 <= it.spot.east.abs() <= 560) {
     share = F64(reading.light - lights[0]) / F64(lights[lights.size - 1] - lights[0])
@@ -119,7 +121,7 @@ test "the spade stops the running years, and putting it down costs nothing" {
   expect not tab.is_disabled("Plant it here")
   wait(2s)
   tab.press("escape")
-  expect text_of(tab, ".year b") == "1" and not tab.is_disabled("Stake")
+  expect shown_year(tab) == "1" and not tab.is_disabled("Stake")
   tab.click("Transplant")
   expect text_of(tab, ".verdict") == "Click a spot, or use the arrow keys"
 }
@@ -168,8 +170,8 @@ fn is_true_of_move(said: Str, kept: Int, settled: Int) -> Bool {
 
 test "all that the page says of a move's cost is true of each species" {
   set_time_limit(240s)
-  stand = Game.restore(untended(2, 2)).now
-  id = each(0, 2, 5, 7)
+  stand = left_alone(2, 2)
+  id = each(ada, cleo, faye, hana)
   moved = stand.tended(Chore { plant: id, work: :transplant(Spot { east: 0, north: 0 }) })
   settled = Plant { ..moved.plants[id], shock_years: 0 }.budget(moved.light_of(id))
   tab = open_saved(untended(2, 2))
@@ -195,8 +197,7 @@ fn has_lettering(tab: BrowserTab, picture: Str, x: F64, y: F64) -> Bool {
 
 test "a rival is on the same side of the map as of the sky beside it, and both have four points" {
   set_time_limit(180s)
-  (bo, cleo, hana) = (1, 2, 7)
-  stand = Game.restore(untended(2, 12)).now
+  stand = left_alone(2, 12)
   tab = open_saved(untended(2, 12))
   tab.click("Hana")
   tab.click("Transplant")
@@ -204,19 +205,19 @@ test "a rival is on the same side of the map as of the sky beside it, and both h
   stems = stand.plants.map(plant => plan_position(tab, plant.spot.east, plant.spot.north))
   expect stems[cleo].1 > stems[hana].1 and stems[bo].0 < stems[hana].0
   sky = stand.sky_over(hana, :top)
-  middle = tab.bounding_box(css("#preview")).width / 2.0
+  middle = width_of(tab, "#preview") / 2.0
   for rival in [bo, cleo] {
     expect has_lettering(tab, "#plan", stems[rival].0, stems[rival].1 - 17.0)
     shade = dome.directions.filter(it => sky.patches[dome.patch_at(it)].cover == :plant(rival))
-    x = middle + (middle - 16.0) * shade.sum(it => it.east) / F64(shade.size)
-    y = middle - (middle - 16.0) * shade.sum(it => it.north) / F64(shade.size)
+    total = Vec { east: shade.sum(it => it.east), north: shade.sum(it => it.north) }
+    (x, y) = sky_position(width_of(tab, "#preview"), total.times(1.0 / F64(shade.size)))
     expect if rival == cleo { y > middle } else { x < middle }
     expect has_lettering(tab, "#preview", x, y)
     expect not has_lettering(tab, "#preview", x, 2.0 * middle - y)
   }
 
   for picture in ["#plan", "#preview", "#sky"] {
-    size = tab.bounding_box(css(picture)).width
+    size = width_of(tab, picture)
     for edge in [6.0, size - 6.0] {
       expect has_lettering(tab, picture, edge, size / 2.0)
       expect has_lettering(tab, picture, size / 2.0, edge)

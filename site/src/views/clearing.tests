@@ -1,12 +1,10 @@
 import test_tabs { BrowserTab, css, wait }
-import ../helpers { open_page, text_of }
+import ../helpers { kit, open_page, text_of }
 import ../rules/game { opening_gap }
 import ../rules/shape { Leaf, shape_of }
 import ../rules/stand { Stand }
 
 with test_tabs
-
-const kit = 10
 
 fn leaf_position(tab: BrowserTab, id: Int, leaf: Leaf, bearing: F64 = 0.0) -> Point {
   box = tab.bounding_box(css("#scene"))

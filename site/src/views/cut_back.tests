@@ -1,6 +1,9 @@
 import json
 import test_tabs { BrowserTab, TestColor, css, wait }
-import ../helpers { cut_for, open_page, open_saved, saved_race, six_cuts, text_of, untended }
+import ../helpers {
+  bo, cleo, cut_for, left_alone, open_page, open_saved, saved_race, saved_text, shown_light,
+  shown_year, six_cuts, sky_color, text_of, untended, write_save,
+}
 import ../rules/dome
 import ../rules/game { Game, Record }
 
@@ -50,14 +53,14 @@ test "the dialog lists the best cuts first, and Cancel changes nothing" {
   expect not tab.is_disabled("Cut it back")
   tab.click("Cancel")
   expect text_of(tab, ".lookout, .roster, .journal") == before
-  expect tab.stored(:local, "race") == json.encode(untended(2, 20))
+  expect saved_text(tab) == json.encode(untended(2, 20))
 }
 
 test "a cut gives the light that it promised, is news, and can be taken back" {
   set_time_limit(180s)
   tab = open_saved(untended(2, 20))
   tab.click("Luz")
-  expect tab.texts(css(".prospects b"))[0] == "9.0%"
+  expect shown_light(tab) == "9.0%"
   tab.click("Cleo")
   tab.click("Cut back")
   pick(tab, 1)
@@ -68,7 +71,7 @@ test "a cut gives the light that it promised, is news, and can be taken back" {
   expect text_of(tab, ".prospects b") == "19.1% | 54 cm | 18 cm"
   expect tab.is_disabled("Cut back") and cut_hint(tab) == "Next year"
   tab.click("Luz")
-  expect tab.texts(css(".prospects b"))[0] == "13.0%"
+  expect shown_light(tab) == "13.0%"
   tab.click("Bo")
   expect text_of(tab, ".size span") == "11.41 m tall | 7.04 m wide"
   expect text_of(tab, ".ring-count").starts_with("21 rings")
@@ -91,7 +94,7 @@ test "a neighbor is picked by the keys, and told how far it goes back" {
   expect text_of(tab, ".verdict") == "Its edge goes back {setback}."
   tab.press_in("Cut it back", "enter")
   expect text_of(tab, ".done span") == "You cut back the east-northeast neighbor for Kit."
-  expect tab.texts(css(".prospects b"))[0] == promised
+  expect shown_light(tab) == promised
 }
 
 test "in year 0 no cut would help, and opening the dialog stops the running years" {
@@ -104,7 +107,7 @@ test "in year 0 no cut would help, and opening the dialog stops the running year
   tab.click("Let years run")
   tab.click("Cut back")
   wait(2s)
-  expect text_of(tab, ".year b") == "1"
+  expect shown_year(tab) == "1"
 }
 
 test "a cut crown grows on, and keeps its row for the ten years that it's spared" {
@@ -113,7 +116,7 @@ test "a cut crown grows on, and keeps its row for the ten years that it's spared
   tab.click("Bo")
   expect text_of(tab, ".size span") == "11.87 m tall | 7.43 m wide"
     and cut_hint(tab) == "5 cuts left"
-  tab.store(:local, "race", json.encode(six_cuts(29)))
+  write_save(tab, six_cuts(29))
   tab.click("Cleo")
   tab.click("Cut back")
   expect row(tab, 1) == "Bo | Cut in year 20 | 17.8%" and not can_pick(tab, 1)
@@ -127,10 +130,10 @@ test "a cut crown grows on, and keeps its row for the ten years that it's spared
 test "a cut saves a plant that would starve this year" {
   set_time_limit(180s)
   tab = open_dialog(untended(2, 22), "Hana")
-  expect tab.texts(css(".prospects b"))[0] == "4.7%" and tab.is_visible("Will starve this year")
+  expect shown_light(tab) == "4.7%" and tab.is_visible("Will starve this year")
   tab.click(css(".offers span", text: "Bo"))
   tab.click("Cut it back")
-  expect tab.texts(css(".prospects b"))[0] == "6.3%" and not tab.is_visible("Will starve this year")
+  expect shown_light(tab) == "6.3%" and not tab.is_visible("Will starve this year")
   tab.click("Next year")
   expect text_of(tab, ".size span") == "2.38 m tall | 1.81 m wide"
   expect text_of(tab, ".roster [aria-label=Hana] small") == "2.3 m"
@@ -139,10 +142,10 @@ test "a cut saves a plant that would starve this year" {
 test "a plant that's cut before a storm is told the size that both will leave it" {
   set_time_limit(180s)
   tab = open_dialog(untended(2, 12), "Faye")
-  expect tab.texts(css(".prospects b"))[0] == "8.3%"
+  expect shown_light(tab) == "8.3%"
   tab.click(css(".offers span", text: "Cleo"))
   tab.click("Cut it back")
-  expect tab.texts(css(".prospects b"))[0] == "10.2%"
+  expect shown_light(tab) == "10.2%"
   tab.click("Cleo")
   expect text_of(tab, ".size span") == "6.74 m tall | 1.98 m wide"
   expect text_of(tab, ".prospects")
@@ -157,7 +160,7 @@ test "a crown that reaches the roof in another tab can't be cut, though it was p
   expect row(tab, 1) == "Kit | 23.5%"
   pick(tab, 1)
   expect not tab.is_disabled("Cut it back")
-  tab.store(:local, "race", json.encode(untended(2, 53)))
+  write_save(tab, untended(2, 53))
   wait(500ms)
   expect row(tab, 1) == "Kit | In the roof | 24.0%" and not can_pick(tab, 1)
   expect tab.count(css(".offers :checked")) == 0 and tab.is_disabled("Cut it back")
@@ -187,7 +190,7 @@ test "the sixth cut is the last, also after a reload" {
   tab.click("Cut back")
   tab.click(css(".offers span", text: "the north neighbor"))
   tab.click("Cut it back")
-  expect tab.texts(css(".prospects b"))[0] == "69.1%" and cut_hint(tab) == "Next year"
+  expect shown_light(tab) == "69.1%" and cut_hint(tab) == "Next year"
   tab.click("Next year")
   expect tab.is_disabled("Cut back") and cut_hint(tab) == "No cuts left"
   expect saved_race(tab) == six_cuts(51)
@@ -198,18 +201,16 @@ test "the sixth cut is the last, also after a reload" {
 }
 
 fn has_dot(tab: BrowserTab, patch: Int) -> Bool {
-  middle = tab.bounding_box(css("#preview")).width / 2.0
-  x = middle + (middle - 16.0) * dome.directions[patch].east
-  y = middle - (middle - 16.0) * dome.directions[patch].north
-  tab.color_at(css("#preview"), x, y) == TestColor { r: 0xff, g: 0xe0, b: 0x8a, a: 255 }
+  sky_color(tab, dome.directions[patch], picture: "#preview")
+    == TestColor { r: 0xff, g: 0xe0, b: 0x8a, a: 255 }
 }
 
 test "a picked row shows the top leaf's sky after the cut, with a dot on what it brightens" {
   set_time_limit(300s)
-  (number, rival, stride): (Int, Rival, Int) = each((1, :plant(1), 5), (2, :neighbor(2), 1))
-  stand = Game.restore(untended(2, 20)).now
-  before = stand.sky_over(2, :top).patches
-  after = stand.tended(cut_for(2, rival)).sky_over(2, :top).patches
+  (number, rival, stride): (Int, Rival, Int) = each((1, :plant(bo), 5), (2, :neighbor(2), 1))
+  stand = left_alone(2, 20)
+  before = stand.sky_over(cleo, :top).patches
+  after = stand.tended(cut_for(cleo, rival)).sky_over(cleo, :top).patches
   tab = open_saved(untended(2, 20))
   tab.resize(1280, 800, pixel_ratio: 2.0)
   tab.click(css(".leaves button:last-child"))

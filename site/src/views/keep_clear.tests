@@ -1,28 +1,24 @@
-import json
 import test_tabs { BrowserTab, css, wait }
-import ../helpers { open_page, open_saved, text_of, untended }
+import ../helpers {
+  ada, faye, has_notice, headlines, journal, keep_clear_box, open_page, open_saved, shown_light,
+  shown_year, text_of, untended, write_save, write_save_text,
+}
 import ../rules/game { Record }
 
 with test_tabs
 
-const box = "Keep it clear"
-
 fn tick(tab: BrowserTab, name: Str) {
   tab.click(name)
-  expect not tab.is_checked(box)
-  tab.click(box)
-  expect tab.is_checked(box)
+  expect not tab.is_checked(keep_clear_box)
+  tab.click(keep_clear_box)
+  expect tab.is_checked(keep_clear_box)
 }
 
 fn is_ticked(tab: BrowserTab, name: Str) -> Bool {
   tab.click(name)
-  tab.is_checked(box)
+  tab.is_checked(keep_clear_box)
 }
 
-fn year(tab: BrowserTab) -> Text { text_of(tab, ".year b") }
-fn light(tab: BrowserTab) -> Text { tab.texts(css(".prospects b"))[0] }
-fn headlines(tab: BrowserTab) -> List<Text> { tab.texts(css(".bulletin p:not(.urgent)")) }
-fn journal(tab: BrowserTab) -> List<Text> { tab.texts(css(".journal li")) }
 fn clearings(tab: BrowserTab) -> List<Text> { journal(tab).filter(it => it.contains("cleared")) }
 
 fn tip(tab: BrowserTab, name: Str) -> Text {
@@ -45,7 +41,7 @@ test "a tick clears its own plant's vines at once, and unticking brings none bac
   set_time_limit(120s)
   tab = open_saved(untended(2, 12))
   tab.click("Hana")
-  expect vines(tab) == ["Vines 65%"] and light(tab) == "8.6%"
+  expect vines(tab) == ["Vines 65%"] and shown_light(tab) == "8.6%"
   tick(tab, "Hana")
   expect vines(tab).is_empty() and text_of(tab, ".prospects b") == "15.8% | 2.12 m | 1.78 m"
   expect text_of(tab, ".done span") == "You cleared Hana’s vines."
@@ -53,8 +49,10 @@ test "a tick clears its own plant's vines at once, and unticking brings none bac
   expect marked(tab) == ["Hana"]
   expect tip(tab, "Hana") == "A quamwood · Will snap in this year’s storm · Kept clear"
   expect not is_ticked(tab, "Faye") and is_ticked(tab, "Hana")
-  tab.click(box)
-  expect not tab.is_checked(box) and light(tab) == "15.8%" and marked(tab).is_empty()
+  tab.click(keep_clear_box)
+  expect not tab.is_checked(keep_clear_box)
+    and shown_light(tab) == "15.8%"
+    and marked(tab).is_empty()
 }
 
 test "a clearing that's taken back waits for next year, even after a reload" {
@@ -62,12 +60,14 @@ test "a clearing that's taken back waits for next year, even after a reload" {
   tab = open_saved(untended(2, 12))
   tick(tab, "Hana")
   tab.click("Take it back")
-  expect tab.is_checked(box) and vines(tab) == ["Vines 65%"] and light(tab) == "8.6%"
+  expect tab.is_checked(keep_clear_box)
+    and vines(tab) == ["Vines 65%"]
+    and shown_light(tab) == "8.6%"
   tab.reload()
-  expect is_ticked(tab, "Hana") and vines(tab) == ["Vines 65%"] and light(tab) == "8.6%"
+  expect is_ticked(tab, "Hana") and vines(tab) == ["Vines 65%"] and shown_light(tab) == "8.6%"
   tab.click("Next year")
-  expect year(tab) == "13" and text_of(tab, ".size span") == "1.99 m tall | 1.68 m wide"
-  expect vines(tab).is_empty() and light(tab) == "16.0%"
+  expect shown_year(tab) == "13" and text_of(tab, ".size span") == "1.99 m tall | 1.68 m wide"
+  expect vines(tab).is_empty() and shown_light(tab) == "16.0%"
   expect clearings(tab) == ["Year 13 You cleared Hana’s vines."]
 }
 
@@ -77,20 +77,20 @@ test "after taking a clearing back, the player can clear by hand or tick anew" {
   tick(tab, "Hana")
   tab.click("Take it back")
   expect vines(tab) == ["Vines 25%"]
-  clicks: List<Text> = each(["Clear vines"], [box, box])
+  clicks: List<Text> = each(["Clear vines"], [keep_clear_box, keep_clear_box])
   for label in clicks { tab.click(label) }
-  expect tab.is_checked(box) and journal(tab) == ["Year 0 You cleared Hana’s vines."]
+  expect tab.is_checked(keep_clear_box) and journal(tab) == ["Year 0 You cleared Hana’s vines."]
 }
 
 test "a tick saves a plant that would starve this year" {
   set_time_limit(120s)
   tab = open_saved(untended(2, 22))
   tab.click("Hana")
-  expect tab.is_visible("Will starve this year") and light(tab) == "4.7%"
+  expect tab.is_visible("Will starve this year") and shown_light(tab) == "4.7%"
   tick(tab, "Hana")
-  expect not tab.is_visible("Will starve this year") and light(tab) == "8.8%"
+  expect not tab.is_visible("Will starve this year") and shown_light(tab) == "8.8%"
   tab.click("Next year")
-  expect year(tab) == "23" and text_of(tab, ".size span") == "2.57 m tall | 1.86 m wide"
+  expect shown_year(tab) == "23" and text_of(tab, ".size span") == "2.57 m tall | 1.86 m wide"
   expect text_of(tab, ".roster [aria-label=Hana] small") == "2.5 m"
 }
 
@@ -101,8 +101,8 @@ test "running years pass a vine that's cleared, and stop for the next trouble" {
   expect journal(tab).is_empty()
   tab.click("Let years run")
   wait(6s)
-  expect year(tab) == "8" and tab.is_visible("The years have stopped for Faye.")
-  expect text_of(tab, ".condition li") == "Leans 12°, could snap" and light(tab) == "22.4%"
+  expect shown_year(tab) == "8" and tab.is_visible("The years have stopped for Faye.")
+  expect text_of(tab, ".condition li") == "Leans 12°, could snap" and shown_light(tab) == "22.4%"
   expect text_of(tab, ".size span") == "5.11 m tall | 2.27 m wide"
   expect headlines(tab)
     == ["The storm snapped Ada, Bo and Gil.", "A vine found Faye.", "You cleared Faye’s vines."]
@@ -117,7 +117,7 @@ test "a tick that clears vines doesn't stop the running years" {
   tick(tab, "Hana")
   expect clearings(tab) == ["Year 1 You cleared Hana’s vines."] and tab.is_visible("Pause")
   wait(500ms)
-  expect year(tab) == "2"
+  expect shown_year(tab) == "2"
 }
 
 test "a tick that clears the vine that the years stopped for takes the notice away" {
@@ -139,7 +139,7 @@ test "running years stop for a ticked plant's vine if the chore went to another"
   expect clearings(tab).is_empty()
   tab.click("Let years run")
   wait(2s)
-  expect year(tab) == "3" and tab.is_visible("The years have stopped for Faye.")
+  expect shown_year(tab) == "3" and tab.is_visible("The years have stopped for Faye.")
   expect vines(tab) == ["Vines 20%"] and clearings(tab) == ["Year 3 You cleared Eli’s vines."]
   tab.click("Next year")
   expect vines(tab).is_empty() and headlines(tab) == ["You cleared Faye’s vines."]
@@ -171,12 +171,13 @@ test "a plant that's ticked in year 0 can win, and the replay tells of its clear
     expect clearings(tab) == ["Year 15 You cleared Juno’s vines."]
     expect text_of(tab, ".story h2") == "Juno closed the gap"
     expect text_of(tab, ".size span") == "28.91 m tall | 16.78 m wide"
-    expect tab.is_visible("Left alone, it would have gone to Kit.") and not tab.is_visible(box)
+    expect tab.is_visible("Left alone, it would have gone to Kit.")
+      and not tab.is_visible(keep_clear_box)
     expect marked(tab).is_empty()
     tab.click("Replay from the ground")
     tab.type("Year of the replay", "15")
     expect headlines(tab) == ["A vine found Juno.", "You cleared Juno’s vines."]
-    expect not tab.is_visible(box) and marked(tab).is_empty()
+    expect not tab.is_visible(keep_clear_box) and marked(tab).is_empty()
   }
 }
 
@@ -191,36 +192,36 @@ test "tabs share the ticks, a dead plant has no box, and starting over drops the
   wait(500ms)
   for tab in [first, second] {
     tab.click("Ada")
-    expect tab.is_visible("Ada starved in the shade.") and not tab.is_visible(box)
-    expect is_ticked(tab, "Kit") and tab.is_visible(box) and marked(tab) == ["Kit"]
+    expect tab.is_visible("Ada starved in the shade.") and not tab.is_visible(keep_clear_box)
+    expect is_ticked(tab, "Kit") and tab.is_visible(keep_clear_box) and marked(tab) == ["Kit"]
   }
 
   first.click("Start over")
   first.click("Begin")
   wait(500ms)
   for tab in [first, second] {
-    expect year(tab) == "0" and not is_ticked(tab, "Kit") and marked(tab).is_empty()
+    expect shown_year(tab) == "0" and not is_ticked(tab, "Kit") and marked(tab).is_empty()
   }
 }
 
 test "a tab that missed an unticking clears nothing, and one that's behind drops its own tick" {
   set_time_limit(120s)
-  (name, label) = each(("Faye", "Next year"), ("Hana", box))
-  tab = open_saved(Record { ..untended(2, 2), ticked: Set.of([5]) })
+  (name, label) = each(("Faye", "Next year"), ("Hana", keep_clear_box))
+  tab = open_saved(Record { ..untended(2, 2), ticked: Set.of([faye]) })
   tab.click(name)
-  tab.store(:local, "race", json.encode(untended(2, 2)), is_heard: false)
+  write_save(tab, untended(2, 2), is_heard: false)
   tab.click(label)
-  expect tab.is_visible("That wasn’t done, because the race had moved on in another tab.")
-  expect year(tab) == "2" and not tab.is_checked(box) and clearings(tab).is_empty()
+  expect has_notice(tab)
+  expect shown_year(tab) == "2" and not tab.is_checked(keep_clear_box) and clearings(tab).is_empty()
 }
 
 test "a save from before there were ticks has none, and goes on as it would have" {
   set_time_limit(120s)
   tab = open_page()
   chores = `[null,null,null,{"plant":5,"work":"clear_vines"}]`
-  tab.store(:local, "race", `{"gap":2,"past_chores":` + chores + `,"chore":null}`)
+  write_save_text(tab, `{"gap":2,"past_chores":` + chores + `,"chore":null}`)
   tab.reload()
-  expect year(tab) == "4" and not is_ticked(tab, "Faye") and marked(tab).is_empty()
+  expect shown_year(tab) == "4" and not is_ticked(tab, "Faye") and marked(tab).is_empty()
   expect journal(tab) == [
     "Year 3 You cleared Faye’s vines.",
     "Year 3 A vine found Faye.",
@@ -229,7 +230,7 @@ test "a save from before there were ticks has none, and goes on as it would have
   ]
 
   for _ in 0..4 { tab.click("Next year") }
-  expect year(tab) == "8" and headlines(tab).last() == "A vine found Faye."
+  expect shown_year(tab) == "8" and headlines(tab).last() == "A vine found Faye."
   expect vines(tab) == ["Vines 20%"]
 }
 
@@ -241,17 +242,17 @@ test "the box works by the keyboard, keeps the focus, and fits a phone" {
   tab.focus("Cut back")
   tab.press("tab")
   tab.press("space")
-  expect tab.is_checked(box) and tab.is_focused(box) and vines(tab).is_empty()
+  expect tab.is_checked(keep_clear_box) and tab.is_focused(keep_clear_box) and vines(tab).is_empty()
   expect not tab.overflows_horizontally(css("html"))
   expect not tab.overflows_horizontally(css(".keep-clear"))
   expect tab.bounding_box(css(".keep-clear label")).height >= 24.0
   tab.press("space")
-  expect not tab.is_checked(box) and tab.is_focused(box)
+  expect not tab.is_checked(keep_clear_box) and tab.is_focused(keep_clear_box)
 }
 
 test "on a phone, the mark fits beside three warnings" {
   set_time_limit(120s)
-  tab = open_saved(Record { ..untended(4, 6), ticked: Set.of([0]) })
+  tab = open_saved(Record { ..untended(4, 6), ticked: Set.of([ada]) })
   tab.resize(360, 740)
   expect tab.count(css(".roster [aria-label=Ada] .marks span")) == 4
   tile = tab.bounding_box(css(".roster [aria-label=Ada]"))

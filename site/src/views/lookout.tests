@@ -1,6 +1,9 @@
 import random
 import test_tabs { BrowserTab, css }
-import ../helpers { look_closely_at, open_page, open_saved, sky_color, text_of, untended }
+import ../helpers {
+  cleo, dov, faye, hana, left_alone, look_closely_at, open_page, open_saved, sky_color,
+  sky_position, text_of, untended, width_of,
+}
 import ../rules/dome
 import ../rules/game { Game, opening_gap }
 import ../rules/sky { Sky }
@@ -9,11 +12,6 @@ import ../rules/stand { Stand }
 import ../rules/sun
 
 with test_tabs
-
-const cleo = 2
-const dov = 3
-const faye = 5
-const hana = 7
 
 // The sun's paths are painted over the patches.
 fn is_on_solstice_path(direction: Vec) -> Bool {
@@ -74,7 +72,7 @@ fn blue_percent(tab: BrowserTab, sky: Sky, openness: Int, samples: Int = 600) ->
 test "a trumpet tree's thin shade and the forest's deep one show as much blue as they pass light" {
   set_time_limit(240s)
   tab = open_saved(untended(opening_gap, 14))
-  stand = Game.restore(untended(opening_gap, 14)).now
+  stand = left_alone(opening_gap, 14)
   look_closely_at(tab, dov)
   expect (blue_percent(tab, stand.sky_over(dov, :top), 55) - 55).abs() <= 4
   look_closely_at(tab, cleo)
@@ -89,7 +87,7 @@ test "a trumpet tree's thin shade and the forest's deep one show as much blue as
 test "a mahogany's shade and a sapodilla's show as little blue as they pass light" {
   set_time_limit(240s)
   tab = open_saved(untended(opening_gap, 40))
-  stand = Game.restore(untended(opening_gap, 40)).now
+  stand = left_alone(opening_gap, 40)
   look_closely_at(tab, faye)
   expect (blue_percent(tab, stand.sky_over(faye, :top), 25) - 25).abs() <= 4
   look_closely_at(tab, cleo)
@@ -98,12 +96,12 @@ test "a mahogany's shade and a sapodilla's show as little blue as they pass ligh
 
 // How much of the whole dome is painted blue, in thousandths, from points on an even spiral.
 fn blue_share(tab: BrowserTab, samples: Int = 1500) -> Int {
-  middle = tab.bounding_box(css("#sky")).width / 2.0
+  width = width_of(tab, "#sky")
   var blue = 0
   for sample in 0..samples {
-    reach = (middle - 16.0) * (F64(sample) / F64(samples)).sqrt()
-    offset = heading(F64(sample) * 2.39996).times(reach)
-    pixel = tab.color_at(css("#sky"), middle + offset.east, middle + offset.north)
+    offset = heading(F64(sample) * 2.39996).times((F64(sample) / F64(samples)).sqrt())
+    (x, y) = sky_position(width, Vec { east: offset.east, north: -offset.north })
+    pixel = tab.color_at(css("#sky"), x, y)
     if pixel.b > 160 and pixel.g > pixel.r { blue += 1 }
   }
 
@@ -123,7 +121,7 @@ test "under any mix of forest, crowns and vines, a sky is about as blue as it's 
   (year, id) = each((0, hana), (14, faye), (40, hana), (80, faye))
   tab = open_saved(untended(opening_gap, year))
   look_closely_at(tab, id)
-  open = Game.restore(untended(opening_gap, year)).now.sky_over(id, :top).open_share()
+  open = left_alone(opening_gap, year).sky_over(id, :top).open_share()
 
   // Leaves spill over an opening's edge, and the samples can be out by half a percent of the dome.
   expect (blue_share(tab) - open).abs() <= open / 10 + 5
@@ -153,7 +151,7 @@ test "choosing another plant goes back to its top leaf" {
 test "each leaf of a half-shaded crown has its own sky" {
   set_time_limit(120s)
   tab = open_saved(untended(opening_gap, 14))
-  stand = Game.restore(untended(opening_gap, 14)).now
+  stand = left_alone(opening_gap, 14)
   var labels = Set<Text>()
   for leaf in Leaf.all {
     tab.click(css(".leaves small", text: words.leaf_name(leaf)))

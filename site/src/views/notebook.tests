@@ -1,15 +1,15 @@
-import json
 import test_tabs { BrowserTab, TestColor, css, wait }
-import ../helpers { look_closely_at, open_page, open_saved, six_cuts, text_of, untended }
+import ../helpers {
+  bo, journal, kit, left_alone, look_closely_at, open_page, open_saved, six_cuts, text_of, untended,
+  width_of, write_save,
+}
 import ../rules/game { Game }
 
 with test_tabs
 
-const kit = 10
-
 // Counts the pale bands on a line from the pith to the bark.
 fn count_painted_rings(tab: BrowserTab) -> Int {
-  middle = tab.bounding_box(css("#rings")).width / 2.0
+  middle = width_of(tab, "#rings") / 2.0
   var count = 0, was_pale = false
   for offset in 0..(middle - 1.0).to_int_clamped() {
     is_pale = tab.color_at(css("#rings"), middle + F64(offset), middle).r > 150
@@ -35,7 +35,7 @@ test "a year adds one ring to the slice, and to its caption" {
 
 // How many pixels east of the pith each dark line is, on a screen that has two dots to a pixel.
 fn dark_lines(tab: BrowserTab) -> List<F64> {
-  middle = tab.bounding_box(css("#rings")).width / 2.0
+  middle = width_of(tab, "#rings") / 2.0
   offsets = List.filled_by((2.0 * middle).to_int_clamped(), dot => F64(dot) / 2.0 + 0.25)
   reds = offsets.map(offset => tab.color_at(css("#rings"), middle + offset, middle).r)
   var lines = List<F64>()
@@ -53,12 +53,12 @@ test "an old trunk's slice has a line where each year's wood ends" {
   (years, last_clear_ring) = each((30, 36), (80, 78))
   tab = open_saved(untended(2, years))
   look_closely_at(tab, kit)
-  widths = Game.restore(untended(2, years)).now.plants[kit].rings.map(ring => ring.width)
+  widths = left_alone(2, years).plants[kit].rings.map(ring => ring.width)
   expect text_of(tab, ".ring-count")
     .starts_with("{7 + years} rings: 7 from the giant’s shade and {years} since.")
 
   // Due east of the pith, the wood takes up 43.54% of the picture's width.
-  scale = 0.4354 * tab.bounding_box(css("#rings")).width / F64(widths.sum())
+  scale = 0.4354 * width_of(tab, "#rings") / F64(widths.sum())
   ends = List.filled_by(last_clear_ring - 7, year => scale * F64(widths[..8 + year].sum()))
   lines = dark_lines(tab).filter(line => ends[0] - 0.5 < line < ends[ends.size - 1] + 0.5)
   expect lines.size == ends.size
@@ -71,7 +71,7 @@ data Bar { left: F64, width: F64 }
 // The strip's bars stand 72 pixels down, and this reads across them just above that.
 fn painted_bars(tab: BrowserTab, density: F64 = 1.0) -> List<Bar> {
   var bars = List<Bar>(), run = 0
-  dots = (tab.bounding_box(css("#ring-strip")).width * density).to_int_clamped()
+  dots = (width_of(tab, "#ring-strip") * density).to_int_clamped()
   for dot in 0..dots {
     opacity = tab.color_at(css("#ring-strip"), (F64(dot) + 0.5) / density, 69.5).a
     expect opacity is 0 | 255
@@ -119,7 +119,7 @@ test "the strip follows the replay, and each bar's height shows its ring's width
   wait(1s)
   bars = painted_bars(tab)
   expect bars.size == 19 and marked_places(tab, bars) == [7]
-  widths = Game.restore(untended(2, 12)).now.plants[kit].rings.map(ring => ring.width)
+  widths = left_alone(2, 12).plants[kit].rings.map(ring => ring.width)
   widest = widths.max() else panic("Kit has rings")
   for index, bar in bars {
     // Every bar has 4 pixels, and the widest ring has the other 68.
@@ -171,7 +171,7 @@ test "six cuts win the gap for Cleo, and the Breadth chart and the replay show B
   // The roof's line is gone, both from where it was and from 24 m on this scale of 25.
   expect chart_color(tab, 15, 24.0 / 35.0).a == 0 and chart_color(tab, 15, 24.0 / 25.0).a == 0
   game = Game.restore(six_cuts(31))
-  breadths = List.filled_by(32, year => game.stand_in(year).plants[1].breadth)
+  breadths = List.filled_by(32, year => game.stand_in(year).plants[bo].breadth)
   expect breadths[20] < breadths[19] - 200 and breadths[30] < breadths[29] - 200
   for year in [10, 19, 20, 29, 30] {
     expect chart_color(tab, year, F64(breadths[year]) / 2500.0)
@@ -197,7 +197,7 @@ test "the leader is named and marked from the year that it reaches the roof, in 
   tab.click("Next year")
   expect lead_and_marks(tab) == kit_leads
   expect tab.attribute("Kit", "data-tip") == "A sapodilla · Leads the race"
-  tab.store(:local, "race", json.encode(untended(2, 80)))
+  write_save(tab, untended(2, 80))
   tab.click("Replay from the ground")
   tab.type("Year of the replay", "52")
   expect lead_and_marks(tab) == nobody
@@ -208,13 +208,13 @@ test "the leader is named and marked from the year that it reaches the roof, in 
 test "the journal has the latest first, and forgets a chore that's taken back" {
   set_time_limit(120s)
   tab = open_page()
-  expect tab.count(css(".journal li")) == 0
+  expect journal(tab).is_empty()
   tab.click("Stake")
   tab.click("Next year")
   tab.click("Hana")
   tab.click("Stake")
   tab.click("Take it back")
   tab.click("Clear vines")
-  chores = tab.texts(css(".journal li")).filter(entry => entry.contains("You"))
+  chores = journal(tab).filter(entry => entry.contains("You"))
   expect chores == ["Year 1 You cleared Hana’s vines.", "Year 0 You staked Cleo."]
 }

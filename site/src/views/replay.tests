@@ -1,10 +1,10 @@
 import test_tabs { css, wait }
-import ../helpers { open_page, open_saved, race_favoring, text_of, untended }
+import ../helpers {
+  gil, journal, open_page, open_saved, race_favoring, saved_text, shown_year, text_of, untended,
+}
 import ../words
 
 with test_tabs
-
-const gil = 6
 
 test "the last year names the winner, and who would have won without help" {
   set_time_limit(120s)
@@ -46,23 +46,23 @@ test "the replay looks up at each year as it was, and changes nothing" {
   sky = first.attribute(css("#sky"), "aria-label")
   first.close()
   tab = open_saved(untended(2, 80))
-  saved = tab.stored(:local, "race")
+  saved = saved_text(tab)
   tab.click("Replay from the ground")
   tab.click("Pause the replay")
   wait(3s)
-  expect text_of(tab, ".year b") == "0" and text_of(tab, ".roster small") == seedlings
+  expect shown_year(tab) == "0" and text_of(tab, ".roster small") == seedlings
   expect text_of(tab, ".leaves b, .prospects, .ring-count") == figures
   expect tab.attribute(css("#sky"), "aria-label") == sky
-  expect tab.count(css(".journal li")) == 0
+  expect journal(tab).is_empty()
   box = tab.bounding_box(css("#scene"))
   expect tab.color_at(css("#scene"), box.width / 2.0, box.height / 2.0).b > 200
   tab.type("Year of the replay", "77")
   tab.click("Play the replay")
   wait(3s)
-  expect text_of(tab, ".year b") == "80" and tab.is_visible("Play the replay")
-  expect tab.count(css(".journal li")) > 10
+  expect shown_year(tab) == "80" and tab.is_visible("Play the replay")
+  expect journal(tab).size > 10
   tab.click("Stand up")
-  expect tab.is_visible("Kit closed the gap") and tab.stored(:local, "race") == saved
+  expect tab.is_visible("Kit closed the gap") and saved_text(tab) == saved
 }
 
 test "starting over in the middle of a replay ends it" {
@@ -72,6 +72,6 @@ test "starting over in the middle of a replay ends it" {
   tab.click("Start over")
   tab.click("Begin")
   wait(3s)
-  expect text_of(tab, ".year b") == "0" and tab.count(css(".replay")) == 0
+  expect shown_year(tab) == "0" and tab.count(css(".replay")) == 0
   expect not tab.is_disabled("Stake")
 }

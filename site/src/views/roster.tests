@@ -1,6 +1,5 @@
-import json
 import test_tabs { BrowserTab, becomes_true, css, role, wait }
-import ../helpers { open_saved, text_of, untended }
+import ../helpers { hana, open_saved, shown_year, untended, write_save }
 import ../rules/game { Record }
 
 with test_tabs
@@ -19,7 +18,7 @@ test "a tip doesn't go on saying that a plant is starving once the years have mo
     ("22", "A quamwood · Will starve this year · Vines 64%"),
     ("23", "A quamwood"),
   ] {
-    expect becomes_true(2s, () => text_of(tab, ".year b") == year)
+    expect becomes_true(2s, () => shown_year(tab) == year)
     expect tab.attribute(css(".roster [aria-label=Hana]"), "data-tip") == words
     expect tips_on_show(tab).all(tip => tip == words)
   }
@@ -31,45 +30,42 @@ test "whatever changes the race on show, no tip is left with other words than it
   set_time_limit(400s)
   change = each(Change.all)
   tab = open_saved(untended(2, if change == :replay { 80 } else { 19 }))
-  hana = css(".roster [aria-label=Hana]")
+  button = css(".roster [aria-label=Hana]")
   tab.click("Kit")
   if change == :replay { tab.click("Replay from the ground") }
   for is_by_keyboard in [false, true] {
     match change {
       :running_years => {
-        tab.store(:local, "race", json.encode(untended(2, 18)))
+        write_save(tab, untended(2, 18))
         wait(1100ms)
         tab.click("Let years run")
       }
       :replay => tab.type("Year of the replay", "18")
-      else => tab.store(:local, "race", json.encode(untended(2, 19)))
+      else => write_save(tab, untended(2, 19))
     }
 
     if change == :replay { tab.click("Play the replay") }
     tab.hover(css("h1"))
-    if is_by_keyboard { tab.press_in("Gil", "tab") } else { tab.hover(hana) }
-    first_words = tab.attribute(hana, "data-tip")
+    if is_by_keyboard { tab.press_in("Gil", "tab") } else { tab.hover(button) }
+    first_words = tab.attribute(button, "data-tip")
     var has_shown = false
     for moment in 0..12 {
       wait(100ms)
       if moment == 5 {
         match change {
-          :other_tab_year => tab.store(:local, "race", json.encode(untended(2, 23)))
-          :other_tab_tick => tab.store(:local, "race", json.encode(Record {
-            ..untended(2, 19),
-            ticked: Set.of([7]),
-          }))
-          :other_tab_gap => tab.store(:local, "race", json.encode(untended(5, 19)))
+          :other_tab_year => write_save(tab, untended(2, 23))
+          :other_tab_tick => write_save(tab, Record { ..untended(2, 19), ticked: Set.of([hana]) })
+          :other_tab_gap => write_save(tab, untended(5, 19))
           else => {}
         }
       }
 
       shown = tips_on_show(tab)
       has_shown = has_shown or not shown.is_empty()
-      expect shown.all(tip => tip == tab.attribute(hana, "data-tip"))
+      expect shown.all(tip => tip == tab.attribute(button, "data-tip"))
     }
 
     // The replay's years are shorter than the wait for a tip.
-    expect tab.attribute(hana, "data-tip") != first_words and (has_shown or change == :replay)
+    expect tab.attribute(button, "data-tip") != first_words and (has_shown or change == :replay)
   }
 }

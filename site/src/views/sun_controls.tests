@@ -1,5 +1,6 @@
 import test_tabs { css, wait }
-import ../helpers { open_page, sky_color, sky_position, text_of }
+import ../helpers { open_page, sky_color, sky_position, text_of, width_of }
+import ../rules/space { Vec }
 
 with test_tabs
 
@@ -30,14 +31,14 @@ test "the sun's path is gold across the opening, and dull behind the trees" {
   tab.type("Day of the year", "79")
   tab.type("Time of day", "330")
   wait(500ms)
-  expect sky_color(tab, sun.direction(79, 720), layer: "#sun").r == 255
-  expect sky_color(tab, sun.direction(79, 500), layer: "#sun").r < 170
+  expect sky_color(tab, sun.direction(79, 720), picture: "#sun").r == 255
+  expect sky_color(tab, sun.direction(79, 500), picture: "#sun").r < 170
 }
 
 test "dragging the sun sets the day and the hour, until the drag ends" {
   set_time_limit(120s)
   tab = open_page()
-  (x, y) = sky_position(tab, sun.direction(79, 840))
+  (x, y) = sky_position(width_of(tab, "#sun"), sun.direction(79, 840))
   tab.point_at(css("#sun"), 100.0, 100.0)
   tab.pointer_down()
   tab.point_at(css("#sun"), x, y)
@@ -64,15 +65,14 @@ test "December's sun is below the middle of the sky at noon, and to its right in
   set_time_limit(120s)
   tab = open_page()
   tab.type("Day of the year", "354")
-  middle = tab.bounding_box(css("#sun")).width / 2.0
 
   // At noon it's 40 degrees south of overhead. Its ring is 7.5 pixels from its center.
-  for (minute, right, down) in [(720, 0.0, 0.649), (540, 0.649, 0.570)] {
-    (x, y) = (middle + (middle - 16.0) * right, middle + (middle - 16.0) * down + 7.5)
-    expect tab.color_at(css("#sun"), x, y).a == 0
+  for (minute, east, north) in [(720, 0.0, -0.649), (540, 0.649, -0.570)] {
+    (x, y) = sky_position(width_of(tab, "#sun"), Vec { east, north })
+    expect tab.color_at(css("#sun"), x, y + 7.5).a == 0
     tab.type("Time of day", "{minute}")
     wait(500ms)
-    expect tab.color_at(css("#sun"), x, y).a > 150
+    expect tab.color_at(css("#sun"), x, y + 7.5).a > 150
   }
 }
 
