@@ -96,3 +96,13 @@ test "at every width, the longest lines over the sliders are whole, and the butt
       and is_beside(tab, "Next year", "Start over")
   }
 }
+
+test "on a laptop, the box and the roster are both on the first screen" {
+  set_time_limit(120s)
+  tab = open_page()
+  tab.resize(1280, 720)
+  for part in [".lookout", ".roster"] {
+    frame = tab.bounding_box(css(part))
+    expect frame.y + frame.height <= 720.0
+  }
+}

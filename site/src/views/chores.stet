@@ -6,6 +6,7 @@ import ../state/race
 import ../state/years
 import ../words
 import ./cut_back { CutDialog }
+import ./keep_clear { KeepClear }
 import ./transplant { TransplantDialog }
 
 pub view Chores() {
@@ -23,21 +24,6 @@ pub view Chores() {
     <Choices/>
     if race.plant.is_alive() { <KeepClear/> }
   </section>
-}
-
-view KeepClear() {
-  <div class="keep-clear">
-    <label>
-      <input
-        type="checkbox"
-        aria-describedby="keep-clear-hint"
-        checked={race.game.is_kept_clear(race.chosen)}
-        on.change={race.set_kept_clear(checked)}
-      />
-      "Keep it clear"
-    </label>
-    <small id="keep-clear-hint">"Each clearing takes the year’s chore"</small>
-  </div>
 }
 
 fn refusal_of(work: Work) -> Refusal? { race.stand.refusal(Chore { plant: race.chosen, work }) }

@@ -1,39 +1,40 @@
 import test_tabs { BrowserTab, css, wait }
 import ../helpers {
-  ada, faye, has_notice, headlines, journal, keep_clear_box, open_page, open_saved, shown_light,
-  shown_year, text_of, untended, write_save, write_save_text,
+  headlines, journal, keep_clear_box, open_page, open_saved, shown_light, shown_year, text_of,
+  untended,
 }
-import ../rules/game { Record }
 
 with test_tabs
 
-fn tick(tab: BrowserTab, name: Str) {
+pub fn tick(tab: BrowserTab, name: Str) {
   tab.click(name)
   expect not tab.is_checked(keep_clear_box)
   tab.click(keep_clear_box)
   expect tab.is_checked(keep_clear_box)
 }
 
-fn is_ticked(tab: BrowserTab, name: Str) -> Bool {
+pub fn is_ticked(tab: BrowserTab, name: Str) -> Bool {
   tab.click(name)
   tab.is_checked(keep_clear_box)
 }
 
-fn clearings(tab: BrowserTab) -> List<Text> { journal(tab).filter(it => it.contains("cleared")) }
+pub fn clearings(tab: BrowserTab) -> List<Text> {
+  journal(tab).filter(it => it.contains("cleared"))
+}
 
 fn tip(tab: BrowserTab, name: Str) -> Text {
   tab.attribute(css(".roster [aria-label={name}]"), "data-tip") else panic("it has no tip")
 }
 
 // The plants that have the roster's mark, which have to be just those whose tips say so.
-fn marked(tab: BrowserTab) -> List<Text> {
+pub fn marked(tab: BrowserTab) -> List<Text> {
   names = tab.texts(css(".roster b"))
   found = names.filter(name => tab.count(css(".roster [aria-label={name}] .mark-kept-clear")) == 1)
   expect found == names.filter(name => tip(tab, name).ends_with(" · Kept clear"))
   found
 }
 
-fn vines(tab: BrowserTab) -> List<Text> {
+pub fn vines(tab: BrowserTab) -> List<Text> {
   tab.texts(css(".condition li")).filter(it => it.starts_with("Vines"))
 }
 
@@ -181,59 +182,6 @@ test "a plant that's ticked in year 0 can win, and the replay tells of its clear
   }
 }
 
-test "tabs share the ticks, a dead plant has no box, and starting over drops them all" {
-  set_time_limit(180s)
-  first = open_saved(untended(2, 19))
-  second = open_page()
-  for name in ["Ada", "Kit"] { tick(first, name) }
-  wait(500ms)
-  expect is_ticked(second, "Ada") and is_ticked(second, "Kit") and marked(second) == ["Ada", "Kit"]
-  second.click("Next year")
-  wait(500ms)
-  for tab in [first, second] {
-    tab.click("Ada")
-    expect tab.is_visible("Ada starved in the shade.") and not tab.is_visible(keep_clear_box)
-    expect is_ticked(tab, "Kit") and tab.is_visible(keep_clear_box) and marked(tab) == ["Kit"]
-  }
-
-  first.click("Start over")
-  first.click("Begin")
-  wait(500ms)
-  for tab in [first, second] {
-    expect shown_year(tab) == "0" and not is_ticked(tab, "Kit") and marked(tab).is_empty()
-  }
-}
-
-test "a tab that missed an unticking clears nothing, and one that's behind drops its own tick" {
-  set_time_limit(120s)
-  (name, label) = each(("Faye", "Next year"), ("Hana", keep_clear_box))
-  tab = open_saved(Record { ..untended(2, 2), ticked: Set.of([faye]) })
-  tab.click(name)
-  write_save(tab, untended(2, 2), is_heard: false)
-  tab.click(label)
-  expect has_notice(tab)
-  expect shown_year(tab) == "2" and not tab.is_checked(keep_clear_box) and clearings(tab).is_empty()
-}
-
-test "a save from before there were ticks has none, and goes on as it would have" {
-  set_time_limit(120s)
-  tab = open_page()
-  chores = `[null,null,null,{"plant":5,"work":"clear_vines"}]`
-  write_save_text(tab, `{"gap":2,"past_chores":` + chores + `,"chore":null}`)
-  tab.reload()
-  expect shown_year(tab) == "4" and not is_ticked(tab, "Faye") and marked(tab).is_empty()
-  expect journal(tab) == [
-    "Year 3 You cleared Faye’s vines.",
-    "Year 3 A vine found Faye.",
-    "Year 2 A vine found Ivo.",
-    "Year 1 A vine found Eli.",
-  ]
-
-  for _ in 0..4 { tab.click("Next year") }
-  expect shown_year(tab) == "8" and headlines(tab).last() == "A vine found Faye."
-  expect vines(tab) == ["Vines 20%"]
-}
-
 test "the box works by the keyboard, keeps the focus, and fits a phone" {
   set_time_limit(120s)
   tab = open_page()
@@ -248,26 +196,4 @@ test "the box works by the keyboard, keeps the focus, and fits a phone" {
   expect tab.bounding_box(css(".keep-clear label")).height >= 24.0
   tab.press("space")
   expect not tab.is_checked(keep_clear_box) and tab.is_focused(keep_clear_box)
-}
-
-test "on a phone, the mark fits beside three warnings" {
-  set_time_limit(120s)
-  tab = open_saved(Record { ..untended(4, 6), ticked: Set.of([ada]) })
-  tab.resize(360, 740)
-  expect tab.count(css(".roster [aria-label=Ada] .marks span")) == 4
-  tile = tab.bounding_box(css(".roster [aria-label=Ada]"))
-  for end in ["first", "last"] {
-    mark = tab.bounding_box(css(".roster [aria-label=Ada] .marks span:{end}-child svg"))
-    expect tile.x <= mark.x and mark.x + mark.width <= tile.x + tile.width and mark.width >= 9.0
-  }
-}
-
-test "on a laptop, the box and the roster are both on the first screen" {
-  set_time_limit(120s)
-  tab = open_page()
-  tab.resize(1280, 720)
-  for part in [".lookout", ".roster"] {
-    frame = tab.bounding_box(css(part))
-    expect frame.y + frame.height <= 720.0
-  }
 }

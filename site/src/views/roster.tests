@@ -1,5 +1,5 @@
 import test_tabs { BrowserTab, becomes_true, css, role, wait }
-import ../helpers { hana, open_saved, shown_year, untended, write_save }
+import ../helpers { ada, hana, open_saved, shown_year, untended, write_save }
 import ../rules/game { Record }
 
 with test_tabs
@@ -67,5 +67,17 @@ test "whatever changes the race on show, no tip is left with other words than it
 
     // The replay's years are shorter than the wait for a tip.
     expect tab.attribute(button, "data-tip") != first_words and (has_shown or change == :replay)
+  }
+}
+
+test "on a phone, the mark fits beside three warnings" {
+  set_time_limit(120s)
+  tab = open_saved(Record { ..untended(4, 6), ticked: Set.of([ada]) })
+  tab.resize(360, 740)
+  expect tab.count(css(".roster [aria-label=Ada] .marks span")) == 4
+  tile = tab.bounding_box(css(".roster [aria-label=Ada]"))
+  for end in ["first", "last"] {
+    mark = tab.bounding_box(css(".roster [aria-label=Ada] .marks span:{end}-child svg"))
+    expect tile.x <= mark.x and mark.x + mark.width <= tile.x + tile.width and mark.width >= 9.0
   }
 }

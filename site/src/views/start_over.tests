@@ -1,5 +1,5 @@
 import test_tabs { css }
-import ../helpers { open_page, saved_race, untended }
+import ../helpers { open_page, saved_race, shown_year, text_of, untended }
 
 with test_tabs
 
@@ -20,4 +20,26 @@ test "a bad or empty gap number gets a sentence under it, until it's mended" {
 
   tab.click("Begin")
   expect saved_race(tab) == untended(gap, 0)
+}
+
+test "starting over needs a real gap number, and Cancel loses nothing" {
+  set_time_limit(120s)
+  tab = open_page()
+  tab.click("Next year")
+  tab.click("Start over")
+  for mistake in ["", "0", "oak"] {
+    tab.type("Gap number", mistake)
+    expect tab.is_disabled("Begin")
+  }
+
+  tab.click("Any gap")
+  expect not tab.is_disabled("Begin")
+  tab.click("Cancel")
+  expect shown_year(tab) == "1"
+  tab.click("Start over")
+  expect tab.value("Gap number") == "2"
+  tab.type("Gap number", "1")
+  tab.click("Begin")
+  tab.reload()
+  expect shown_year(tab) == "0" and text_of(tab, ".who h2") == "Cleo the trumpet tree"
 }

@@ -1,10 +1,12 @@
 import json
 import test_tabs { BrowserTab, css, wait }
 import ../helpers {
-  cleo, hana, has_notice, keep_clear_box, kit, open_page, open_saved, saved_race, saved_text,
-  shown_light, shown_year, text_of, tick_count, untended, write_save, write_save_text,
+  cleo, faye, hana, has_notice, headlines, journal, keep_clear_box, kit, open_page, open_saved,
+  saved_race, saved_text, shown_light, shown_year, text_of, tick_count, untended, write_save,
+  write_save_text,
 }
-import ../rules/game { Record }
+import ../rules/chore { Chore }
+import ../views/keep_clear { clearings, is_ticked, marked, tick, vines }
 
 with test_tabs
 
@@ -179,28 +181,6 @@ test "a save that can't be read gives a fresh race" {
   expect shown_year(tab) == "1" and tab.stored(:local, "race.unread") == `{"gap": 0}`
 }
 
-test "starting over needs a real gap number, and Cancel loses nothing" {
-  set_time_limit(120s)
-  tab = open_page()
-  tab.click("Next year")
-  tab.click("Start over")
-  for mistake in ["", "0", "oak"] {
-    tab.type("Gap number", mistake)
-    expect tab.is_disabled("Begin")
-  }
-
-  tab.click("Any gap")
-  expect not tab.is_disabled("Begin")
-  tab.click("Cancel")
-  expect shown_year(tab) == "1"
-  tab.click("Start over")
-  expect tab.value("Gap number") == "2"
-  tab.type("Gap number", "1")
-  tab.click("Begin")
-  tab.reload()
-  expect shown_year(tab) == "0" and text_of(tab, ".who h2") == "Cleo the trumpet tree"
-}
-
 test "another tab's fresh start ends a replay, and a save that's heard to be gone brings gap 2" {
   set_time_limit(180s)
   tab = open_saved(untended(2, 80))
@@ -239,4 +219,57 @@ test "a save with every kind of chore opens, and is saved again in the same shap
   text = saved_text(tab) else panic("the year was saved")
   expect text.starts_with(`{"gap":2,"past_chores":[` + past + "," + cut + "]," + rest)
   expect text.ends_with(`":1}}`)
+}
+
+test "tabs share the ticks, a dead plant has no box, and starting over drops them all" {
+  set_time_limit(180s)
+  first = open_saved(untended(2, 19))
+  second = open_page()
+  for name in ["Ada", "Kit"] { tick(first, name) }
+  wait(500ms)
+  expect is_ticked(second, "Ada") and is_ticked(second, "Kit") and marked(second) == ["Ada", "Kit"]
+  second.click("Next year")
+  wait(500ms)
+  for tab in [first, second] {
+    tab.click("Ada")
+    expect tab.is_visible("Ada starved in the shade.") and not tab.is_visible(keep_clear_box)
+    expect is_ticked(tab, "Kit") and tab.is_visible(keep_clear_box) and marked(tab) == ["Kit"]
+  }
+
+  first.click("Start over")
+  first.click("Begin")
+  wait(500ms)
+  for tab in [first, second] {
+    expect shown_year(tab) == "0" and not is_ticked(tab, "Kit") and marked(tab).is_empty()
+  }
+}
+
+test "a tab that missed an unticking clears nothing, and one that's behind drops its own tick" {
+  set_time_limit(120s)
+  (name, label) = each(("Faye", "Next year"), ("Hana", keep_clear_box))
+  tab = open_saved(Record { ..untended(2, 2), ticked: Set.of([faye]) })
+  tab.click(name)
+  write_save(tab, untended(2, 2), is_heard: false)
+  tab.click(label)
+  expect has_notice(tab)
+  expect shown_year(tab) == "2" and not tab.is_checked(keep_clear_box) and clearings(tab).is_empty()
+}
+
+test "a save from before there were ticks has none, and goes on as it would have" {
+  set_time_limit(120s)
+  tab = open_page()
+  chores = `[null,null,null,{"plant":5,"work":"clear_vines"}]`
+  write_save_text(tab, `{"gap":2,"past_chores":` + chores + `,"chore":null}`)
+  tab.reload()
+  expect shown_year(tab) == "4" and not is_ticked(tab, "Faye") and marked(tab).is_empty()
+  expect journal(tab) == [
+    "Year 3 You cleared Faye’s vines.",
+    "Year 3 A vine found Faye.",
+    "Year 2 A vine found Ivo.",
+    "Year 1 A vine found Eli.",
+  ]
+
+  for _ in 0..4 { tab.click("Next year") }
+  expect shown_year(tab) == "8" and headlines(tab).last() == "A vine found Faye."
+  expect vines(tab) == ["Vines 20%"]
 }
