@@ -1,5 +1,5 @@
 import test_tabs { BrowserTab, becomes_true, css, wait }
-import ../helpers { open_saved, shown_year, text_of, untended, write_save }
+import ../helpers { open_page, open_saved, shown_year, text_of, untended, write_save }
 
 with test_tabs
 
@@ -173,4 +173,73 @@ test "years that run to the end choose the winner, and stop for nobody" {
   wait(1s)
   expect text_of(tab, ".story h2, .story em") == ending
   expect text_of(tab, ".who h2") == "Cleo the mahogany"
+}
+
+test "running years stop at Pause, and at Next year" {
+  set_time_limit(120s)
+  tab = open_page()
+  tab.click("Let years run")
+  tab.click("Pause")
+  wait(2s)
+  expect shown_year(tab) == "1"
+  tab.click("Let years run")
+  tab.click("Next year")
+  wait(2s)
+  expect shown_year(tab) == "3"
+}
+
+test "running years stop for each new trouble, and an ignored warning comes true" {
+  set_time_limit(120s)
+  tab = open_page()
+  tab.click("Bo")
+  tab.click("Let years run")
+  wait(5s)
+  expect tab.is_visible("The years have stopped for Bo.")
+  expect text_of(tab, ".condition .trouble") == "Will snap in this year’s storm"
+  expect tab.is_visible("A storm is due this year.")
+  expect tab.count(css(".roster [aria-label=Bo] .mark-about_to_snap")) == 1
+  expect tab.count(css(".roster [aria-label=Cleo] .marks *")) == 0
+  tab.click("Next year")
+  expect tab.is_visible("The storm snapped Bo.")
+  expect not tab.is_visible("The years have stopped for Bo.")
+}
+
+test "running years stop for a starving plant's last chance, which can be taken or let go" {
+  set_time_limit(180s)
+  tab = open_saved(untended(2, 19))
+  tab.click("Hana")
+  tab.click("Let years run")
+  wait(3s)
+  expect shown_year(tab) == "22"
+  expect tab.is_visible("Will starve this year")
+    and tab.is_visible("The years have stopped for Hana.")
+  if each(false, true) {
+    tab.click("Clear vines")
+    expect text_of(tab, ".prospects b") == "8.8% | 20 cm | 6 cm"
+    tab.click("Next year")
+    expect text_of(tab, ".size span") == "2.57 m tall | 1.86 m wide"
+    expect text_of(tab, ".roster [aria-label=Hana] small") == "2.5 m"
+  } else {
+    tab.click("Let years run")
+    wait(2s)
+    expect tab.is_visible("Hana starved in the shade.")
+  }
+
+  expect shown_year(tab) == "23"
+}
+
+test "running years never starve the chosen plant, however late it was chosen" {
+  set_time_limit(400s)
+  (gap, last_chance, name) = each((2, 19, "Ada"), (2, 67, "Dov"), (8, 62, "Bo"))
+  years_to_spare = each(1, 0)
+
+  // The years start with a plant chosen that gives them no reason to stop.
+  tab = open_saved(untended(gap, last_chance - years_to_spare - 1))
+  tab.click(css(".roster .dead b", text: tab.texts(css(".roster .dead b"))[0]))
+  tab.click("Let years run")
+  tab.click(name)
+  expect shown_year(tab) == "{last_chance - years_to_spare}" and tab.is_visible("Pause")
+  wait(2s)
+  expect shown_year(tab) == "{last_chance}" and tab.is_visible("Will starve this year")
+  expect tab.is_visible("The years have stopped for {name}.")
 }

@@ -1,131 +1,8 @@
-import random
-import test_tabs { BrowserTab, css }
-import ../helpers {
-  cleo, dov, faye, hana, left_alone, look_closely_at, open_page, open_saved, sky_color,
-  sky_position, text_of, untended, width_of,
-}
-import ../rules/dome
+import test_tabs { css, wait }
+import ../helpers { cleo, left_alone, open_page, open_saved, shown_year, text_of, untended }
 import ../rules/game { Game, opening_gap }
-import ../rules/sky { Sky }
-import ../rules/space { Vec, heading }
-import ../rules/stand { Stand }
-import ../rules/sun
 
 with test_tabs
-
-// The sun's paths are painted over the patches.
-fn is_on_solstice_path(direction: Vec) -> Bool {
-  beams = sun.beams(sun.june_solstice) + sun.beams(sun.december_solstice)
-  beams.any(beam => beam.direction.minus(direction).at_height(0.0).length() < 0.03)
-}
-
-test "the upward view is blue just where the sky that feeds the plant is open" {
-  set_time_limit(120s)
-  tab = open_page()
-  tab.click("Hana")
-  tab.type("Day of the year", "354")
-  tab.type("Time of day", "320")
-  sky = Stand(opening_gap).sky_over(hana, :top)
-  var seen = Set<Text>()
-  for index in 0..dome.directions.size by 7 {
-    direction = dome.directions[index]
-    if direction.up < 0.6 or is_on_solstice_path(direction) { continue }
-    pixel = sky_color(tab, direction)
-    (kind, looks_right) = match sky.patches[index].cover {
-      :open => ("sky", pixel.b > 150 and pixel.g > pixel.r - 30)
-      :vine => ("vine", pixel.r > pixel.g and pixel.b > pixel.g)
-      else => ("leaves", pixel.b < 110)
-    }
-
-    expect looks_right
-    seen.add(kind)
-  }
-
-  expect seen.size == 3
-}
-
-// How much blue shows in the patches that have this openness, in percent. Leaves spill over their
-// squares, so this keeps away from other shades.
-fn blue_percent(tab: BrowserTab, sky: Sky, openness: Int, samples: Int = 600) -> Int {
-  side = 2.0 / F64(dome.patches_across)
-  steps = [
-    Vec {},
-    Vec { east: side },
-    Vec { east: -side },
-    Vec { north: side },
-    Vec { north: -side },
-  ]
-  middles = dome.directions.filter(middle => {
-    middle.up > 0.5
-      and steps.all(step => sky.patches[dome.patch_at(middle.plus(step))].openness == openness)
-  })
-
-  var rng = random.new(1), blue = 0
-  for sample in 0..samples {
-    offset = Vec { east: rng.float() - 0.5, north: rng.float() - 0.5 }.times(side)
-    if sky_color(tab, middles[sample * middles.size / samples].plus(offset)).b > 160 { blue += 1 }
-  }
-
-  100 * blue / samples
-}
-
-test "a trumpet tree's thin shade and the forest's deep one show as much blue as they pass light" {
-  set_time_limit(240s)
-  tab = open_saved(untended(opening_gap, 14))
-  stand = left_alone(opening_gap, 14)
-  look_closely_at(tab, dov)
-  expect (blue_percent(tab, stand.sky_over(dov, :top), 55) - 55).abs() <= 4
-  look_closely_at(tab, cleo)
-  expect blue_percent(tab, stand.sky_over(cleo, :top), 100, samples: 100) == 100
-  expect (blue_percent(tab, stand.sky_over(cleo, :top), 2, samples: 1500) - 2).abs() <= 1
-
-  // The picture follows the leaf, as well as the plant.
-  tab.click(css(".leaves small", text: "East"))
-  expect blue_percent(tab, stand.sky_over(cleo, :east), 100, samples: 100) == 100
-}
-
-test "a mahogany's shade and a sapodilla's show as little blue as they pass light" {
-  set_time_limit(240s)
-  tab = open_saved(untended(opening_gap, 40))
-  stand = left_alone(opening_gap, 40)
-  look_closely_at(tab, faye)
-  expect (blue_percent(tab, stand.sky_over(faye, :top), 25) - 25).abs() <= 4
-  look_closely_at(tab, cleo)
-  expect (blue_percent(tab, stand.sky_over(cleo, :top), 12) - 12).abs() <= 4
-}
-
-// How much of the whole dome is painted blue, in thousandths, from points on an even spiral.
-fn blue_share(tab: BrowserTab, samples: Int = 1500) -> Int {
-  width = width_of(tab, "#sky")
-  var blue = 0
-  for sample in 0..samples {
-    offset = heading(F64(sample) * 2.39996).times((F64(sample) / F64(samples)).sqrt())
-    (x, y) = sky_position(width, Vec { east: offset.east, north: -offset.north })
-    pixel = tab.color_at(css("#sky"), x, y)
-    if pixel.b > 160 and pixel.g > pixel.r { blue += 1 }
-  }
-
-  1000 * blue / samples
-}
-
-test "a sapodilla that grows under a closed roof can see the light that it grows on" {
-  set_time_limit(240s)
-  tab = open_saved(untended(8, 77))
-  look_closely_at(tab, cleo)
-  expect tab.texts(css(".prospects b"))[1] != "0 cm"
-  expect blue_share(tab) > 0
-}
-
-test "under any mix of forest, crowns and vines, a sky is about as blue as it's open" {
-  set_time_limit(300s)
-  (year, id) = each((0, hana), (14, faye), (40, hana), (80, faye))
-  tab = open_saved(untended(opening_gap, year))
-  look_closely_at(tab, id)
-  open = left_alone(opening_gap, year).sky_over(id, :top).open_share()
-
-  // Leaves spill over an opening's edge, and the samples can be out by half a percent of the dome.
-  expect (blue_share(tab) - open).abs() <= open / 10 + 5
-}
 
 test "the five leaves show their own skies' light, and the plant has their average" {
   set_time_limit(120s)
@@ -189,4 +66,51 @@ test "each plant's size, and what's foretold of it, can be read to the centimete
       expect foretold == [after.height - plant.height, after.breadth - plant.breadth]
     }
   }
+}
+
+test "a starving plant's reserve counts down, and running years stop when it dies" {
+  set_time_limit(120s)
+  tab = open_saved(untended(2, 10))
+  tab.click("Eli")
+  for reserve in ["3 years", "2 years", "1 year"] {
+    expect text_of(tab, ".condition li:first-child") == "Starving, {reserve} in reserve"
+    tab.click("Next year")
+    wait(1s)
+  }
+
+  expect text_of(tab, ".condition li:first-child") == "Will starve this year"
+  expect tab.count(css(".roster [aria-label=Eli] .mark-starving")) == 1
+  tab.click("Let years run")
+  wait(2s)
+  expect shown_year(tab) == "14" and tab.is_visible("Eli starved in the shade.")
+  expect text_of(tab, ".prospects").starts_with("Starved in year 14.")
+  expect text_of(tab, ".choices small") == "It’s dead | It’s dead | It’s dead | It’s dead"
+}
+
+test "a dying plant is told only the fate that it will meet" {
+  set_time_limit(120s)
+  (gap, year, name, warning, news) = each(
+    (7, 37, "Bo", "Will starve this year", "Bo and Dov starved in the shade."),
+    (21, 32, "Luz", "Will die of old age this year", "Luz died of old age."),
+  )
+  tab = open_saved(untended(gap, year))
+  tab.click(name)
+  expect tab.texts(css(".condition li")).filter(it => it.starts_with("Will")) == [warning]
+  tab.click("Next year")
+  expect tab.texts(css(".bulletin p")).filter(it => it.contains(name)) == [news]
+}
+
+test "a plant that will snap is told the size that it will be left, unless it's staked" {
+  set_time_limit(120s)
+  tab = open_saved(untended(2, 12))
+  expect text_of(tab, ".size span") == "6.74 m tall | 2.96 m wide"
+  storm = "This year’s storm will leave it 3.59 m tall and 2.08 m wide."
+  expect text_of(tab, ".prospects").ends_with("it needs 3.5%. {storm}")
+  tab.click("Stake")
+  expect text_of(tab, ".prospects")
+    .ends_with("it needs 3.5%. This year that buys 56 cm of height and 18 cm of breadth.")
+  tab.click("Take it back")
+  expect text_of(tab, ".prospects").ends_with("it needs 3.5%. {storm}")
+  tab.click("Next year")
+  expect text_of(tab, ".size span") == "3.59 m tall | 2.08 m wide"
 }

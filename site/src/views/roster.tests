@@ -1,5 +1,5 @@
 import test_tabs { BrowserTab, becomes_true, css, role, wait }
-import ../helpers { ada, hana, open_saved, shown_year, untended, write_save }
+import ../helpers { ada, hana, open_saved, shown_year, text_of, untended, write_save }
 import ../rules/game { Record }
 
 with test_tabs
@@ -80,4 +80,17 @@ test "on a phone, the mark fits beside three warnings" {
     mark = tab.bounding_box(css(".roster [aria-label=Ada] .marks span:{end}-child svg"))
     expect tile.x <= mark.x and mark.x + mark.width <= tile.x + tile.width and mark.width >= 9.0
   }
+}
+
+test "the roster warns of hunger and of old age in plants that aren't chosen" {
+  set_time_limit(120s)
+  (year, name, mark, news) = each(
+    (13, "Eli", "starving", "Eli starved in the shade."),
+    (33, "Bo", "worn_out", "Bo died of old age."),
+  )
+  tab = open_saved(untended(2, year))
+  expect tab.count(css(".roster [aria-label={name}] .mark-{mark}")) == 1
+  tab.click("Next year")
+  expect tab.is_visible(news) and text_of(tab, ".roster [aria-label={name}] small") == "dead"
+  expect tab.count(css(".roster [aria-label={name}] .marks *")) == 0
 }
