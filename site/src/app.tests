@@ -1,5 +1,5 @@
 import test_tabs { BrowserTab, css, wait }
-import ./helpers { open_page, open_saved, text_of, untended, width_of }
+import ./helpers { no_chores, open_page, open_saved, text_of, width_of }
 
 with test_tabs
 
@@ -37,7 +37,7 @@ fn has_buttons_in_view(tab: BrowserTab) -> Bool {
 
 test "on a phone, both dialogs keep their buttons and their skies in view" {
   set_time_limit(240s)
-  tab = open_saved(untended(2, 12))
+  tab = open_saved(no_chores(2, 12))
   tab.resize(360, 740)
   tab.click("Hana")
   tab.click("Transplant")
@@ -67,7 +67,7 @@ fn is_beside(tab: BrowserTab, left_target: Str, right_target: Str) -> Bool {
 
 test "a long day's sunshine is whole, and Start over is beside Next year" {
   set_time_limit(180s)
-  tab = open_saved(untended(2, 60))
+  tab = open_saved(no_chores(2, 60))
   tab.click("Kit")
   tab.type("Day of the year", "272")
   expect text_of(tab, ".day span") == "September 30 · 10 h 12 min of sun"
@@ -79,7 +79,7 @@ test "a long day's sunshine is whole, and Start over is beside Next year" {
 
 test "at every width, the longest lines over the sliders are whole, and the buttons stay together" {
   set_time_limit(400s)
-  tab = open_saved(untended(2, 60))
+  tab = open_saved(no_chores(2, 60))
   tab.click("Kit")
   tab.type("Day of the year", "272")
   tab.type("Time of day", "460")

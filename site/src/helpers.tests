@@ -22,11 +22,11 @@ pub const luz = 11
 
 pub const keep_clear_box = "Keep it clear"
 
-pub fn untended(gap: GapNumber, years: Size) -> Record {
+pub fn no_chores(gap: GapNumber, years: Size) -> Record {
   Record { gap, past_chores: List.filled(years, none) }
 }
 
-pub fn left_alone(gap: GapNumber, years: Size) -> Stand { Game.restore(untended(gap, years)).now }
+pub fn left_alone(gap: GapNumber, years: Size) -> Stand { Game.restore(no_chores(gap, years)).now }
 
 // A race in the opening gap, in which the favorite is staked when it leans, and kept clear of
 // vines.
@@ -57,7 +57,7 @@ pub fn six_cuts(years: Size) -> Record {
     (50, :neighbor(0)),
   ]
 
-  var record = untended(opening_gap, years)
+  var record = no_chores(opening_gap, years)
   for (year, rival) in cuts {
     if year < years { record.past_chores[year] = cut_for(cleo, rival) }
   }

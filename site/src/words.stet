@@ -181,9 +181,9 @@ pub fn lead(leader: PlantId?) -> Text {
   "{name(id)} leads, with the broadest crown in the roof."
 }
 
-pub fn what_if(winner: PlantId?, untended_winner: PlantId?) -> Text {
-  if winner == untended_winner { return "Left alone, it would have gone the same way." }
-  who = if untended_winner is some(id) { name(id) } else { "the neighbors" }
+pub fn what_if(winner: PlantId?, winner_if_left_alone: PlantId?) -> Text {
+  if winner == winner_if_left_alone { return "Left alone, it would have gone the same way." }
+  who = if winner_if_left_alone is some(id) { name(id) } else { "the neighbors" }
   "Left alone, it would have gone to {who}."
 }
 

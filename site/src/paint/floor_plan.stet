@@ -20,7 +20,7 @@ pub data Reading { spot: Spot, light: Light }
 pub data FloorPlan {
   readings: List<Reading>,
   plants: List<Plant>,
-  mover: PlantId,
+  sapling: PlantId,
   target: Spot,
   is_allowed: Bool,
 }
@@ -55,7 +55,7 @@ pub fn spot_at(frame: Frame, point: Point) -> Spot {
 pub fn paint(pen: Pen, frame: Frame, plan: FloorPlan) {
   paint_light(pen, frame, plan.readings)
   compass.paint(pen, frame)
-  (from, to) = (place(frame, plan.plants[plan.mover].spot), place(frame, plan.target))
+  (from, to) = (place(frame, plan.plants[plan.sapling].spot), place(frame, plan.target))
   mark = if plan.is_allowed or from == to { "#fff" } else { "#ff6f55" }
   brush.line(pen, [from, to], mark, 1.5)
   for id, plant in plan.plants {

@@ -20,8 +20,8 @@ table scale_of(measure: Measure) -> Scale {
 }
 
 // `sizes` has one for each year that the plant has been alive, in centimeters.
-pub data Climb { id: PlantId, species: Species, sizes: List<Int>, is_alive: Bool }
-pub data RaceChart { measure: Measure, climbs: List<Climb>, chosen: PlantId }
+pub data SizeHistory { id: PlantId, species: Species, sizes: List<Int>, is_alive: Bool }
+pub data RaceChart { measure: Measure, histories: List<SizeHistory>, chosen: PlantId }
 
 fn place(frame: Frame, scale: Scale, year: Int, size: F64) -> Point {
   Point {
@@ -34,21 +34,23 @@ pub fn paint(pen: Pen, frame: Frame, chart: RaceChart) {
   scale = scale_of(chart.measure)
   paint_axes(pen, frame, scale)
   if chart.measure == :height { paint_roof(pen, frame, scale) }
-  for climb in chart.climbs.sorted_by(climb => climb.id == chart.chosen) {
-    is_chosen = climb.id == chart.chosen
-    points =
-      List.filled_by(climb.sizes.size, year => place(frame, scale, year, meters(climb.sizes[year])))
+  for history in chart.histories.sorted_by(history => history.id == chart.chosen) {
+    is_chosen = history.id == chart.chosen
+    points = List.filled_by(
+      history.sizes.size,
+      year => place(frame, scale, year, meters(history.sizes[year])),
+    )
     tip = points.last() else continue
-    ink = color.foliage(climb.species).css(if is_chosen { 1.0 } else { 0.6 })
+    ink = color.foliage(history.species).css(if is_chosen { 1.0 } else { 0.6 })
     brush.line(pen, points, ink, if is_chosen { 3.5 } else { 1.3 })
-    if climb.is_alive {
+    if history.is_alive {
       brush.disc(pen, tip, 3.5, ink)
     } else {
       brush.label(pen, "×", tip, tint: faint)
     }
 
     if is_chosen {
-      brush.label(pen, words.name(climb.id), Point { x: tip.x, y: tip.y - 13.0 })
+      brush.label(pen, words.name(history.id), Point { x: tip.x, y: tip.y - 13.0 })
     }
   }
 }

@@ -131,7 +131,7 @@ fn tint(cover: Cover, species: [Species]) -> Color {
   }
 }
 
-// Names each rival that takes up much of the sky.
+// Names each plant that takes up much of the sky.
 fn paint_names(pen: Pen, frame: Frame, upward: Upward) {
   for id in 0..upward.species.size {
     var total = Vec {}, count = 0

@@ -4,7 +4,7 @@ import ./founding { seedling_count }
 import ./plant { Plant, Spot }
 
 pub const stake_lifetime = 8
-pub const settling_years = 2
+pub const years_to_settle = 2
 
 // In centimeters.
 pub const tallest_transplant = 400
@@ -88,7 +88,7 @@ pub fn is_in_clearing(spot: Spot) -> Bool {
     and spot.east * spot.east + spot.north * spot.north <= clearing_radius * clearing_radius
 }
 
-// A plant crowds its own spot too, so nobody wastes a year on moving it an inch.
+// A plant crowds its own spot too, so nobody wastes a year on shifting it an inch.
 fn crowds(plant: Plant, spot: Spot) -> Bool {
   east = plant.spot.east - spot.east
   north = plant.spot.north - spot.north
@@ -100,7 +100,7 @@ pub fn Work.done_to(self, plant: Plant) -> Plant {
   claim result.vines == if self is :clear_vines { 0 } else { plant.vines }
   claim result.lean == if self is :stake { 0 } else { plant.lean }
   claim result.spot == if self is :transplant(spot) { spot } else { plant.spot }
-  claim result.shock_years == if self is :transplant(_) { 2 } else { plant.shock_years }
+  claim result.settling_years == if self is :transplant(_) { 2 } else { plant.settling_years }
   claim result.stake_years == match self {
     :clear_vines => plant.stake_years
     :stake => 8
@@ -114,7 +114,7 @@ pub fn Work.done_to(self, plant: Plant) -> Plant {
     vines: plant.vines,
     lean: plant.lean,
     spot: plant.spot,
-    shock_years: plant.shock_years,
+    settling_years: plant.settling_years,
     stake_years: plant.stake_years,
   }
 
@@ -123,7 +123,7 @@ pub fn Work.done_to(self, plant: Plant) -> Plant {
     :stake => Plant { ..plant, lean: 0, stake_years: stake_lifetime }
 
     // The stake stays behind, but the vines come along in the root ball.
-    :transplant(spot) => Plant { ..plant, spot, shock_years: settling_years, stake_years: 0 }
+    :transplant(spot) => Plant { ..plant, spot, settling_years: years_to_settle, stake_years: 0 }
 
     // It's the rival that changes.
     :cut_back(_) => plant

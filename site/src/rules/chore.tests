@@ -3,7 +3,7 @@ import ./stand { Stand }
 // In the first gap, plant 3 starts with vines on it, and plant 0 has none.
 fn first_gap() -> Stand { Stand(1) }
 
-fn move_to(east: Int, north: Int) -> Chore {
+fn transplant_to(east: Int, north: Int) -> Chore {
   Chore { plant: 0, work: :transplant(Spot { east, north }) }
 }
 
@@ -31,27 +31,27 @@ test "a stake holds a stem straight for eight years" {
   expect stand.plants[6].stake_years == 0
 }
 
-test "a sapling moves only to free ground inside the clearing" {
+test "a sapling is transplanted only to free ground inside the clearing" {
   stand = first_gap()
   taken = stand.plants[1].spot
-  expect stand.refusal(move_to(taken.east + 89, taken.north)) == :crowded
-  expect stand.refusal(move_to(taken.east + 90, taken.north)) is none
-  expect stand.refusal(move_to(0, 651)) == :outside_clearing
-  expect stand.refusal(move_to(Int.min_value(), Int.max_value())) == :outside_clearing
-  moved = stand.tended(move_to(0, 0)).plants[0]
-  expect moved.spot == Spot { east: 0, north: 0 } and moved.shock_years == 2
+  expect stand.refusal(transplant_to(taken.east + 89, taken.north)) == :crowded
+  expect stand.refusal(transplant_to(taken.east + 90, taken.north)) is none
+  expect stand.refusal(transplant_to(0, 651)) == :outside_clearing
+  expect stand.refusal(transplant_to(Int.min_value(), Int.max_value())) == :outside_clearing
+  transplanted = stand.tended(transplant_to(0, 0)).plants[0]
+  expect transplanted.spot == Spot { east: 0, north: 0 } and transplanted.settling_years == 2
 }
 
 test "tall and dead plants are past some help" {
   var plants = copy first_gap().plants
   plants[0].height = 400
-  expect move_to(0, 0).obstacle(plants) is none
+  expect transplant_to(0, 0).obstacle(plants) is none
   plants[0].height = 401
-  expect move_to(0, 0).obstacle(plants) == :too_tall
+  expect transplant_to(0, 0).obstacle(plants) == :too_tall
   plants[0].height = 1000
   expect Chore { plant: 0, work: :stake }.obstacle(plants) == :too_stout
   plants[0].death = plant.Death { year: 0, cause: :shade }
-  expect move_to(0, 0).obstacle(plants) == :dead
+  expect transplant_to(0, 0).obstacle(plants) == :dead
 }
 
 test "the clearing is round, and its edge is inside it" {
@@ -62,10 +62,10 @@ test "the clearing is round, and its edge is inside it" {
 
 test "a dead plant's spot is free ground" {
   var plants = copy first_gap().plants
-  move = move_to(plants[1].spot.east, plants[1].spot.north)
-  expect move.obstacle(plants) == :crowded
+  chore = transplant_to(plants[1].spot.east, plants[1].spot.north)
+  expect chore.obstacle(plants) == :crowded
   plants[1].death = plant.Death { year: 0, cause: :shade }
-  expect move.obstacle(plants) is none
+  expect chore.obstacle(plants) is none
 }
 
 test "a transplant brings its vines along, and leaves its stake behind" {
@@ -74,5 +74,5 @@ test "a transplant brings its vines along, and leaves its stake behind" {
   expect before.vines > 0 and before.stake_years == 7
   spot = Spot { east: 0, north: 0 }
   after = stand.tended(Chore { plant: 3, work: :transplant(spot) }).plants[3]
-  expect after == Plant { ..before, spot, stake_years: 0, shock_years: 2 }
+  expect after == Plant { ..before, spot, stake_years: 0, settling_years: 2 }
 }

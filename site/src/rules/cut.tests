@@ -1,5 +1,5 @@
 import json
-import ../helpers { ada, bo, cleo, cut_for, kit, left_alone, luz, six_cuts, untended }
+import ../helpers { ada, bo, cleo, cut_for, kit, left_alone, luz, no_chores, six_cuts }
 import ./game { Game, Record }
 
 test "a cut takes a third of one plant's breadth, and every sky follows" {
@@ -48,7 +48,7 @@ test "a crown that was cut is spared for ten years, whoever it shades" {
 }
 
 test "a plant in the roof is spared, and that's the reason given even if it was just cut" {
-  var game = Game.restore(untended(2, 52))
+  var game = Game.restore(no_chores(2, 52))
   game.tend(cut_for(cleo, :plant(kit)))
   for _ in 0..3 { game.pass_year() }
   expect game.now.refusal(cut_for(cleo, :plant(kit))) == :in_roof
@@ -62,15 +62,15 @@ test "six cuts win the opening gap for Cleo, and there's no seventh" {
   expect [19, 20, 21, 49, 50].map(year => cuts_left(game.stand_in(year))) == [6, 5, 5, 1, 0]
   expect game.stand_in(51).refusal(cut_for(cleo, :neighbor(3))) == :no_cuts_left
   winner = game.now.plants[cleo]
-  expect game.now.closer() == cleo
+  expect game.now.leader() == cleo
   expect (winner.height, winner.breadth, winner.rings.size) == (3193, 1536, 85)
 }
 
 test "taking a cut back returns it, and so does catching up with a tab that took it back" {
-  var game = Game.restore(untended(2, 20))
+  var game = Game.restore(no_chores(2, 20))
   before = copy game
   game.tend(cut_for(cleo, :plant(bo)))
-  if each(false, true) { game.take_back_chore() } else { game.catch_up(untended(2, 20)) }
+  if each(false, true) { game.take_back_chore() } else { game.catch_up(no_chores(2, 20)) }
   expect game == before
 }
 

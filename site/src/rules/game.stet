@@ -23,38 +23,38 @@ pub data Record {
 
 pub Record is Json
 
-// `past` has each finished year as it stood after its chore, and `untended` is this year before
-// its. `chronicle` is the journal up to this year's chore. `ticked` has the plants to keep clear.
+// `past` has each finished year as it stood after its chore, and `before_chore` is this year as it
+// began. `chronicle` is the journal up to this year's chore. `ticked` has the plants to keep clear.
 pub type Game {
   pub readonly gap: GapNumber,
   past: List<Frozen<Stand>>,
-  untended: Stand,
+  before_chore: Stand,
   pub readonly now: Stand,
   chronicle: List<News>,
   pub readonly ticked: Set<PlantId>,
 }
-  claim @past.size == @now.year and @untended.year == @now.year
+  claim @past.size == @now.year and @before_chore.year == @now.year
   claim every year, stand in @past { stand.year == year }
-  claim @now.seed == @gap and @untended.seed == @gap
+  claim @now.seed == @gap and @before_chore.seed == @gap
 
   // However often chores are done and taken back, this year shows the work of one at most.
-  claim @untended.chore_done is none
+  claim @before_chore.chore_done is none
   claim if @now.chore_done is some(chore) {
-    identical(@now, @untended.tended(chore))
+    identical(@now, @before_chore.tended(chore))
   } else {
-    identical(@now, @untended)
+    identical(@now, @before_chore)
   }
 
   // The cuts that count toward the limits are just those that the replay and the save have.
-  claim @untended.cuts == @past.flat_map(stand => cuts_in(stand))
-  claim @now.cuts == @untended.cuts + cuts_in(@now)
+  claim @before_chore.cuts == @past.flat_map(stand => cuts_in(stand))
+  claim @now.cuts == @before_chore.cuts + cuts_in(@now)
 
-  claim is_journal(@chronicle, @past, @untended)
+  claim is_journal(@chronicle, @past, @before_chore)
 
 pub fn Game.new(gap: GapNumber) -> Game {
   claim result.ticked.is_empty()
 
-  Game { gap, past: [], untended: Stand(gap), now: Stand(gap), chronicle: [], ticked: Set() }
+  Game { gap, past: [], before_chore: Stand(gap), now: Stand(gap), chronicle: [], ticked: Set() }
 }
 
 pub fn Game.tend(edit self, chore: Chore) fails Refusal {
@@ -69,12 +69,12 @@ pub fn Game.tend(edit self, chore: Chore) fails Refusal {
 }
 
 pub fn Game.take_back_chore(edit self) {
-  claim identical(self, Game { ..old self, now: old @untended })
+  claim identical(self, Game { ..old self, now: old @before_chore })
 
   // It only removes the chore's line from the journal.
   claim (old self).journal() == @journal() + chore_lines(old @now)
 
-  @now = @untended
+  @now = @before_chore
 }
 
 // Only this plant is cleared, so a clearing of another that was taken back isn't done again.
@@ -128,17 +128,19 @@ fn Game.keep_clear(edit self, id: PlantId) {
 // If the new year finds vines on several ticked plants, its chore goes to the first in the roster.
 pub fn Game.pass_year(edit self) {
   claim @now.year == min(old @now.year + 1, 80) and identical(@ticked, old @ticked)
-  claim if old @now.year < 80 { identical(@untended, (old @now).next_year()) }
+  claim if old @now.year < 80 { identical(@before_chore, (old @now).next_year()) }
   claim if old @now.year == 80 { identical(@now, old @now) }
 
   // The replay is a record of what happened, and no later year rewrites it.
   claim every year in 0..=old @now.year { identical(@stand_in(year), (old self).stand_in(year)) }
 
-  claim if old @now.year < 80 { has_cleared_first(@now, @untended, @ticked, 12) }
+  claim if old @now.year < 80 { has_cleared_first(@now, @before_chore, @ticked, 12) }
 
   // A plant that isn't ticked is left as it grew, and so is a whole race that has no ticks.
   claim if old @now.year < 80 {
-    every id: PlantId { @ticked.has(id) or @now.plants[id] == @untended.plants[id] }
+    every id: PlantId {
+      @ticked.has(id) or @now.plants[id] == @before_chore.plants[id]
+    }
   }
 
   claim if old @now.year < 80 and @ticked.is_empty() { identical(@now, (old @now).next_year()) }
@@ -146,7 +148,7 @@ pub fn Game.pass_year(edit self) {
   if @now.is_over() { return }
   @grow_year()
   for id in 0..seedling_count {
-    invariant has_cleared_first(@now, @untended, @ticked, id)
+    invariant has_cleared_first(@now, @before_chore, @ticked, id)
 
     @keep_clear(id)
   }
@@ -159,13 +161,18 @@ spec fn is_due(id: PlantId, stand: Stand, ticked: Set<PlantId>) -> Bool {
 }
 
 // Of the first `count` plants, the chore went to the first that was due a clearing, if one was.
-spec fn has_cleared_first(now: Stand, untended: Stand, ticked: Set<PlantId>, count: Int) -> Bool {
+spec fn has_cleared_first(
+  now: Stand,
+  before_chore: Stand,
+  ticked: Set<PlantId>,
+  count: Int,
+) -> Bool {
   if now.chore_done is some(chore) {
     chore.work == :clear_vines
-      and is_due(chore.plant, untended, ticked)
-      and every id: PlantId { id >= chore.plant or not is_due(id, untended, ticked) }
+      and is_due(chore.plant, before_chore, ticked)
+      and every id: PlantId { id >= chore.plant or not is_due(id, before_chore, ticked) }
   } else {
-    every id: PlantId { id >= count or not is_due(id, untended, ticked) }
+    every id: PlantId { id >= count or not is_due(id, before_chore, ticked) }
   }
 }
 
@@ -185,7 +192,7 @@ fn Game.grow_year(edit self) {
   prove @chronicle.all_distinct(it => it)
   prove tells_of_chores(@chronicle, @past, next)
   prove tells_of_years(@chronicle, @past)
-  @untended = next
+  @before_chore = next
   @now = next
 }
 
@@ -217,7 +224,7 @@ pub fn Game.catch_up(edit self, record: Record) {
   claim every year, stand in @past { stand.chore_done == record.past_chores[year] }
 
   // It goes to the record's end, unless it stops short at a chore that isn't allowed.
-  claim if saved_chore(record, @now.year) is some(chore) and not allows(@untended, chore) {
+  claim if saved_chore(record, @now.year) is some(chore) and not allows(@before_chore, chore) {
     @now.chore_done is none
   } else {
     @now.chore_done == saved_chore(record, @now.year)

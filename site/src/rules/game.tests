@@ -1,4 +1,4 @@
-import ../helpers { eli, faye, hana, ivo, race_favoring, untended }
+import ../helpers { eli, faye, hana, ivo, no_chores, race_favoring }
 import ./chore { PlantId, Rival }
 import ./plant { Spot }
 
@@ -7,7 +7,7 @@ type Offset = Int where -700 <= it <= 700
 type Move =
   | clear(PlantId)
   | stake(PlantId)
-  | move(PlantId, Offset, Offset)
+  | transplant(PlantId, Offset, Offset)
   | cut(PlantId, Rival)
   | take_back
   | tick(PlantId)
@@ -18,7 +18,8 @@ fn play(edit game: Game, move: Move) {
   match move {
     :clear(plant) => game.tend(Chore { plant, work: :clear_vines })
     :stake(plant) => game.tend(Chore { plant, work: :stake })
-    :move(plant, east, north) => game.tend(Chore { plant, work: :transplant(Spot { east, north }) })
+    :transplant(plant, east, north) =>
+      game.tend(Chore { plant, work: :transplant(Spot { east, north }) })
     :cut(plant, rival) => game.tend(Chore { plant, work: :cut_back(rival) })
     :take_back => game.take_back_chore()
     :tick(plant) => game.tick(plant)
@@ -42,7 +43,7 @@ test "taking back a chore frees the year for another" {
   var game = Game(1)
   game.pass_year()
   before = copy game
-  play(edit game, :move(0, 0, 0))
+  play(edit game, :transplant(0, 0, 0))
   game.take_back_chore()
   expect game == before
   play(edit game, :stake(1))
@@ -75,8 +76,9 @@ test "a game catches up with a record that's ahead, behind, or of another race" 
 test "an old save still grows into the same race, and years after the last are ignored" {
   set_time_limit(120s)
   stake = `{"plant":1,"work":"stake"}`
-  move = `{"plant":11,"work":{"transplant":{"east":0,"north":20}}}`
-  var record = json.decode<Record>(`{"gap":7,"past_chores":[` + stake + ",null," + move + `]}`)
+  transplant = `{"plant":11,"work":{"transplant":{"east":0,"north":20}}}`
+  var record =
+    json.decode<Record>(`{"gap":7,"past_chores":[` + stake + ",null," + transplant + `]}`)
   record.past_chores.grow_by(90, none)
   game = Game.restore(record)
   expect game.record().past_chores == record.past_chores[..80]
@@ -104,7 +106,7 @@ test "a whole race lasts eighty years, and each living trunk gains a ring in eve
 test "in the opening gap, any seedling but a trumpet tree can be tended to a win" {
   set_time_limit(180s)
   for favorite, plant in Stand(opening_gap).plants {
-    if plant.species != :trumpet { expect race_favoring(favorite, 80).now.closer() == favorite }
+    if plant.species != :trumpet { expect race_favoring(favorite, 80).now.leader() == favorite }
   }
 }
 
@@ -125,7 +127,7 @@ test "a tick waits for next year if the chore is done, even if that's then taken
 }
 
 test "ticked plants that all have vines are cleared one a year, in the roster's order" {
-  var game = Game.restore(untended(opening_gap, 3))
+  var game = Game.restore(no_chores(opening_gap, 3))
   play(edit game, :stake(0))
   for id in [ivo, eli, hana, faye] { game.tick(id) }
   for id in [eli, faye, hana, ivo] {
@@ -147,7 +149,7 @@ test "a clearing that's taken back isn't done again by another plant's tick, but
 }
 
 test "a dead plant's vines don't hold up a living one's" {
-  var game = Game.restore(Record { ..untended(opening_gap, 13), ticked: Set.of([eli, hana]) })
+  var game = Game.restore(Record { ..no_chores(opening_gap, 13), ticked: Set.of([eli, hana]) })
   game.pass_year()
   expect not game.now.plants[eli].is_alive() and game.now.plants[eli].vines > 0
   expect game.now.chore_done == clearing_of(hana)

@@ -31,11 +31,11 @@ pub spec fn only_creeps_inward(before: Neighbor, after: Neighbor) -> Bool {
 }
 
 // A crown creeps inward each year, until it touches one of the young crowns or reaches the middle.
-pub fn Neighbor.after_year(self, rivals: [Shape]) -> Neighbor {
+pub fn Neighbor.after_year(self, young_crowns: [Shape]) -> Neighbor {
   claim @edge - @pace <= result.edge <= @edge
   claim only_creeps_inward(self, result)
 
-  if @edge < @pace or rivals.any(rival => are_touching(@shape(), rival)) { return self }
+  if @edge < @pace or young_crowns.any(crown => are_touching(@shape(), crown)) { return self }
   Neighbor { ..self, edge: @edge - @pace }
 }
 

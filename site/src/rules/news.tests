@@ -1,4 +1,4 @@
-import ../helpers { untended }
+import ../helpers { no_chores }
 import ./game { Game }
 import ./plant { Death, Season }
 
@@ -16,7 +16,7 @@ test "each change makes news once, and the gravest one comes first" {
 
 test "a vine makes news even in the year that its plant snaps or reaches the roof" {
   (gap, year, id, event) = each((9, 7, 6, Event.snapped), (16, 37, 7, Event.reached_roof))
-  journal = Game.restore(untended(gap, year)).journal()
+  journal = Game.restore(no_chores(gap, year)).journal()
   expect journal.filter(news => news.year == year and news.plant == id).map(news => news.event)
     == [event, :climbed_by_vine]
 }

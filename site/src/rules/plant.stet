@@ -34,7 +34,8 @@ pub data Death { year: Int, cause: Cause }
 
 pub type Height = Int where it > 0
 
-// `height` and `breadth`, which is the width of the crown, are in centimeters.
+// `height` and `breadth`, which is the width of the crown, are in centimeters. `stake_years` and
+// `settling_years` count down what's left of a stake, and of settling in after a transplant.
 pub data Plant {
   species: Species,
   spot: Spot,
@@ -46,7 +47,7 @@ pub data Plant {
   vines: Percent = 0,
   lean: Percent = 0,
   stake_years: Int = 0,
-  shock_years: Int = 0,
+  settling_years: Int = 0,
   death: Death? = none,
 }
 
@@ -93,14 +94,14 @@ pub fn Plant.budget(self, light: Light) -> Int {
   leafiness = (60 + 100 * @breadth / @height).clamp(60, 100)
   earned = percent_of(percent_of(@species.growth_in(light), leafiness), 100 - @lean)
   room = habit(@species).height + habit(@species).breadth - @height - @breadth
-  min(if @shock_years > 0 { earned / 2 } else { earned }, max(0, room / 10))
+  min(if @settling_years > 0 { earned / 2 } else { earned }, max(0, room / 10))
 }
 
-// A move costs less than half only if the plant is growing as fast as its size allows.
+// Settling in costs less than half only if the plant is growing as fast as its size allows.
 pub proof fn settling_costs_up_to_half(plant: Plant, light: Light) {
-  require plant.shock_years > 0
+  require plant.settling_years > 0
 
-  spec settled = Plant { ..plant, shock_years: 0 }.budget(light)
+  spec settled = Plant { ..plant, settling_years: 0 }.budget(light)
   spec full_size = habit(plant.species).height + habit(plant.species).breadth
   claim settled / 2 <= plant.budget(light) <= settled
   claim if settled < (full_size - plant.height - plant.breadth) / 10 {
@@ -170,10 +171,10 @@ pub fn Plant.after(self, season: Season) -> Plant {
     }
   }
 
-  // A stake and the shock of a move each wear off a year at a time.
+  // A stake and settling in each wear off a year at a time.
   claim if result.is_alive() {
     result.stake_years == max(0, @stake_years - 1)
-      and result.shock_years == max(0, @shock_years - 1)
+      and result.settling_years == max(0, @settling_years - 1)
   }
 
   // A staked stem never loses height, and no young plant dies while it has the light that it needs.
@@ -211,7 +212,7 @@ pub fn Plant.after(self, season: Season) -> Plant {
     vines: @vines_after(season),
     lean: @lean_after(growth, season),
     stake_years: max(0, @stake_years - 1),
-    shock_years: max(0, @shock_years - 1),
+    settling_years: max(0, @settling_years - 1),
   }
 
   if season.is_stormy and @could_snap() { grown.snapped() } else { grown }

@@ -98,9 +98,9 @@ test "a year's lean, worked out by hand" {
   expect Plant { ..soft, stake_years: 1 }.lean_after(bolting, storm) == 0
 }
 
-test "a moved plant grows at half speed until it has settled" {
-  moved = Plant { ..sapling(:mahogany), shock_years: 1 }
-  expect moved.budget(175) == 34 and after_years(moved, 1, 175).budget(175) == 69
+test "a transplanted plant grows at half speed until it has settled" {
+  transplanted = Plant { ..sapling(:mahogany), settling_years: 1 }
+  expect transplanted.budget(175) == 34 and after_years(transplanted, 1, 175).budget(175) == 69
 }
 
 test "a vine spreads in the sun, and withers in the shade" {

@@ -245,8 +245,8 @@ pub fn Stand.next_year(self) -> Stand {
   }
 
   plants = List.filled_by(seedling_count, id => @plants[id].after(@season_of(id)))
-  rivals = plants.filter(plant => plant.is_alive()).map(shape_of)
-  neighbors = @neighbors.map(neighbor => neighbor.after_year(rivals))
+  young_crowns = plants.filter(plant => plant.is_alive()).map(shape_of)
+  neighbors = @neighbors.map(neighbor => neighbor.after_year(young_crowns))
   Stand { seed: @seed, year: @year + 1, plants, neighbors, cuts: copy @cuts }
 }
 
@@ -267,35 +267,36 @@ pub fn is_in_roof(plant: Plant) -> Bool {
   plant.is_alive() and meters(plant.height) >= roof_height
 }
 
-// The gap goes to the broadest crown that has reached the roof. A tie goes to the earlier plant.
-pub fn Stand.closer(self) -> PlantId? {
+// The broadest crown that has reached the roof, which wins if the race ends now. A tie goes to the
+// earlier plant.
+pub fn Stand.leader(self) -> PlantId? {
   claim (result is none) == not @plants.any(is_in_roof)
-  claim if result is some(winner) {
-    is_in_roof(@plants[winner]) and every rival in @plants {
-      not is_in_roof(rival) or rival.breadth <= @plants[winner].breadth
+  claim if result is some(leader) {
+    is_in_roof(@plants[leader]) and every other in @plants {
+      not is_in_roof(other) or other.breadth <= @plants[leader].breadth
     }
   }
 
-  claim if result is some(winner) {
-    every earlier in @plants[..winner] {
-      not is_in_roof(earlier) or earlier.breadth < @plants[winner].breadth
+  claim if result is some(leader) {
+    every earlier in @plants[..leader] {
+      not is_in_roof(earlier) or earlier.breadth < @plants[leader].breadth
     }
   }
 
   var best: PlantId? = none
   for id, plant in @plants {
     if not is_in_roof(plant) { continue }
-    if best is some(leader) and @plants[leader].breadth >= plant.breadth { continue }
+    if best is some(ahead) and @plants[ahead].breadth >= plant.breadth { continue }
     best = id
   }
 
   best
 }
 
-// The light that a plant would have at another spot, even one that it may not be moved to.
+// The light that a plant would have at another spot, even one that it may not go to.
 pub fn Stand.light_at(self, id: PlantId, spot: Spot) -> Light {
-  spec move = Chore { plant: id, work: :transplant(spot) }
-  claim if @tended(move) returns moved { result == moved.light_of(id) }
+  spec chore = Chore { plant: id, work: :transplant(spot) }
+  claim if @tended(chore) returns after { result == after.light_of(id) }
 
   @with_chore(Chore { plant: id, work: :transplant(spot) }).light_of(id)
 }

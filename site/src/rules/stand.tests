@@ -41,7 +41,7 @@ test "a dead tree casts no shade, and a plant doesn't shade itself" {
   for leaf in Leaf.all { expect stand.sky_over(0, leaf).light() == 1000 }
 }
 
-test "a leaf that's nearer a rival sees more of it" {
+test "a leaf that's nearer another plant sees more of it" {
   stand = stand_of([tree(:mahogany, 400, 400), tree(:sapodilla, 700, 400, 300)])
   expect stand.sky_over(0, :east).light() < stand.sky_over(0, :west).light() - 30
 }
@@ -50,8 +50,8 @@ test "the light map gives what a sapling would get, with its vines and its lean"
   sapling = Plant { ..tree(:mahogany, 300, 200), vines: 30, lean: each(0, 20) }
   stand = stand_of([sapling, tree(:sapodilla, 700, 400, 300)])
   spot = each(Spot { east: 200, north: 0 }, Spot { east: -100, north: 500 })
-  moved = stand.tended(Chore { plant: 0, work: :transplant(spot) })
-  expect stand.light_at(0, spot) == moved.light_of(0)
+  transplanted = stand.tended(Chore { plant: 0, work: :transplant(spot) })
+  expect stand.light_at(0, spot) == transplanted.light_of(0)
 }
 
 test "the neighbors creep inward at their own pace, and the floor gets darker" {
@@ -82,19 +82,20 @@ test "a neighbor stops for the crown that it touches, and not for a low or a far
     pace: 10,
   }
 
-  (rival, edge) = each(
+  (young_tree, edge) = each(
     (tree(:mahogany, 2580, 600, 350), 550),
     (tree(:mahogany, 2580, 600, 300), 540),  // Their twigs mingle by half a meter.
     (tree(:mahogany, 2580, 600, -350), 540),
     (tree(:mahogany, 2000, 600, 650), 540),
   )
-  expect Stand { ..stand_of([rival]), neighbors: [eastern] }.next_year().neighbors[0].edge == edge
+  expect Stand { ..stand_of([young_tree]), neighbors: [eastern] }.next_year().neighbors[0].edge
+    == edge
   expect (eastern.shape().center.east - eastern.shape().radius).is_near(5.5, 0.001)
 }
 
 test "the gap goes to the broadest crown in the roof, and not the tallest or a low one" {
   trees = [tree(:mahogany, 3000, 800), tree(:sapodilla, 2400, 900), tree(:quamwood, 2399, 1200)]
-  expect stand_of(trees).closer() == 1
-  expect stand_of(trees[2..]).closer() is none
-  expect stand_of([trees[1], trees[1]]).closer() == 0
+  expect stand_of(trees).leader() == 1
+  expect stand_of(trees[2..]).leader() is none
+  expect stand_of([trees[1], trees[1]]).leader() == 0
 }

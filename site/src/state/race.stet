@@ -22,7 +22,7 @@ pub live light = @lights[@chosen]
 pub live is_storm_due = @stand.weather().is_stormy and not @stand.is_over()
 pub live troubles = troubles_of(@chosen)
 pub live outlook = @stand.outlook_of(@chosen)
-pub live leader = @stand.closer()
+pub live leader = @stand.leader()
 pub live journal = @game.journal()
 
 // Nothing more can befall a plant once the race is over.
@@ -73,7 +73,7 @@ pub fn next_year() {
 pub fn pass_year(is_move: Bool) -> Bool {
   @game.pass_year()
   has_stood = save_or_give_way(is_move)
-  if @game.now.is_over() and @game.now.closer() is some(winner) { look_from(winner) }
+  if @game.now.is_over() and @game.now.leader() is some(winner) { look_from(winner) }
   has_stood
 }
 

@@ -1,8 +1,8 @@
 import json
 import test_tabs { BrowserTab, css, wait }
 import ../helpers {
-  cleo, faye, hana, has_notice, headlines, journal, keep_clear_box, kit, open_page, open_saved,
-  saved_race, saved_text, shown_light, shown_year, text_of, tick_count, untended, write_save,
+  cleo, faye, hana, has_notice, headlines, journal, keep_clear_box, kit, no_chores, open_page,
+  open_saved, saved_race, saved_text, shown_light, shown_year, text_of, tick_count, write_save,
   write_save_text,
 }
 import ../rules/chore { Chore }
@@ -61,8 +61,8 @@ test "when two tabs let the years run at once, the later one takes over" {
 
 test "a tab that slept through another's years doesn't erase them" {
   set_time_limit(120s)
-  tab = open_saved(untended(2, 1))
-  write_save(tab, untended(2, 9), is_heard: false)
+  tab = open_saved(no_chores(2, 1))
+  write_save(tab, no_chores(2, 9), is_heard: false)
   tab.click("Next year")
   expect shown_year(tab) == "9" and has_notice(tab)
   tab.click("Next year")
@@ -81,7 +81,7 @@ test "no control saves over a race that its tab hasn't seen, and the tab shows t
     (stake, ["Take it back"]),
     (none, ["Start over", "Begin"]),
   )
-  missed = each(untended(2, 3), untended(5, 1), Record {
+  missed = each(no_chores(2, 3), no_chores(5, 1), Record {
     gap: 2,
     chore: Chore { plant: hana, work: :clear_vines },
   })
@@ -111,7 +111,7 @@ test "a race goes on while it can't be saved, and is saved once it can be" {
 
 test "an open tab keeps its race if the browser quietly drops the save" {
   set_time_limit(120s)
-  tab = open_saved(untended(5, 30))
+  tab = open_saved(no_chores(5, 30))
   remains: Str? = each(none, "[]")
   write_save_text(tab, remains, is_heard: false)
   for year in ["31", "32"] {
@@ -126,9 +126,9 @@ test "an open tab keeps its race if the browser quietly drops the save" {
 
 test "a tab that missed a return to the opening gap's first year drops its move, and says so" {
   set_time_limit(120s)
-  tab = open_saved(each(untended(2, 5), Record { gap: 2, ticked: Set.of([kit]) }))
+  tab = open_saved(each(no_chores(2, 5), Record { gap: 2, ticked: Set.of([kit]) }))
   tab.click("Kit")
-  write_save(tab, untended(2, 0), is_heard: false)
+  write_save(tab, no_chores(2, 0), is_heard: false)
   tab.click("Next year")
   expect shown_year(tab) == "0" and not tab.is_checked(keep_clear_box)
   expect has_notice(tab)
@@ -141,19 +141,19 @@ test "whatever became of the save, a move gives the right race, on show and afte
   stake = Chore { plant: cleo, work: :stake }
   start = Record { gap: 5, past_chores: [none] }
   (before, clicks, after): (Record, List<Text>, Record) = each(
-    (start, ["Next year"], untended(5, 2)),
-    (start, ["Let years run", "Transplant", "Cancel"], untended(5, 2)),
+    (start, ["Next year"], no_chores(5, 2)),
+    (start, ["Let years run", "Transplant", "Cancel"], no_chores(5, 2)),
     (start, ["Stake"], Record { ..start, chore: stake }),
     (Record { ..start, chore: stake }, ["Take it back"], start),
     (start, [keep_clear_box], Record { ..start, ticked: Set.of([cleo]) }),
-    (start, ["Start over", "Begin"], untended(5, 0)),
+    (start, ["Start over", "Begin"], no_chores(5, 0)),
   )
 
   // A move gives way to just a save that can be read, and holds some other race.
   fates: List<(Text?, Record)> = [
     (none, after),
     (`{"gap":5,"past_ch`, after),
-    (json.encode(untended(2, 0)), untended(2, 0)),
+    (json.encode(no_chores(2, 0)), no_chores(2, 0)),
     (json.encode(after), after),
   ]
 
@@ -183,11 +183,11 @@ test "a save that can't be read gives a fresh race" {
 
 test "another tab's fresh start ends a replay, and a save that's heard to be gone brings gap 2" {
   set_time_limit(180s)
-  tab = open_saved(untended(2, 80))
+  tab = open_saved(no_chores(2, 80))
   tab.click("Replay from the ground")
   tab.type("Year of the replay", "30")
   tab.click("Play the replay")
-  write_save(tab, untended(7, 0))
+  write_save(tab, no_chores(7, 0))
   wait(3s)
   expect text_of(tab, ".year b, .who h2") == "0 | Cleo the trumpet tree"
   expect tab.count(css(".replay")) == 0 and not has_notice(tab)
@@ -223,7 +223,7 @@ test "a save with every kind of chore opens, and is saved again in the same shap
 
 test "tabs share the ticks, a dead plant has no box, and starting over drops them all" {
   set_time_limit(180s)
-  first = open_saved(untended(2, 19))
+  first = open_saved(no_chores(2, 19))
   second = open_page()
   for name in ["Ada", "Kit"] { tick(first, name) }
   wait(500ms)
@@ -247,9 +247,9 @@ test "tabs share the ticks, a dead plant has no box, and starting over drops the
 test "a tab that missed an unticking clears nothing, and one that's behind drops its own tick" {
   set_time_limit(120s)
   (name, label) = each(("Faye", "Next year"), ("Hana", keep_clear_box))
-  tab = open_saved(Record { ..untended(2, 2), ticked: Set.of([faye]) })
+  tab = open_saved(Record { ..no_chores(2, 2), ticked: Set.of([faye]) })
   tab.click(name)
-  write_save(tab, untended(2, 2), is_heard: false)
+  write_save(tab, no_chores(2, 2), is_heard: false)
   tab.click(label)
   expect has_notice(tab)
   expect shown_year(tab) == "2" and not tab.is_checked(keep_clear_box) and clearings(tab).is_empty()

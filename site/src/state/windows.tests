@@ -3,7 +3,7 @@
 import random
 import test_tabs { BrowserTab, open_blank_tab, wait }
 import ../helpers {
-  has_notice, keep_clear_box, saved_race, saved_text, shown_year, text_of, tick_count, untended,
+  has_notice, keep_clear_box, no_chores, saved_race, saved_text, shown_year, text_of, tick_count,
   write_save, write_save_text,
 }
 import ../rules/game { Record }
@@ -20,7 +20,8 @@ fn open_window(name: Str, record: Record) -> BrowserTab {
 
 // Ada is dead by year 40, so the years never stop for her.
 fn open_windows() -> (BrowserTab, BrowserTab) {
-  (first, second) = (open_window("first", untended(2, 40)), open_window("second", untended(2, 40)))
+  (first, second) =
+    (open_window("first", no_chores(2, 40)), open_window("second", no_chores(2, 40)))
   first.click("Ada")
   second.click("Kit")
   (first, second)
@@ -42,7 +43,7 @@ test "the notice outlasts another tab's years, and a move that stood gets none, 
   first.click("Next year")
   carry(first, second, is_heard: false)
   start_over(second, 7)
-  expect shown_year(second) == "41" and saved_race(second) == untended(2, 41)
+  expect shown_year(second) == "41" and saved_race(second) == no_chores(2, 41)
   expect has_notice(second)
   for _ in 0..2 {
     first.click("Next year")
@@ -82,8 +83,8 @@ test "a move that another window's running years save over gets the notice, unti
 
 test "the notice stays through a replay, which isn't a move" {
   set_time_limit(240s)
-  tab = open_window("first", untended(2, 78))
-  write_save(tab, untended(2, 80), is_heard: false)
+  tab = open_window("first", no_chores(2, 78))
+  write_save(tab, no_chores(2, 80), is_heard: false)
   tab.click("Next year")
   wait(1s)
   tab.click("Replay from the ground")
@@ -98,7 +99,7 @@ test "a move that stops another window's running years stands, and neither gets 
   start_over(second, 7)
   carry(second, first, is_heard: each(false, true))
   wait(3s)
-  expect saved_race(first) == untended(7, 0)
+  expect saved_race(first) == no_chores(7, 0)
   for tab in [first, second] { expect shown_year(tab) == "0" and not has_notice(tab) }
 }
 
@@ -119,7 +120,7 @@ const steps: [Step] = [
 test "however saves cross, a window has the notice just if its last move isn't in the save" {
   set_time_limit(400s)
   var rng = random.new(each(1, 2, 3, 4))
-  tabs = ["first", "second"].map(name => open_window(name, untended(2, 0)))
+  tabs = ["first", "second"].map(name => open_window(name, no_chores(2, 0)))
   var latest = version_in(tabs[0], [])
   var copies = [copy latest, copy latest], last_moves: [Int?; 2] = [none, none]
 

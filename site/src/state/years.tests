@@ -1,5 +1,5 @@
 import test_tabs { BrowserTab, becomes_true, css, wait }
-import ../helpers { open_page, open_saved, shown_year, text_of, untended, write_save }
+import ../helpers { no_chores, open_page, open_saved, shown_year, text_of, write_save }
 
 with test_tabs
 
@@ -12,7 +12,7 @@ fn click_run_button(tab: BrowserTab) {
 
 // Hana's last chance is in year 22.
 fn open_with_hana(first_year: Size) -> BrowserTab {
-  tab = open_saved(untended(2, first_year))
+  tab = open_saved(no_chores(2, first_year))
   tab.click("Hana")
   tab
 }
@@ -66,7 +66,7 @@ test "a double press of Let years run passes one year, and the button is back in
 
 test "a double click on Pause leaves the years paused" {
   set_time_limit(120s)
-  tab = open_saved(untended(2, 40))
+  tab = open_saved(no_chores(2, 40))
   tab.click("Ada")
   tab.click("Let years run")
   tab.double_click("Pause")
@@ -109,7 +109,7 @@ type Stop = trouble | pause | other_tab
 test "no press that begins on Pause, or within a second of a stop, passes a year" {
   set_time_limit(400s)
   hand = each(Hand.all)
-  tab = open_saved(untended(2, 1))
+  tab = open_saved(no_chores(2, 1))
   tab.click("Faye")
   presses: List<(Stop, Duration, Duration)> = [
     (:trouble, -200ms, 0ms), (:trouble, -200ms, 300ms), (:trouble, -200ms, 2s),
@@ -119,13 +119,13 @@ test "no press that begins on Pause, or within a second of a stop, passes a year
 
   for (stop, lateness, held) in presses {
     // Year 2 comes at once, and a vine finds Faye in year 3.
-    write_save(tab, untended(2, 1))
+    write_save(tab, no_chores(2, 1))
     hold_run_button(tab, hand, 0ms)
     expect shown_year(tab) == "2" and tab.is_visible("Pause")
     match stop {
       :trouble => wait(450ms + lateness)
       :pause => hold_run_button(tab, hand, 0ms)
-      :other_tab => write_save(tab, untended(2, 4))
+      :other_tab => write_save(tab, no_chores(2, 4))
     }
 
     if stop != :trouble { wait(lateness) }
@@ -150,7 +150,7 @@ test "the page says who the years stopped for until a control stops them, and no
 
 test "Next year stops the years with no wait, and doesn't cut short the wait after Pause" {
   set_time_limit(120s)
-  tab = open_saved(untended(2, 40))
+  tab = open_saved(no_chores(2, 40))
   for label in ["Ada", "Let years run", "Next year"] { tab.click(label) }
   expect shown_year(tab) == "42" and not tab.is_disabled("Let years run")
   for label in ["Let years run", "Pause", "Next year"] { tab.click(label) }
@@ -160,7 +160,7 @@ test "Next year stops the years with no wait, and doesn't cut short the wait aft
 test "years that run to the end choose the winner, and stop for nobody" {
   set_time_limit(180s)
   ending = "Kit closed the gap | Left alone, it would have gone the same way."
-  tab = open_saved(untended(2, 77))
+  tab = open_saved(no_chores(2, 77))
   tab.click("Ada")
   tab.click("Let years run")
   wait(3s)
@@ -206,7 +206,7 @@ test "running years stop for each new trouble, and an ignored warning comes true
 
 test "running years stop for a starving plant's last chance, which can be taken or let go" {
   set_time_limit(180s)
-  tab = open_saved(untended(2, 19))
+  tab = open_saved(no_chores(2, 19))
   tab.click("Hana")
   tab.click("Let years run")
   wait(3s)
@@ -234,7 +234,7 @@ test "running years never starve the chosen plant, however late it was chosen" {
   years_to_spare = each(1, 0)
 
   // The years start with a plant chosen that gives them no reason to stop.
-  tab = open_saved(untended(gap, last_chance - years_to_spare - 1))
+  tab = open_saved(no_chores(gap, last_chance - years_to_spare - 1))
   tab.click(css(".roster .dead b", text: tab.texts(css(".roster .dead b"))[0]))
   tab.click("Let years run")
   tab.click(name)

@@ -1,6 +1,6 @@
 import test_tabs { BrowserTab }
 import ../helpers {
-  faye, headlines, journal, juno, open_saved, shown_light, shown_year, text_of, untended,
+  faye, headlines, journal, juno, no_chores, open_saved, shown_light, shown_year, text_of,
 }
 import ../rules/chore { Chore }
 
@@ -22,7 +22,7 @@ test "plants that met the same event share a sentence, and each keeps its line i
     (9, 7, "The storm snapped Gil and Juno. | A vine found Gil.", 3),
     (8, 33, "Ada and Ivo died of old age. | Juno starved in the shade.", 3),
   )
-  tab = open_saved(untended(gap, year))
+  tab = open_saved(no_chores(gap, year))
   expect headlines(tab).join(" | ") == sentences
   expect journal(tab).count(line => line.starts_with("Year {year} ")) == lines
 }
@@ -34,7 +34,7 @@ test "clearing a new vine only adds a line, and taking it back only removes that
     "Year 2 A vine found Ivo.",
     "Year 1 A vine found Eli.",
   ]
-  tab = open_saved(untended(2, 3))
+  tab = open_saved(no_chores(2, 3))
   expect headlines(tab) == ["A vine found Faye."] and journal(tab) == vines
   clear_vines(tab, "Faye")
   if each(false, true) { tab.reload() }
@@ -46,7 +46,7 @@ test "clearing a new vine only adds a line, and taking it back only removes that
 
 test "a vine that's cleared at once keeps its place among the year's other news" {
   set_time_limit(120s)
-  var record = untended(2, 8)
+  var record = no_chores(2, 8)
   record.past_chores[3] = Chore { plant: faye, work: :clear_vines }
   tab = open_saved(record)
   clear_vines(tab, "Faye")
@@ -62,7 +62,7 @@ test "a vine that's cleared at once keeps its place among the year's other news"
 
 test "a plant can be snapped, found by a vine and cleared in one year" {
   set_time_limit(120s)
-  tab = open_saved(untended(9, 7))
+  tab = open_saved(no_chores(9, 7))
   clear_vines(tab, "Gil")
   expect headlines(tab)
     == ["The storm snapped Gil and Juno.", "A vine found Gil.", "You cleared Gil’s vines."]
@@ -70,7 +70,7 @@ test "a plant can be snapped, found by a vine and cleared in one year" {
 
 test "a vine that a seedling starts with isn't news, but each that follows a clearing is" {
   set_time_limit(120s)
-  tab = open_saved(untended(17, 0))
+  tab = open_saved(no_chores(17, 0))
   for year in 0..=2 {
     if year > 0 { tab.click("Next year") }
     clear_vines(tab, "Cleo")
@@ -85,13 +85,13 @@ test "a vine that a seedling starts with isn't news, but each that follows a cle
 
 test "a vine that comes to a plant that still has some isn't news" {
   set_time_limit(120s)
-  tab = open_saved(untended(17, 2))
+  tab = open_saved(no_chores(17, 2))
   expect shown_year(tab) == "2" and journal(tab).is_empty()
 }
 
 test "a vine that's cleared a year later is news only in the year that it came" {
   set_time_limit(120s)
-  tab = open_saved(untended(2, 4))
+  tab = open_saved(no_chores(2, 4))
   clear_vines(tab, "Faye")
   expect headlines(tab) == ["You cleared Faye’s vines."]
   expect journal(tab).filter(line => line.contains("found Faye")) == ["Year 3 A vine found Faye."]
@@ -99,7 +99,7 @@ test "a vine that's cleared a year later is news only in the year that it came" 
 
 test "a finished save grows as it did, and its journal and replay have the vine that was cleared" {
   set_time_limit(180s)
-  var record = untended(2, 80)
+  var record = no_chores(2, 80)
   record.past_chores[15] = Chore { plant: juno, work: :clear_vines }
   tab = open_saved(record)
   tab.click("Juno")

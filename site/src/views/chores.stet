@@ -29,7 +29,7 @@ pub view Chores() {
 fn refusal_of(work: Work) -> Refusal? { race.stand.refusal(Chore { plant: race.chosen, work }) }
 
 // A plant's own spot is always crowded, so any other refusal would hold for every spot.
-fn refusal_of_any_move() -> Refusal? {
+fn refusal_of_any_transplant() -> Refusal? {
   refusal = refusal_of(:transplant(race.plant.spot))
   if refusal == :crowded { none } else { refusal }
 }
@@ -64,7 +64,7 @@ view Choices() {
     <Choice
       label="Transplant"
       hint="Find better light"
-      refusal={refusal_of_any_move()}
+      refusal={refusal_of_any_transplant()}
       on.choose={
         years.stop()
         @is_digging = true

@@ -1,5 +1,5 @@
 import test_tabs { BrowserTab, wait }
-import ../helpers { open_page, open_saved, shown_light, text_of, untended }
+import ../helpers { no_chores, open_page, open_saved, shown_light, text_of }
 
 with test_tabs
 
@@ -32,9 +32,9 @@ test "a stake that's set in the year of a storm saves the stem" {
   expect text_of(tab, ".condition li") == "Healthy | Staked for 7 years"
 }
 
-test "a sapling that's just too tall to move is shown to be" {
+test "a sapling that's just too tall to transplant is shown to be" {
   set_time_limit(120s)
-  tab = open_saved(untended(2, 14))
+  tab = open_saved(no_chores(2, 14))
   expect tab.is_disabled("Transplant") and tab.is_visible("Over 4 m tall")
   expect text_of(tab, ".roster [aria-label=Cleo] small") == "4.0 m"
   expect text_of(tab, ".size span:first-child") == "4.03 m tall"
@@ -47,7 +47,7 @@ fn hints(tab: BrowserTab, name: Str) -> Text {
 
 test "each chore gives its first reason for being refused" {
   set_time_limit(120s)
-  tab = open_saved(untended(2, 20))
+  tab = open_saved(no_chores(2, 20))
   expect hints(tab, "Bo") == "It has none | Too stout to bend | Over 4 m tall | 6 cuts left"
   expect hints(tab, "Eli") == "It’s dead | It’s dead | It’s dead | It’s dead"
   tab.click("Cleo")

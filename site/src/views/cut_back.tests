@@ -1,8 +1,8 @@
 import json
 import test_tabs { BrowserTab, TestColor, css, wait }
 import ../helpers {
-  bo, cleo, cut_for, left_alone, open_page, open_saved, saved_race, saved_text, shown_light,
-  shown_year, six_cuts, sky_color, text_of, untended, write_save,
+  bo, cleo, cut_for, left_alone, no_chores, open_page, open_saved, saved_race, saved_text,
+  shown_light, shown_year, six_cuts, sky_color, text_of, write_save,
 }
 import ../rules/dome
 import ../rules/game { Game, Record }
@@ -31,7 +31,7 @@ fn cut_hint(tab: BrowserTab) -> Text { text_of(tab, "[aria-label='Cut back'] sma
 
 test "the dialog lists the best cuts first, and Cancel changes nothing" {
   set_time_limit(180s)
-  tab = open_saved(untended(2, 20))
+  tab = open_saved(no_chores(2, 20))
   before = text_of(tab, ".lookout, .roster, .journal")
   expect cut_hint(tab) == "6 cuts left"
   tab.click("Cut back")
@@ -53,12 +53,12 @@ test "the dialog lists the best cuts first, and Cancel changes nothing" {
   expect not tab.is_disabled("Cut it back")
   tab.click("Cancel")
   expect text_of(tab, ".lookout, .roster, .journal") == before
-  expect saved_text(tab) == json.encode(untended(2, 20))
+  expect saved_text(tab) == json.encode(no_chores(2, 20))
 }
 
 test "a cut gives the light that it promised, is news, and can be taken back" {
   set_time_limit(180s)
-  tab = open_saved(untended(2, 20))
+  tab = open_saved(no_chores(2, 20))
   tab.click("Luz")
   expect shown_light(tab) == "9.0%"
   tab.click("Cleo")
@@ -85,7 +85,7 @@ test "a neighbor is picked by the keys, and told how far it goes back" {
   set_time_limit(180s)
   (year, now, promised, setback) =
     each((12, "24.2%", "25.3%", "1.32 m"), (40, "28.5%", "31.5%", "2.00 m"))
-  tab = open_dialog(untended(2, year), "Kit")
+  tab = open_dialog(no_chores(2, year), "Kit")
   expect text_of(tab, "dialog .muted") == "Kit has {now} of full daylight now."
   expect row(tab, 1) == "The east-northeast neighbor | {promised}"
   tab.press("down")
@@ -129,7 +129,7 @@ test "a cut crown grows on, and keeps its row for the ten years that it's spared
 
 test "a cut saves a plant that would starve this year" {
   set_time_limit(180s)
-  tab = open_dialog(untended(2, 22), "Hana")
+  tab = open_dialog(no_chores(2, 22), "Hana")
   expect shown_light(tab) == "4.7%" and tab.is_visible("Will starve this year")
   tab.click(css(".offers span", text: "Bo"))
   tab.click("Cut it back")
@@ -141,7 +141,7 @@ test "a cut saves a plant that would starve this year" {
 
 test "a plant that's cut before a storm is told the size that both will leave it" {
   set_time_limit(180s)
-  tab = open_dialog(untended(2, 12), "Faye")
+  tab = open_dialog(no_chores(2, 12), "Faye")
   expect shown_light(tab) == "8.3%"
   tab.click(css(".offers span", text: "Cleo"))
   tab.click("Cut it back")
@@ -156,11 +156,11 @@ test "a plant that's cut before a storm is told the size that both will leave it
 
 test "a crown that reaches the roof in another tab can't be cut, though it was picked" {
   set_time_limit(240s)
-  tab = open_dialog(untended(2, 52), "Cleo")
+  tab = open_dialog(no_chores(2, 52), "Cleo")
   expect row(tab, 1) == "Kit | 23.5%"
   pick(tab, 1)
   expect not tab.is_disabled("Cut it back")
-  write_save(tab, untended(2, 53))
+  write_save(tab, no_chores(2, 53))
   wait(500ms)
   expect row(tab, 1) == "Kit | In the roof | 24.0%" and not can_pick(tab, 1)
   expect tab.count(css(".offers :checked")) == 0 and tab.is_disabled("Cut it back")
@@ -168,7 +168,7 @@ test "a crown that reaches the roof in another tab can't be cut, though it was p
 
 test "two tabs that have each picked a crown make only one cut" {
   set_time_limit(240s)
-  first = open_dialog(untended(2, 12), "Kit")
+  first = open_dialog(no_chores(2, 12), "Kit")
   second = open_page()
   second.click("Faye")
   second.click("Cut back")
@@ -211,7 +211,7 @@ test "a picked row shows the top leaf's sky after the cut, with a dot on what it
   stand = left_alone(2, 20)
   before = stand.sky_over(cleo, :top).patches
   after = stand.tended(cut_for(cleo, rival)).sky_over(cleo, :top).patches
-  tab = open_saved(untended(2, 20))
+  tab = open_saved(no_chores(2, 20))
   tab.resize(1280, 800, pixel_ratio: 2.0)
   tab.click(css(".leaves button:last-child"))
   tab.click("Cut back")
@@ -240,7 +240,7 @@ test "a picked row shows the top leaf's sky after the cut, with a dot on what it
 
 test "a cut that the top leaf wouldn't see is said to help the others" {
   set_time_limit(120s)
-  tab = open_dialog(untended(2, 12), "Ada")
+  tab = open_dialog(no_chores(2, 12), "Ada")
   expect text_of(tab, "figcaption") == "Looking up from its top leaf now"
   tab.click(css(".offers span", text: "Cleo"))
   expect text_of(tab, "figcaption") == "This cut brightens only its lower leaves"

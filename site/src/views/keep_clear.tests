@@ -1,7 +1,7 @@
 import test_tabs { BrowserTab, css, wait }
 import ../helpers {
-  headlines, journal, keep_clear_box, open_page, open_saved, shown_light, shown_year, text_of,
-  untended,
+  headlines, journal, keep_clear_box, no_chores, open_page, open_saved, shown_light, shown_year,
+  text_of,
 }
 
 with test_tabs
@@ -40,7 +40,7 @@ pub fn vines(tab: BrowserTab) -> List<Text> {
 
 test "a tick clears its own plant's vines at once, and unticking brings none back" {
   set_time_limit(120s)
-  tab = open_saved(untended(2, 12))
+  tab = open_saved(no_chores(2, 12))
   tab.click("Hana")
   expect vines(tab) == ["Vines 65%"] and shown_light(tab) == "8.6%"
   tick(tab, "Hana")
@@ -58,7 +58,7 @@ test "a tick clears its own plant's vines at once, and unticking brings none bac
 
 test "a clearing that's taken back waits for next year, even after a reload" {
   set_time_limit(120s)
-  tab = open_saved(untended(2, 12))
+  tab = open_saved(no_chores(2, 12))
   tick(tab, "Hana")
   tab.click("Take it back")
   expect tab.is_checked(keep_clear_box)
@@ -85,7 +85,7 @@ test "after taking a clearing back, the player can clear by hand or tick anew" {
 
 test "a tick saves a plant that would starve this year" {
   set_time_limit(120s)
-  tab = open_saved(untended(2, 22))
+  tab = open_saved(no_chores(2, 22))
   tab.click("Hana")
   expect tab.is_visible("Will starve this year") and shown_light(tab) == "4.7%"
   tick(tab, "Hana")
@@ -123,7 +123,7 @@ test "a tick that clears vines doesn't stop the running years" {
 
 test "a tick that clears the vine that the years stopped for takes the notice away" {
   set_time_limit(120s)
-  tab = open_saved(untended(2, 2))
+  tab = open_saved(no_chores(2, 2))
   tab.click("Faye")
   tab.click("Let years run")
   tick(tab, "Kit")
@@ -134,7 +134,7 @@ test "a tick that clears the vine that the years stopped for takes the notice aw
 
 test "running years stop for a ticked plant's vine if the chore went to another" {
   set_time_limit(120s)
-  tab = open_saved(untended(2, 2))
+  tab = open_saved(no_chores(2, 2))
   tab.click("Stake")
   for name in ["Eli", "Faye"] { tick(tab, name) }
   expect clearings(tab).is_empty()

@@ -64,6 +64,6 @@ view Condition() {
     if race.plant.stake_years > 0 {
       <li>"Staked for {race.plant.stake_years.with_noun("year", "years")}"</li>
     }
-    if race.plant.shock_years > 0 { <li>"Settling in, slowed by up to half"</li> }
+    if race.plant.settling_years > 0 { <li>"Settling in, slowed by up to half"</li> }
   </ul>
 }

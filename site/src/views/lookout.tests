@@ -1,5 +1,5 @@
 import test_tabs { css, wait }
-import ../helpers { cleo, left_alone, open_page, open_saved, shown_year, text_of, untended }
+import ../helpers { cleo, left_alone, no_chores, open_page, open_saved, shown_year, text_of }
 import ../rules/game { Game, opening_gap }
 
 with test_tabs
@@ -27,7 +27,7 @@ test "choosing another plant goes back to its top leaf" {
 
 test "each leaf of a half-shaded crown has its own sky" {
   set_time_limit(120s)
-  tab = open_saved(untended(opening_gap, 14))
+  tab = open_saved(no_chores(opening_gap, 14))
   stand = left_alone(opening_gap, 14)
   var labels = Set<Text>()
   for leaf in Leaf.all {
@@ -50,7 +50,7 @@ fn centimeters_in(text: Str) -> Int? {
 
 test "each plant's size, and what's foretold of it, can be read to the centimeter" {
   set_time_limit(300s)
-  record = each(untended(2, 5), untended(2, 12), untended(9, 6))
+  record = each(no_chores(2, 5), no_chores(2, 12), no_chores(9, 6))
   tab = open_saved(record)
   stand = Game.restore(record).now
   next = stand.next_year()
@@ -70,7 +70,7 @@ test "each plant's size, and what's foretold of it, can be read to the centimete
 
 test "a starving plant's reserve counts down, and running years stop when it dies" {
   set_time_limit(120s)
-  tab = open_saved(untended(2, 10))
+  tab = open_saved(no_chores(2, 10))
   tab.click("Eli")
   for reserve in ["3 years", "2 years", "1 year"] {
     expect text_of(tab, ".condition li:first-child") == "Starving, {reserve} in reserve"
@@ -93,7 +93,7 @@ test "a dying plant is told only the fate that it will meet" {
     (7, 37, "Bo", "Will starve this year", "Bo and Dov starved in the shade."),
     (21, 32, "Luz", "Will die of old age this year", "Luz died of old age."),
   )
-  tab = open_saved(untended(gap, year))
+  tab = open_saved(no_chores(gap, year))
   tab.click(name)
   expect tab.texts(css(".condition li")).filter(it => it.starts_with("Will")) == [warning]
   tab.click("Next year")
@@ -102,7 +102,7 @@ test "a dying plant is told only the fate that it will meet" {
 
 test "a plant that will snap is told the size that it will be left, unless it's staked" {
   set_time_limit(120s)
-  tab = open_saved(untended(2, 12))
+  tab = open_saved(no_chores(2, 12))
   expect text_of(tab, ".size span") == "6.74 m tall | 2.96 m wide"
   storm = "This year’s storm will leave it 3.59 m tall and 2.08 m wide."
   expect text_of(tab, ".prospects").ends_with("it needs 3.5%. {storm}")

@@ -1,5 +1,5 @@
 // The forester's notebook: the race so far, the chosen trunk's rings, and the journal.
-import ../paint/race_chart { Climb, RaceChart }
+import ../paint/race_chart { RaceChart, SizeHistory }
 import ../paint/ring_strip { RingStrip }
 import ../rules/game { Measure }
 import ../rules/news { News }
@@ -19,7 +19,7 @@ pub view Notebook() {
 
 view Race() {
   var measure = Measure.height
-  live climbs = List.filled_by(race.stand.plants.size, id => Climb {
+  live histories = List.filled_by(race.stand.plants.size, id => SizeHistory {
     id,
     species: race.stand.plants[id].species,
     sizes: race.game.sizes_of(id, @measure, race.stand.year),
@@ -40,7 +40,11 @@ view Race() {
   <Picture
     id="race-chart"
     aria-label="Each plant’s {@measure.name}, year by year"
-    subject={:race_chart(RaceChart { measure: @measure, climbs: @climbs, chosen: race.chosen })}
+    subject={:race_chart(RaceChart {
+      measure: @measure,
+      histories: @histories,
+      chosen: race.chosen,
+    })}
   />
   <p>"After eighty years, the gap goes to the broadest living crown that has reached the roof."</p>
 }

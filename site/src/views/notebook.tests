@@ -1,7 +1,7 @@
 import test_tabs { BrowserTab, TestColor, css, wait }
 import ../helpers {
-  bo, journal, kit, left_alone, look_closely_at, open_page, open_saved, six_cuts, text_of, untended,
-  width_of, write_save,
+  bo, journal, kit, left_alone, look_closely_at, no_chores, open_page, open_saved, six_cuts,
+  text_of, width_of, write_save,
 }
 import ../rules/game { Game }
 
@@ -51,7 +51,7 @@ test "an old trunk's slice has a line where each year's wood ends" {
 
   // Kit's first seven rings are too fine for the screen, and so are the last nine of a whole race.
   (years, last_clear_ring) = each((30, 36), (80, 78))
-  tab = open_saved(untended(2, years))
+  tab = open_saved(no_chores(2, years))
   look_closely_at(tab, kit)
   widths = left_alone(2, years).plants[kit].rings.map(ring => ring.width)
   expect text_of(tab, ".ring-count")
@@ -98,7 +98,7 @@ fn marked_places(tab: BrowserTab, bars: [Bar]) -> List<Int> {
 
 test "on a phone, each ring has a bar of its own, and the giant's fall is marked" {
   set_time_limit(400s)
-  tab = open_saved(untended(2, 80))
+  tab = open_saved(no_chores(2, 80))
   (name, count, waited, density) =
     each(("Kit", 87, 7, 1.0), ("Faye", 90, 10, 1.0), ("Faye", 90, 10, 1.5), ("Hana", 23, 1, 1.0))
   tab.resize(360, 740, pixel_ratio: density)
@@ -111,7 +111,7 @@ test "on a phone, each ring has a bar of its own, and the giant's fall is marked
 
 test "the strip follows the replay, and each bar's height shows its ring's width" {
   set_time_limit(180s)
-  tab = open_saved(untended(2, 80))
+  tab = open_saved(no_chores(2, 80))
   tab.resize(360, 740)
   tab.click("Kit")
   tab.click("Replay from the ground")
@@ -133,10 +133,10 @@ test "the strip follows the replay, and each bar's height shows its ring's width
 
 test "the chosen plant's line passes through its height in each year" {
   set_time_limit(120s)
-  tab = open_saved(untended(2, 30))
+  tab = open_saved(no_chores(2, 30))
   tab.click("Kit")
   wait(1s)
-  game = Game.restore(untended(2, 30))
+  game = Game.restore(no_chores(2, 30))
   box = tab.bounding_box(css("#race-chart"))
   for year in [5, 20, 30] {
     x = 40.0 + (box.width - 60.0) * F64(year) / 80.0
@@ -192,12 +192,12 @@ test "the leader is named and marked from the year that it reaches the roof, in 
   set_time_limit(300s)
   nobody: (Text, Text) = ("None of the twelve is in the roof.", "")
   kit_leads: (Text, Text) = ("Kit leads, with the broadest crown in the roof.", "Kit")
-  tab = open_saved(untended(2, 52))
+  tab = open_saved(no_chores(2, 52))
   expect lead_and_marks(tab) == nobody
   tab.click("Next year")
   expect lead_and_marks(tab) == kit_leads
   expect tab.attribute("Kit", "data-tip") == "A sapodilla · Leads the race"
-  write_save(tab, untended(2, 80))
+  write_save(tab, no_chores(2, 80))
   tab.click("Replay from the ground")
   tab.type("Year of the replay", "52")
   expect lead_and_marks(tab) == nobody

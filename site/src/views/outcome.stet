@@ -4,26 +4,26 @@ import ../state/race
 import ../words
 
 // The same gap after eighty years without a chore.
-var untended: Stand? = none
+var left_alone: Stand? = none
 
 // It grows a year at a time, so that the page doesn't freeze.
-task grow_untended {
+task grow_left_alone {
   run while race.game.now.is_over()
   restart on race.game.gap
 
-  @untended = none
+  @left_alone = none
   var wild = Stand(race.game.gap)
   while not wild.is_over() {
     await sleep(1ms)
     wild = wild.next_year()
   }
 
-  @untended = wild
+  @left_alone = wild
 }
 
 pub view Outcome() {
   <div class="story">
-    if race.game.now.closer() is some(id) {
+    if race.game.now.leader() is some(id) {
       winner = race.game.now.plants[id]
       <h2>"{words.name(id)} closed the gap"</h2>
       <span>
@@ -33,8 +33,8 @@ pub view Outcome() {
       <h2>"The neighbors took the gap"</h2>
       <span>"None of the twelve holds a place in the roof."</span>
     }
-    if @untended is some(wild) {
-      <em>{words.what_if(race.game.now.closer(), wild.closer())}</em>
+    if @left_alone is some(wild) {
+      <em>{words.what_if(race.game.now.leader(), wild.leader())}</em>
     }
   </div>
 }

@@ -1,5 +1,5 @@
 import test_tabs { css, wait }
-import ../helpers { gil, open_saved, race_favoring, text_of, untended }
+import ../helpers { gil, no_chores, open_saved, race_favoring, text_of }
 
 with test_tabs
 
@@ -21,7 +21,7 @@ test "the last year names the winner, and who would have won without help" {
 
 test "on a phone, the ending is in view, and covers neither the winner's crown nor its name" {
   set_time_limit(240s)
-  tab = open_saved(untended(2, 80))
+  tab = open_saved(no_chores(2, 80))
   tab.resize(360, 740)
   wait(1s)
   expect text_of(tab, ".story h2") == "Kit closed the gap"
@@ -32,5 +32,5 @@ test "on a phone, the ending is in view, and covers neither the winner's crown n
 
 test "a neglected gap can go to the neighbors" {
   set_time_limit(120s)
-  expect text_of(open_saved(untended(8, 80)), ".story h2") == "The neighbors took the gap"
+  expect text_of(open_saved(no_chores(8, 80)), ".story h2") == "The neighbors took the gap"
 }

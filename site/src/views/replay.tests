@@ -1,5 +1,5 @@
 import test_tabs { css, wait }
-import ../helpers { journal, open_page, open_saved, saved_text, shown_year, text_of, untended }
+import ../helpers { journal, no_chores, open_page, open_saved, saved_text, shown_year, text_of }
 
 with test_tabs
 
@@ -10,7 +10,7 @@ test "the replay looks up at each year as it was, and changes nothing" {
   figures = text_of(first, ".leaves b, .prospects, .ring-count")
   sky = first.attribute(css("#sky"), "aria-label")
   first.close()
-  tab = open_saved(untended(2, 80))
+  tab = open_saved(no_chores(2, 80))
   saved = saved_text(tab)
   tab.click("Replay from the ground")
   tab.click("Pause the replay")
@@ -32,7 +32,7 @@ test "the replay looks up at each year as it was, and changes nothing" {
 
 test "starting over in the middle of a replay ends it" {
   set_time_limit(120s)
-  tab = open_saved(untended(2, 80))
+  tab = open_saved(no_chores(2, 80))
   tab.click("Replay from the ground")
   tab.click("Start over")
   tab.click("Begin")

@@ -1,5 +1,5 @@
 import test_tabs { BrowserTab, becomes_true, css, role, wait }
-import ../helpers { ada, hana, open_saved, shown_year, text_of, untended, write_save }
+import ../helpers { ada, hana, no_chores, open_saved, shown_year, text_of, write_save }
 import ../rules/game { Record }
 
 with test_tabs
@@ -8,7 +8,7 @@ fn tips_on_show(tab: BrowserTab) -> List<Text> { tab.texts(role(:tooltip)) }
 
 test "a tip doesn't go on saying that a plant is starving once the years have moved on" {
   set_time_limit(120s)
-  tab = open_saved(untended(2, 19))
+  tab = open_saved(no_chores(2, 19))
   tab.click("Kit")
   tab.click("Let years run")
   tab.hover("Hana")
@@ -29,19 +29,19 @@ type Change = running_years | replay | other_tab_year | other_tab_tick | other_t
 test "whatever changes the race on show, no tip is left with other words than its plant's" {
   set_time_limit(400s)
   change = each(Change.all)
-  tab = open_saved(untended(2, if change == :replay { 80 } else { 19 }))
+  tab = open_saved(no_chores(2, if change == :replay { 80 } else { 19 }))
   button = css(".roster [aria-label=Hana]")
   tab.click("Kit")
   if change == :replay { tab.click("Replay from the ground") }
   for is_by_keyboard in [false, true] {
     match change {
       :running_years => {
-        write_save(tab, untended(2, 18))
+        write_save(tab, no_chores(2, 18))
         wait(1100ms)
         tab.click("Let years run")
       }
       :replay => tab.type("Year of the replay", "18")
-      else => write_save(tab, untended(2, 19))
+      else => write_save(tab, no_chores(2, 19))
     }
 
     if change == :replay { tab.click("Play the replay") }
@@ -53,9 +53,9 @@ test "whatever changes the race on show, no tip is left with other words than it
       wait(100ms)
       if moment == 5 {
         match change {
-          :other_tab_year => write_save(tab, untended(2, 23))
-          :other_tab_tick => write_save(tab, Record { ..untended(2, 19), ticked: Set.of([hana]) })
-          :other_tab_gap => write_save(tab, untended(5, 19))
+          :other_tab_year => write_save(tab, no_chores(2, 23))
+          :other_tab_tick => write_save(tab, Record { ..no_chores(2, 19), ticked: Set.of([hana]) })
+          :other_tab_gap => write_save(tab, no_chores(5, 19))
           else => {}
         }
       }
@@ -72,7 +72,7 @@ test "whatever changes the race on show, no tip is left with other words than it
 
 test "on a phone, the mark fits beside three warnings" {
   set_time_limit(120s)
-  tab = open_saved(Record { ..untended(4, 6), ticked: Set.of([ada]) })
+  tab = open_saved(Record { ..no_chores(4, 6), ticked: Set.of([ada]) })
   tab.resize(360, 740)
   expect tab.count(css(".roster [aria-label=Ada] .marks span")) == 4
   tile = tab.bounding_box(css(".roster [aria-label=Ada]"))
@@ -88,7 +88,7 @@ test "the roster warns of hunger and of old age in plants that aren't chosen" {
     (13, "Eli", "starving", "Eli starved in the shade."),
     (33, "Bo", "worn_out", "Bo died of old age."),
   )
-  tab = open_saved(untended(2, year))
+  tab = open_saved(no_chores(2, year))
   expect tab.count(css(".roster [aria-label={name}] .mark-{mark}")) == 1
   tab.click("Next year")
   expect tab.is_visible(news) and text_of(tab, ".roster [aria-label={name}] small") == "dead"

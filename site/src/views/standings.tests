@@ -1,11 +1,11 @@
 import test_tabs
-import ../helpers { cleo, left_alone, open_saved, text_of, untended }
+import ../helpers { cleo, left_alone, no_chores, open_saved, text_of }
 
 with test_tabs
 
 test "the standings list the living from the tallest down, with their own figures" {
   set_time_limit(120s)
-  tab = open_saved(untended(2, 14))
+  tab = open_saved(no_chores(2, 14))
   stand = left_alone(2, 14)
 
   // Eli has starved by now.

@@ -1,5 +1,5 @@
 import test_tabs { css }
-import ../helpers { open_page, saved_race, shown_year, text_of, untended }
+import ../helpers { no_chores, open_page, saved_race, shown_year, text_of }
 
 with test_tabs
 
@@ -19,7 +19,7 @@ test "a bad or empty gap number gets a sentence under it, until it's mended" {
   }
 
   tab.click("Begin")
-  expect saved_race(tab) == untended(gap, 0)
+  expect saved_race(tab) == no_chores(gap, 0)
 }
 
 test "starting over needs a real gap number, and Cancel loses nothing" {

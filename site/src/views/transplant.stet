@@ -3,7 +3,7 @@ import widgets/dialog
 import ../paint/brush { Frame, Point }
 import ../paint/floor_plan { FloorPlan }
 import ../paint/upward { Upward }
-import ../rules/chore { Chore, is_in_clearing, settling_years }
+import ../rules/chore { Chore, is_in_clearing, years_to_settle }
 import ../rules/plant { Spot }
 import ../state/race
 import ../words
@@ -14,9 +14,9 @@ const key_step = 25
 
 pub view TransplantDialog(on.close) {
   var target = race.plant.spot
-  live move = Chore { plant: race.chosen, work: :transplant(@target) }
-  live refusal = race.stand.refusal(@move)
-  live preview = race.stand.tended(@move) catch _ { race.stand }
+  live chore = Chore { plant: race.chosen, work: :transplant(@target) }
+  live refusal = race.stand.refusal(@chore)
+  live preview = race.stand.tended(@chore) catch _ { race.stand }
   live overhead = Upward {
     sky: @preview.sky_over(race.chosen, :top),
     species: @preview.plants.map(plant => plant.species),
@@ -25,7 +25,7 @@ pub view TransplantDialog(on.close) {
   <dialog.Dialog class="transplant" aria-labelledby="transplant-title" on.close={on.close()}>
     <h2 id="transplant-title">"Transplant {words.name(race.chosen)}"</h2>
     <p class="muted">
-      "Gold ground has the most light this year. A move cuts its growth by up to half for {settling_years} years."
+      "Gold ground has the most light this year. A move cuts its growth by up to half for {years_to_settle} years."
     </p>
     <div class="pair">
       <figure>
@@ -63,7 +63,7 @@ pub view TransplantDialog(on.close) {
         class="primary"
         disabled={@refusal is not none}
         on.click={
-          race.tend(@move.work)
+          race.tend(@chore.work)
           on.close()
         }
       >
@@ -79,7 +79,7 @@ view SpotPicker(edit target: Spot, is_allowed: Bool) {
   live plan = FloorPlan {
     readings: @readings,
     plants: race.stand.plants,
-    mover: race.chosen,
+    sapling: race.chosen,
     target: @target,
     is_allowed,
   }

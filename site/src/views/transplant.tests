@@ -1,7 +1,7 @@
 import test_tabs { BrowserTab, css, wait }
 import ../helpers {
-  ada, bo, cleo, faye, hana, kit, left_alone, open_page, open_saved, saved_race, shown_light,
-  shown_year, sky_position, text_of, untended, width_of,
+  ada, bo, cleo, faye, hana, kit, left_alone, no_chores, open_page, open_saved, saved_race,
+  shown_light, shown_year, sky_position, text_of, width_of,
 }
 import ../paint/floor_plan
 import ../rules/dome
@@ -65,7 +65,7 @@ fn red_at(tab: BrowserTab, east: Int, north: Int) -> Int {
 
 test "the map's light has no steps, and keeps its colors out to the rim" {
   set_time_limit(180s)
-  tab = open_saved(untended(2, 12))
+  tab = open_saved(no_chores(2, 12))
   tab.click("Hana")
   tab.click("Transplant")
   wait(1s)
@@ -97,9 +97,9 @@ test "the spade stops the running years, and putting it down costs nothing" {
   expect text_of(tab, ".verdict") == "Click a spot, or use the arrow keys"
 }
 
-test "a sapling of exactly 4 m can be moved, and is told the cost" {
+test "a sapling of exactly 4 m can be transplanted, and is told the cost" {
   set_time_limit(120s)
-  tab = open_saved(untended(2, 5))
+  tab = open_saved(no_chores(2, 5))
   tab.click("Hana")
   expect text_of(tab, ".size span:first-child") == "4.00 m tall"
   tab.click("Transplant")
@@ -115,9 +115,9 @@ fn promised_growth(tab: BrowserTab) -> Int {
   tab.texts(css(".prospects b")).filter_map(it => it.strip_suffix(" cm")?.to_int()).sum()
 }
 
-test "a sunlit trumpet tree loses less than half by a move, and isn't told otherwise" {
+test "a sunlit trumpet tree loses less than half by a transplant, and isn't told otherwise" {
   set_time_limit(120s)
-  tab = open_saved(untended(2, 2))
+  tab = open_saved(no_chores(2, 2))
   tab.click("Ada")
   expect promised_growth(tab) == 204
   tab.click("Transplant")
@@ -127,24 +127,24 @@ test "a sunlit trumpet tree loses less than half by a move, and isn't told other
   expect text_of(tab, ".condition li:last-child") == "Settling in, slowed by up to half"
 }
 
-fn is_true_of_move(said: Str, kept: Int, settled: Int) -> Bool {
+fn is_true_of_cost(said: Str, kept: Int, settled: Int) -> Bool {
   if said.contains("by up to half") { settled / 2 <= kept < settled } else { kept == settled / 2 }
 }
 
-test "all that the page says of a move's cost is true of each species" {
+test "all that the page says of a transplant's cost is true of each species" {
   set_time_limit(240s)
   stand = left_alone(2, 2)
   id = each(ada, cleo, faye, hana)
-  moved = stand.tended(Chore { plant: id, work: :transplant(Spot { east: 0, north: 0 }) })
-  settled = Plant { ..moved.plants[id], shock_years: 0 }.budget(moved.light_of(id))
-  tab = open_saved(untended(2, 2))
+  transplanted = stand.tended(Chore { plant: id, work: :transplant(Spot { east: 0, north: 0 }) })
+  settled = Plant { ..transplanted.plants[id], settling_years: 0 }.budget(transplanted.light_of(id))
+  tab = open_saved(no_chores(2, 2))
   tab.click(words.name(id))
   tab.click("Transplant")
   offer = text_of(tab, "dialog .muted")
   click_plan(tab, 0, 0)
   tab.click("Plant it here")
   for said in [offer, text_of(tab, ".condition li:last-child")] {
-    expect is_true_of_move(said, promised_growth(tab), settled)
+    expect is_true_of_cost(said, promised_growth(tab), settled)
   }
 }
 
@@ -158,10 +158,10 @@ fn has_lettering(tab: BrowserTab, picture: Str, x: F64, y: F64) -> Bool {
   false
 }
 
-test "a rival is on the same side of the map as of the sky beside it, and both have four points" {
+test "a plant is on the same side of the map as of the sky beside it, and both have four points" {
   set_time_limit(180s)
   stand = left_alone(2, 12)
-  tab = open_saved(untended(2, 12))
+  tab = open_saved(no_chores(2, 12))
   tab.click("Hana")
   tab.click("Transplant")
   wait(1s)
@@ -169,12 +169,12 @@ test "a rival is on the same side of the map as of the sky beside it, and both h
   expect stems[cleo].1 > stems[hana].1 and stems[bo].0 < stems[hana].0
   sky = stand.sky_over(hana, :top)
   middle = width_of(tab, "#preview") / 2.0
-  for rival in [bo, cleo] {
-    expect has_lettering(tab, "#plan", stems[rival].0, stems[rival].1 - 17.0)
-    shade = dome.directions.filter(it => sky.patches[dome.patch_at(it)].cover == :plant(rival))
+  for other in [bo, cleo] {
+    expect has_lettering(tab, "#plan", stems[other].0, stems[other].1 - 17.0)
+    shade = dome.directions.filter(it => sky.patches[dome.patch_at(it)].cover == :plant(other))
     total = Vec { east: shade.sum(it => it.east), north: shade.sum(it => it.north) }
     (x, y) = sky_position(width_of(tab, "#preview"), total.times(1.0 / F64(shade.size)))
-    expect if rival == cleo { y > middle } else { x < middle }
+    expect if other == cleo { y > middle } else { x < middle }
     expect has_lettering(tab, "#preview", x, y)
     expect not has_lettering(tab, "#preview", x, 2.0 * middle - y)
   }
@@ -193,7 +193,7 @@ fn preview_label(tab: BrowserTab) -> Text? { tab.attribute(css("#preview"), "ari
 
 test "the arrow keys show the present sky until the spot is free, and stop inside the clearing" {
   set_time_limit(180s)
-  tab = open_saved(untended(2, 12))
+  tab = open_saved(no_chores(2, 12))
   tab.click("Hana")
   tab.click("Transplant")
   for presses in [0, 3] {

@@ -1,8 +1,8 @@
 import random
 import test_tabs { BrowserTab, css, wait }
 import ../helpers {
-  cleo, dov, faye, hana, left_alone, look_closely_at, open_page, open_saved, sky_color,
-  sky_position, text_of, untended, width_of,
+  cleo, dov, faye, hana, left_alone, look_closely_at, no_chores, open_page, open_saved, sky_color,
+  sky_position, text_of, width_of,
 }
 import ../rules/dome
 import ../rules/game { opening_gap }
@@ -71,7 +71,7 @@ fn blue_percent(tab: BrowserTab, sky: Sky, openness: Int, samples: Int = 600) ->
 
 test "a trumpet tree's thin shade and the forest's deep one show as much blue as they pass light" {
   set_time_limit(600s)
-  tab = open_saved(untended(opening_gap, 14))
+  tab = open_saved(no_chores(opening_gap, 14))
   stand = left_alone(opening_gap, 14)
   look_closely_at(tab, dov)
   expect (blue_percent(tab, stand.sky_over(dov, :top), 55) - 55).abs() <= 4
@@ -86,7 +86,7 @@ test "a trumpet tree's thin shade and the forest's deep one show as much blue as
 
 test "a mahogany's shade and a sapodilla's show as little blue as they pass light" {
   set_time_limit(240s)
-  tab = open_saved(untended(opening_gap, 40))
+  tab = open_saved(no_chores(opening_gap, 40))
   stand = left_alone(opening_gap, 40)
   look_closely_at(tab, faye)
   expect (blue_percent(tab, stand.sky_over(faye, :top), 25) - 25).abs() <= 4
@@ -110,7 +110,7 @@ fn blue_share(tab: BrowserTab, samples: Int = 1500) -> Int {
 
 test "a sapodilla that grows under a closed roof can see the light that it grows on" {
   set_time_limit(240s)
-  tab = open_saved(untended(8, 77))
+  tab = open_saved(no_chores(8, 77))
   look_closely_at(tab, cleo)
   expect tab.texts(css(".prospects b"))[1] != "0 cm"
   expect blue_share(tab) > 0
@@ -119,7 +119,7 @@ test "a sapodilla that grows under a closed roof can see the light that it grows
 test "under any mix of forest, crowns and vines, a sky is about as blue as it's open" {
   set_time_limit(300s)
   (year, id) = each((0, hana), (14, faye), (40, hana), (80, faye))
-  tab = open_saved(untended(opening_gap, year))
+  tab = open_saved(no_chores(opening_gap, year))
   look_closely_at(tab, id)
   open = left_alone(opening_gap, year).sky_over(id, :top).open_share()
 
