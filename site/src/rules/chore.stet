@@ -3,9 +3,6 @@ import json { Json }
 import ./founding { seedling_count }
 import ./plant { Plant, Spot }
 
-pub const stake_lifetime = 8
-pub const years_to_settle = 2
-
 // In centimeters.
 pub const tallest_transplant = 400
 pub const clearing_radius = 650
@@ -95,37 +92,13 @@ fn crowds(plant: Plant, spot: Spot) -> Bool {
   plant.is_alive() and east * east + north * north < elbow_room * elbow_room
 }
 
-pub fn Work.done_to(self, plant: Plant) -> Plant {
-  // Each chore does its own job, and never another's for free.
-  claim result.vines == if self is :clear_vines { 0 } else { plant.vines }
-  claim result.lean == if self is :stake { 0 } else { plant.lean }
-  claim result.spot == if self is :transplant(spot) { spot } else { plant.spot }
-  claim result.settling_years == if self is :transplant(_) { 2 } else { plant.settling_years }
-  claim result.stake_years == match self {
-    :clear_vines => plant.stake_years
-    :stake => 8
-    :transplant(_) => 0
-    :cut_back(_) => plant.stake_years
-  }
-
-  // Nothing else about the plant changes.
-  claim plant == Plant {
-    ..result,
-    vines: plant.vines,
-    lean: plant.lean,
-    spot: plant.spot,
-    settling_years: plant.settling_years,
-    stake_years: plant.stake_years,
-  }
-
-  match self {
-    :clear_vines => Plant { ..plant, vines: 0 }
-    :stake => Plant { ..plant, lean: 0, stake_years: stake_lifetime }
-
-    // The stake stays behind, but the vines come along in the root ball.
-    :transplant(spot) => Plant { ..plant, spot, settling_years: years_to_settle, stake_years: 0 }
-
-    // It's the rival that changes.
-    :cut_back(_) => plant
+// What a chore does to the plant that it's done for. Each does its own job, and never another's for
+// free, and nothing else about the plant changes.
+pub spec fn does_only_its_job(work: Work, before: Plant, after: Plant) -> Bool {
+  after == match work {
+    :clear_vines => Plant { ..before, vines: 0 }
+    :stake => Plant { ..before, lean: 0, stake_years: 8 }
+    :transplant(spot) => Plant { ..before, spot, settling_years: 2, stake_years: 0 }
+    :cut_back(_) => before
   }
 }

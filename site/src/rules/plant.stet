@@ -18,6 +18,9 @@ pub const stout_height = 1000
 pub const dangerous_lean = 12
 const greatest_lean = 30
 
+pub const stake_lifetime = 8
+pub const years_to_settle = 2
+
 // A place on the floor, in centimeters from the middle of the gap.
 pub data Spot { east: Int, north: Int }
 pub Spot is Json
@@ -250,6 +253,14 @@ fn Plant.lean_after(self, growth: Growth, season: Season) -> Percent {
   strain = max(0, growth.height - growth.breadth) / stiffness + @vines / 30
   gusts = if season.is_stormy { 4 } else { 0 }
   (@lean + strain + gusts - 1).clamp(0, greatest_lean)
+}
+
+pub fn Plant.without_vines(self) -> Plant { Plant { ..self, vines: 0 } }
+pub fn Plant.staked(self) -> Plant { Plant { ..self, lean: 0, stake_years: stake_lifetime } }
+
+// The stake stays behind, but the vines come along in the root ball.
+pub fn Plant.transplanted_to(self, spot: Spot) -> Plant {
+  Plant { ..self, spot, settling_years: years_to_settle, stake_years: 0 }
 }
 
 pub fn Plant.cut_back(self) -> Plant {

@@ -1,6 +1,6 @@
 // The whole gap in one year: twelve plants, their neighbors, and the skies that they make.
 import ./canopy { Canopy, Cover, Crown, Percent, forest_openness, roof_height }
-import ./chore { Chore, PlantId, Refusal, Rival, is_possible }
+import ./chore { Chore, PlantId, Refusal, Rival, does_only_its_job, is_possible }
 import ./cut { Cut, are_sparing, cuts_in, may_cut }
 import ./dome
 import ./founding { seedling_count }
@@ -122,7 +122,7 @@ pub fn Stand.tended(self, chore: Chore) -> Stand fails Refusal {
   claim succeeds == allows(self, chore)
   claim if succeeds { result.chore_done == chore and result.year == @year }
   claim if succeeds {
-    result.plants[chore.plant] == chore.work.done_to(@plants[chore.plant])
+    does_only_its_job(chore.work, @plants[chore.plant], result.plants[chore.plant])
   }
 
   claim if succeeds {
@@ -169,27 +169,22 @@ pub fn Stand.tended(self, chore: Chore) -> Stand fails Refusal {
   }
 
   if @refusal(chore) is some(refusal) { fail refusal }
-  if chore.work is :cut_back(rival) {
-    cuts = (copy @cuts) + [Cut { year: @year, rival }]
-    return Stand { ..@with_cut(rival), chore_done: chore, cuts }
-  }
-
-  @with_chore(chore)
+  var cuts = copy @cuts
+  if chore.work is :cut_back(rival) { cuts.push(Cut { year: @year, rival }) }
+  Stand { ..@after_work(chore), chore_done: chore, cuts }
 }
 
-// This doesn't ask whether the chore is allowed, so it stays private.
-fn Stand.with_chore(self, chore: Chore) -> Stand {
-  var plants = copy @plants
-  plants[chore.plant] = chore.work.done_to(@plants[chore.plant])
-  Stand { ..copy self, plants, chore_done: chore }
-}
-
-// Nor does this, and it leaves the cut uncounted.
-fn Stand.with_cut(self, rival: Rival) -> Stand {
+// The trees as a chore would leave them. This neither asks whether it's allowed nor records it, so
+// it stays private.
+fn Stand.after_work(self, chore: Chore) -> Stand {
   var plants = copy @plants, neighbors = copy @neighbors
-  match rival {
-    :plant(id) => plants[id] = @plants[id].cut_back()
-    :neighbor(index) => neighbors[index] = @neighbors[index].cut_back()
+  id = chore.plant
+  match chore.work {
+    :clear_vines => plants[id] = @plants[id].without_vines()
+    :stake => plants[id] = @plants[id].staked()
+    :transplant(spot) => plants[id] = @plants[id].transplanted_to(spot)
+    :cut_back(:plant(other)) => plants[other] = @plants[other].cut_back()
+    :cut_back(:neighbor(index)) => neighbors[index] = @neighbors[index].cut_back()
   }
 
   Stand { ..copy self, plants, neighbors }
@@ -298,10 +293,10 @@ pub fn Stand.light_at(self, id: PlantId, spot: Spot) -> Light {
   spec chore = Chore { plant: id, work: :transplant(spot) }
   claim if @tended(chore) returns after { result == after.light_of(id) }
 
-  @with_chore(Chore { plant: id, work: :transplant(spot) }).light_of(id)
+  @after_work(Chore { plant: id, work: :transplant(spot) }).light_of(id)
 }
 
 // The light that a plant would have if a crown were cut, even one that may not be.
 pub fn Stand.light_after_cut(self, id: PlantId, rival: Rival) -> Light {
-  @with_cut(rival).light_of(id)
+  @after_work(Chore { plant: id, work: :cut_back(rival) }).light_of(id)
 }

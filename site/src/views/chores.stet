@@ -1,7 +1,8 @@
 // This year's one chore.
 import icons { Icon }
-import ../rules/chore { Chore, Refusal, Work, stake_lifetime }
+import ../rules/chore { Chore, Refusal, Work }
 import ../rules/cut { cuts_left }
+import ../rules/plant { stake_lifetime }
 import ../state/race
 import ../state/years
 import ../words

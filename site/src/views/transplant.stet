@@ -3,8 +3,8 @@ import widgets/dialog
 import ../paint/brush { Frame, Point }
 import ../paint/floor_plan { FloorPlan }
 import ../paint/upward { Upward }
-import ../rules/chore { Chore, is_in_clearing, years_to_settle }
-import ../rules/plant { Spot }
+import ../rules/chore { Chore, is_in_clearing }
+import ../rules/plant { Spot, years_to_settle }
 import ../state/race
 import ../words
 import ./picture { Picture }
