@@ -14,6 +14,16 @@ pub type PlantId = Int where 0 <= it < seedling_count
 pub type Rival = plant(PlantId) | neighbor(Int)
 pub type Work = clear_vines | stake | transplant(Spot) | cut_back(Rival)
 
+// What a chore's button stands for, before any spot or crown has been picked.
+pub type WorkKind = clear_vines | stake | transplant | cut_back
+
+pub table kind_of(work: Work) -> WorkKind {
+  :clear_vines   => :clear_vines
+  :stake         => :stake
+  :transplant(_) => :transplant
+  :cut_back(_)   => :cut_back
+}
+
 // `plant` is the one that the work is done for.
 pub data Chore { plant: PlantId, work: Work }
 
@@ -60,22 +70,24 @@ spec fn squared_distance(a: Spot, b: Spot) -> Int {
   (a.east - b.east) * (a.east - b.east) + (a.north - b.north) * (a.north - b.north)
 }
 
-// Why the plants as they stand rule out this chore, if they do.
-pub fn Chore.obstacle(self, plants: [Plant]) -> Refusal? {
-  require plants.size == seedling_count
-  claim (result is none) == is_possible(self, plants)
-
-  plant = plants[@plant]
+// Why this plant is past this kind of work, or has no need of it.
+pub fn plant_refusal(kind: WorkKind, plant: Plant) -> Refusal? {
   if not plant.is_alive() { return :dead }
-  match @work {
+  match kind {
     :clear_vines if plant.vines == 0 => :no_vines
     :stake if plant.is_stout() => :too_stout
     :stake if plant.stake_years > 0 => :already_staked
-    :transplant(_) if plant.height > tallest_transplant => :too_tall
-    :transplant(spot) if not is_in_clearing(spot) => :outside_clearing
-    :transplant(spot) if plants.any(other => crowds(other, spot)) => :crowded
+    :transplant if plant.height > tallest_transplant => :too_tall
     else => none
   }
+}
+
+// Why nothing can be planted at this spot, if it can't.
+pub fn spot_refusal(spot: Spot, plants: [Plant]) -> Refusal? {
+  claim (result is none) == is_free_ground(spot, plants)
+
+  if not is_in_clearing(spot) { return :outside_clearing }
+  if plants.any(other => crowds(other, spot)) { :crowded } else { none }
 }
 
 pub fn is_in_clearing(spot: Spot) -> Bool {

@@ -45,13 +45,14 @@ test "a sapling is transplanted only to free ground inside the clearing" {
 test "tall and dead plants are past some help" {
   var plants = copy first_gap().plants
   plants[0].height = 400
-  expect transplant_to(0, 0).obstacle(plants) is none
+  expect plant_refusal(:transplant, plants[0]) is none
+  expect spot_refusal(Spot { east: 0, north: 0 }, plants) is none
   plants[0].height = 401
-  expect transplant_to(0, 0).obstacle(plants) == :too_tall
+  expect plant_refusal(:transplant, plants[0]) == :too_tall
   plants[0].height = 1000
-  expect Chore { plant: 0, work: :stake }.obstacle(plants) == :too_stout
+  expect plant_refusal(:stake, plants[0]) == :too_stout
   plants[0].death = plant.Death { year: 0, cause: :shade }
-  expect transplant_to(0, 0).obstacle(plants) == :dead
+  expect plant_refusal(:transplant, plants[0]) == :dead
 }
 
 test "the clearing is round, and its edge is inside it" {
@@ -62,10 +63,9 @@ test "the clearing is round, and its edge is inside it" {
 
 test "a dead plant's spot is free ground" {
   var plants = copy first_gap().plants
-  chore = transplant_to(plants[1].spot.east, plants[1].spot.north)
-  expect chore.obstacle(plants) == :crowded
+  expect spot_refusal(plants[1].spot, plants) == :crowded
   plants[1].death = plant.Death { year: 0, cause: :shade }
-  expect chore.obstacle(plants) is none
+  expect spot_refusal(plants[1].spot, plants) is none
 }
 
 test "a transplant brings its vines along, and leaves its stake behind" {

@@ -53,11 +53,10 @@ pub fn cuts_left(stand: Stand) -> Int {
   cuts_per_race - stand.cuts.size
 }
 
-// Why this crown can't be cut for this plant, if it can't.
-pub fn refusal(stand: Stand, id: PlantId, rival: Rival) -> Refusal? {
-  claim (result is none) == may_cut(stand, id, rival)
+// Why this crown can't be cut for this plant, even if the race has cuts left.
+pub fn crown_refusal(stand: Stand, id: PlantId, rival: Rival) -> Refusal? {
+  claim (result is none) == (not is_spared(stand, rival) and would_help(stand, id, rival))
 
-  if cuts_left(stand) == 0 { return :no_cuts_left }
   if not rivals_of(stand, id).has(rival) { return :gives_no_light }
   if protection(stand, rival) is some(reason) { return reason }
   if stand.light_after_cut(id, rival) <= stand.light_of(id) { return :gives_no_light }

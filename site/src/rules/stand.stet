@@ -1,7 +1,10 @@
 // The whole gap in one year: twelve plants, their neighbors, and the skies that they make.
 import ./canopy { Canopy, Cover, Crown, Percent, forest_openness, roof_height }
-import ./chore { Chore, PlantId, Refusal, Rival, does_only_its_job, is_possible }
-import ./cut { Cut, are_sparing, cuts_in, may_cut }
+import ./chore {
+  Chore, PlantId, Refusal, Rival, Work, WorkKind, does_only_its_job, is_possible, kind_of,
+  plant_refusal, spot_refusal,
+}
+import ./cut { Cut, are_sparing, crown_refusal, cuts_in, cuts_left, may_cut }
 import ./dome
 import ./founding { seedling_count }
 import ./neighbor { Neighbor, are_touching, only_creeps_inward }
@@ -109,13 +112,28 @@ pub spec fn allows(stand: Stand, chore: Chore) -> Bool {
     and if chore.work is :cut_back(rival) { may_cut(stand, chore.plant, rival) } else { true }
 }
 
-pub fn Stand.refusal(self, chore: Chore) -> Refusal? {
-  claim (result is none) == allows(self, chore)
+// Why no work of this kind can be done for a plant, whichever spot or crown is picked.
+pub fn Stand.refusal_of_any(self, kind: WorkKind, id: PlantId) -> Refusal? {
+  // It never stands in the way of a chore that's allowed.
+  claim every work: Work {
+    if kind_of(work) == kind and allows(self, Chore { plant: id, work }) { result is none }
+  }
 
   if @is_over() { return :race_over }
   if @chore_done is not none { return :already_tended }
-  if chore.obstacle(@plants) is some(obstacle) { return obstacle }
-  if chore.work is :cut_back(rival) { cut.refusal(self, chore.plant, rival) } else { none }
+  if plant_refusal(kind, @plants[id]) is some(refusal) { return refusal }
+  if kind == :cut_back and cuts_left(self) == 0 { :no_cuts_left } else { none }
+}
+
+pub fn Stand.refusal(self, chore: Chore) -> Refusal? {
+  claim (result is none) == allows(self, chore)
+
+  if @refusal_of_any(kind_of(chore.work), chore.plant) is some(refusal) { return refusal }
+  match chore.work {
+    :clear_vines | :stake => none
+    :transplant(spot) => spot_refusal(spot, @plants)
+    :cut_back(rival) => crown_refusal(self, chore.plant, rival)
+  }
 }
 
 pub fn Stand.tended(self, chore: Chore) -> Stand fails Refusal {

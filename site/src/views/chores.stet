@@ -1,6 +1,6 @@
 // This year's one chore.
 import icons { Icon }
-import ../rules/chore { Chore, Refusal, Work }
+import ../rules/chore { WorkKind }
 import ../rules/cut { cuts_left }
 import ../rules/plant { stake_lifetime }
 import ../state/race
@@ -27,20 +27,6 @@ pub view Chores() {
   </section>
 }
 
-fn refusal_of(work: Work) -> Refusal? { race.stand.refusal(Chore { plant: race.chosen, work }) }
-
-// A plant's own spot is always crowded, so any other refusal would hold for every spot.
-fn refusal_of_any_transplant() -> Refusal? {
-  refusal = refusal_of(:transplant(race.plant.spot))
-  if refusal == :crowded { none } else { refusal }
-}
-
-// Likewise, a plant never gains by cutting itself, so any other refusal would hold for every crown.
-fn refusal_of_any_cut() -> Refusal? {
-  refusal = refusal_of(:cut_back(:plant(race.chosen)))
-  if refusal == :gives_no_light { none } else { refusal }
-}
-
 view Choices() {
   var is_digging = false
   var is_cutting = false
@@ -49,7 +35,7 @@ view Choices() {
     <Choice
       label="Clear vines"
       hint="Opens its sky"
-      refusal={refusal_of(:clear_vines)}
+      kind={:clear_vines}
       on.choose={race.tend(:clear_vines)}
     >
       <Icon name={icons.scissors}/>
@@ -57,7 +43,7 @@ view Choices() {
     <Choice
       label="Stake"
       hint="Straight for {stake_lifetime} years"
-      refusal={refusal_of(:stake)}
+      kind={:stake}
       on.choose={race.tend(:stake)}
     >
       <Icon name={icons.tent}/>
@@ -65,7 +51,7 @@ view Choices() {
     <Choice
       label="Transplant"
       hint="Find better light"
-      refusal={refusal_of_any_transplant()}
+      kind={:transplant}
       on.choose={
         years.stop()
         @is_digging = true
@@ -76,7 +62,7 @@ view Choices() {
     <Choice
       label="Cut back"
       hint="{cuts_left(race.stand).with_noun("cut", "cuts")} left"
-      refusal={refusal_of_any_cut()}
+      kind={:cut_back}
       on.choose={
         years.stop()
         @is_cutting = true
@@ -89,11 +75,13 @@ view Choices() {
   if @is_digging { <TransplantDialog on.close={@is_digging = false}/> }
 }
 
-view Choice(label: Str, hint: Str, refusal: Refusal?, children: view(), on.choose) {
-  <button aria-label={label} disabled={refusal is not none} on.click={on.choose()}>
+view Choice(label: Str, hint: Str, kind: WorkKind, children: view(), on.choose) {
+  live refusal = race.stand.refusal_of_any(kind, race.chosen)
+
+  <button aria-label={label} disabled={@refusal is not none} on.click={on.choose()}>
     <span>children() {label}</span>
     <small>
-      if refusal is some(reason) { {words.excuse(reason)} } else { {hint} }
+      if @refusal is some(reason) { {words.excuse(reason)} } else { {hint} }
     </small>
   </button>
 }
