@@ -94,7 +94,7 @@ pub fn Game.tick(edit self, id: PlantId) {
   claim every other, plant in old @now.plants { other == id or @now.plants[other] == plant }
 
   @ticked.add(id)
-  @keep_clear(id)
+  if @can_clear(id) { @clear(id) }
 }
 
 pub fn Game.untick(edit self, id: PlantId) {
@@ -112,17 +112,24 @@ pub fn Game.is_kept_clear(self, id: PlantId) -> Bool {
   @ticked.has(id) and @now.plants[id].is_alive() and not @now.is_over()
 }
 
-// Presses Clear vines for a ticked plant. It's the year's one chore, and is refused like any other.
-fn Game.keep_clear(edit self, id: PlantId) {
-  claim identical(self, Game { ..old self, now: @now })
-  claim if @ticked.has(id) and allows(old @now, clearing(id)) {
-    @now.chore_done == clearing(id)
-  } else {
-    identical(@now, old @now)
+// A clearing that's done for the player is the year's one chore, and is refused like any other.
+fn Game.can_clear(self, id: PlantId) -> Bool {
+  @now.refusal(Chore { plant: id, work: :clear_vines }) is none
+}
+
+fn Game.clear(edit self, id: PlantId) {
+  proved require allows(@now, clearing(id))
+  claim identical(self, Game { ..old self, now: @now }) and @now.chore_done == clearing(id)
+
+  @tend(Chore { plant: id, work: :clear_vines }) catch _ { panic("the clearing was allowed") }
+}
+
+fn Game.first_to_clear(self) -> PlantId? {
+  for id in 0..seedling_count {
+    if @ticked.has(id) and @can_clear(id) { return id }
   }
 
-  if not @ticked.has(id) { return }
-  @tend(Chore { plant: id, work: :clear_vines }) catch _ { return }
+  none
 }
 
 // If the new year finds vines on several ticked plants, its chore goes to the first in the roster.
@@ -134,7 +141,7 @@ pub fn Game.pass_year(edit self) {
   // The replay is a record of what happened, and no later year rewrites it.
   claim every year in 0..=old @now.year { identical(@stand_in(year), (old self).stand_in(year)) }
 
-  claim if old @now.year < 80 { has_cleared_first(@now, @before_chore, @ticked, 12) }
+  claim if old @now.year < 80 { has_cleared_first(@now, @before_chore, @ticked) }
 
   // A plant that isn't ticked is left as it grew, and so is a whole race that has no ticks.
   claim if old @now.year < 80 {
@@ -147,11 +154,7 @@ pub fn Game.pass_year(edit self) {
 
   if @now.is_over() { return }
   @grow_year()
-  for id in 0..seedling_count {
-    invariant has_cleared_first(@now, @before_chore, @ticked, id)
-
-    @keep_clear(id)
-  }
+  if @first_to_clear() is some(id) { @clear(id) }
 }
 
 spec fn clearing(plant: PlantId) -> Chore { Chore { plant, work: :clear_vines } }
@@ -160,19 +163,14 @@ spec fn is_due(id: PlantId, stand: Stand, ticked: Set<PlantId>) -> Bool {
   ticked.has(id) and stand.year < 80 and stand.plants[id].is_alive() and stand.plants[id].vines > 0
 }
 
-// Of the first `count` plants, the chore went to the first that was due a clearing, if one was.
-spec fn has_cleared_first(
-  now: Stand,
-  before_chore: Stand,
-  ticked: Set<PlantId>,
-  count: Int,
-) -> Bool {
+// The chore went to the first plant that was due a clearing, if one was.
+spec fn has_cleared_first(now: Stand, before_chore: Stand, ticked: Set<PlantId>) -> Bool {
   if now.chore_done is some(chore) {
     chore.work == :clear_vines
       and is_due(chore.plant, before_chore, ticked)
       and every id: PlantId { id >= chore.plant or not is_due(id, before_chore, ticked) }
   } else {
-    every id: PlantId { id >= count or not is_due(id, before_chore, ticked) }
+    every id: PlantId { not is_due(id, before_chore, ticked) }
   }
 }
 
