@@ -7,6 +7,7 @@ import ../rules/dome
 import ../rules/sky { Sky }
 import ../rules/space { Vec }
 import ../rules/species { Species }
+import ../rules/stand { Stand }
 import ../words
 import ./brush { Frame, Pen, Point, noise }
 import ./color { Color }
@@ -18,7 +19,12 @@ const margin = 16.0
 const chinks_per_patch = 0.15
 
 // `species` has each plant's, and `marked` has the indexes of the patches that get a gold dot.
-pub data Upward { sky: Sky, species: List<Species>, marked: List<Int> = [] }
+pub type Upward { sky: Sky, species: List<Species>, marked: List<Int> }
+
+// The picture of a sky that's over one of this stand's leaves.
+pub fn Upward.new(stand: Stand, sky: Sky, marked: [Int] = []) -> Upward {
+  Upward { sky, species: stand.plants.map(plant => plant.species), marked }
+}
 
 fn dome_radius(frame: Frame) -> F64 { max(1.0, frame.width / 2.0 - margin) }
 fn patch_width(frame: Frame) -> F64 { 2.0 * dome_radius(frame) / F64(dome.patches_across) }

@@ -1,11 +1,10 @@
 // Choosing a crown to cut back, by the light that each would give.
 import widgets/dialog
-import ../paint/upward { Upward }
 import ../rules/chore { Chore, Rival }
 import ../rules/cut { Offer }
 import ../state/race
 import ../words
-import ./picture { Picture }
+import ./preview { Preview }
 
 const first_rows = 5
 
@@ -20,6 +19,7 @@ pub view CutDialog(on.close) {
   live picked = @rows.first_where(row => row.rival == @wanted and row.protection is none)?.rival
   live chore = @picked.map(rival => Chore { plant: race.chosen, work: :cut_back(rival) })
   live refusal = if @chore is some(chore) { race.stand.refusal(chore) } else { none }
+  live allowed_chore = if @refusal is none { @chore } else { none }
 
   fn cut_back() {
     race.tend(:cut_back(@picked else return))
@@ -52,7 +52,17 @@ pub view CutDialog(on.close) {
           <button class="ghost small" on.click={@shows_all = true}>"Show all"</button>
         }
       </div>
-      <Preview chore={if @refusal is none { @chore } else { none }}/>
+      <Preview chore={@allowed_chore} marks_gains>
+        view caption(has_dots) {
+          if @allowed_chore is none {
+            "Looking up from its top leaf now"
+          } else if has_dots {
+            "After the cut, with gold dots where it’s brighter"
+          } else {
+            "This cut brightens only its lower leaves"
+          }
+        }
+      </Preview>
     </div>
     <footer>
       <p class="verdict" role="status">
@@ -65,11 +75,7 @@ pub view CutDialog(on.close) {
         }
       </p>
       <button on.click={on.close()}>"Cancel"</button>
-      <button
-        class="primary"
-        disabled={@picked is none or @refusal is not none}
-        on.click={cut_back()}
-      >
+      <button class="primary" disabled={@allowed_chore is none} on.click={cut_back()}>
         "Cut it back"
       </button>
     </footer>
@@ -90,37 +96,4 @@ view Row(offer: Offer, is_picked: Bool, takes_focus: Bool, on.pick) {
     if offer.protection is some(reason) { <small>{words.excuse(reason)}</small> }
     <b>{words.percent(offer.light)}</b>
   </label>
-}
-
-// The top leaf's sky, as the chore would leave it.
-view Preview(chore: Chore?) {
-  live after = if chore is some(work) {
-    race.stand.tended(work) catch _ { race.stand }
-  } else {
-    race.stand
-  }
-
-  live sky = @after.sky_over(race.chosen, :top)
-  live overhead = Upward {
-    sky: @sky,
-    species: @after.plants.map(plant => plant.species),
-    marked: @sky.brightened_since(race.stand.sky_over(race.chosen, :top)),
-  }
-
-  <figure>
-    <Picture
-      id="preview"
-      aria-label="{words.percent(@sky.open_share())} of the sky is open"
-      subject={:upward(@overhead)}
-    />
-    <figcaption>
-      if chore is none {
-        "Looking up from its top leaf now"
-      } else if @overhead.marked.is_empty() {
-        "This cut brightens only its lower leaves"
-      } else {
-        "After the cut, with gold dots where it’s brighter"
-      }
-    </figcaption>
-  </figure>
 }

@@ -2,12 +2,12 @@
 import widgets/dialog
 import ../paint/brush { Frame, Point }
 import ../paint/floor_plan { FloorPlan }
-import ../paint/upward { Upward }
 import ../rules/chore { Chore, is_in_clearing }
 import ../rules/plant { Spot, years_to_settle }
 import ../state/race
 import ../words
 import ./picture { Picture }
+import ./preview { Preview }
 
 // In centimeters.
 const key_step = 25
@@ -16,11 +16,6 @@ pub view TransplantDialog(on.close) {
   var target = race.plant.spot
   live chore = Chore { plant: race.chosen, work: :transplant(@target) }
   live refusal = race.stand.refusal(@chore)
-  live preview = race.stand.tended(@chore) catch _ { race.stand }
-  live overhead = Upward {
-    sky: @preview.sky_over(race.chosen, :top),
-    species: @preview.plants.map(plant => plant.species),
-  }
 
   <dialog.Dialog class="transplant" aria-labelledby="transplant-title" on.close={on.close()}>
     <h2 id="transplant-title">"Transplant {words.name(race.chosen)}"</h2>
@@ -32,20 +27,15 @@ pub view TransplantDialog(on.close) {
         <SpotPicker target={edit @target} is_allowed={@refusal is none}/>
         <figcaption>"Looking down"</figcaption>
       </figure>
-      <figure>
-        <Picture
-          id="preview"
-          aria-label="{words.percent(@overhead.sky.open_share())} of the sky is open"
-          subject={:upward(@overhead)}
-        />
-        <figcaption>
+      <Preview chore={@chore}>
+        view caption(_) {
           if @refusal is none {
             "Looking up from the new spot"
           } else {
             "Looking up from where it is"
           }
-        </figcaption>
-      </figure>
+        }
+      </Preview>
     </div>
     <footer>
       <p class="verdict" role="status">
@@ -55,7 +45,7 @@ pub view TransplantDialog(on.close) {
           {words.excuse(reason)}
         } else {
           "Light: {words.percent(race.light)} now, "
-          <b>"{words.percent(@preview.light_of(race.chosen))} there"</b>
+          <b>"{words.percent(race.stand.light_at(race.chosen, @target))} there"</b>
         }
       </p>
       <button on.click={on.close()}>"Cancel"</button>

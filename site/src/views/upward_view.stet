@@ -9,7 +9,7 @@ import ./picture { Picture }
 
 pub view UpwardView() {
   var is_dragging = false
-  live leaves = Upward { sky: race.sky, species: race.stand.plants.map(plant => plant.species) }
+  live leaves = Upward(race.stand, race.sky)
   live course = SunPath { sky: race.sky, day: sundial.day, minute: sundial.minute }
 
   fn drag_sun(event: PointerEvent) {
