@@ -1,6 +1,6 @@
 // A canvas that's sharp at any size, and is painted again only when its subject changes.
 import browser
-import ../paint/brush { Frame, Pen }
+import ../paint/brush { Frame, Pen, Point }
 import ../paint/floor_plan { FloorPlan }
 import ../paint/race_chart { RaceChart }
 import ../paint/ring_slice
@@ -58,6 +58,33 @@ pub view Picture(subject: Subject, ...canvas) {
   }
 
   <canvas role="img" ... on.mount={watch(element)}></canvas>
+}
+
+// Where the pointer is, in a picture of this size.
+pub data Drag { frame: Frame, point: Point }
+
+// A Picture that tells where the main button goes down on it, and then follows it until it's let
+// go.
+pub view DragPicture(subject: Subject, on.follow: Drag, ...canvas) {
+  var is_dragging = false
+
+  fn follow(event: PointerEvent) {
+    if not @is_dragging { return }
+    frame = Frame { width: event.width, height: event.height }
+    on.follow(Drag { frame, point: Point { x: event.x, y: event.y } })
+  }
+
+  <Picture
+    subject={subject}
+    ...
+    on.pointerdown={
+      @is_dragging = event.button == 0
+      follow(event)
+    }
+    on.pointermove={follow(event)}
+    on.pointerup={@is_dragging = false}
+    on.pointercancel={@is_dragging = false}
+  />
 }
 
 fn fresh_pen(canvas: HTMLCanvasElement, frame: Frame) -> Pen? {

@@ -1,12 +1,11 @@
 // Choosing a new spot for a sapling, with the sky that it would have there.
 import widgets/dialog
-import ../paint/brush { Frame, Point }
 import ../paint/floor_plan { FloorPlan }
 import ../rules/chore { Chore, is_in_clearing }
 import ../rules/plant { Spot, years_to_settle }
 import ../state/race
 import ../words
-import ./picture { Picture }
+import ./picture { DragPicture }
 import ./preview { Preview }
 
 // In centimeters.
@@ -64,7 +63,6 @@ pub view TransplantDialog(on.close) {
 }
 
 view SpotPicker(edit target: Spot, is_allowed: Bool) {
-  var is_dragging = false
   live readings = floor_plan.survey(race.stand, race.chosen)
   live plan = FloorPlan {
     readings: @readings,
@@ -74,32 +72,18 @@ view SpotPicker(edit target: Spot, is_allowed: Bool) {
     is_allowed,
   }
 
-  fn follow(event: PointerEvent) {
-    if not @is_dragging { return }
-    @target = floor_plan.spot_at(
-      Frame { width: event.width, height: event.height },
-      Point { x: event.x, y: event.y },
-    )
-  }
-
   fn nudge(east: Int, north: Int) {
     next = Spot { east: @target.east + east * key_step, north: @target.north + north * key_step }
     if is_in_clearing(next) or not is_in_clearing(@target) { @target = next }
   }
 
-  <Picture
+  <DragPicture
     id="plan"
     tabindex="0"
     autofocus
     aria-label="A map of the clearing. The arrow keys move the new spot."
     subject={:floor_plan(@plan)}
-    on.pointerdown={
-      @is_dragging = event.button == 0
-      follow(event)
-    }
-    on.pointermove={follow(event)}
-    on.pointerup={@is_dragging = false}
-    on.pointercancel={@is_dragging = false}
+    on.follow={@target = floor_plan.spot_at(value.frame, value.point)}
     on.keydown.left.prevent={nudge(-1, 0)}
     on.keydown.right.prevent={nudge(1, 0)}
     on.keydown.up.prevent={nudge(0, 1)}

@@ -230,3 +230,16 @@ test "the spot follows the left button while it's down, and no other" {
   tab.point_at(css("#plan"), corner.0, corner.1)
   expect text_of(tab, ".verdict") == "Light: 21.9% now, 21.4% there"
 }
+
+test "a drag that leaves the map is followed, and ends where it's let go" {
+  set_time_limit(120s)
+  tab = open_page()
+  tab.click("Transplant")
+  (x, y) = plan_position(tab, 0, 0)
+  tab.point_at(css("#plan"), x, y)
+  tab.pointer_down()
+  tab.hover(css("#preview"))
+  tab.pointer_up()
+  tab.point_at(css("#plan"), x, y)
+  expect text_of(tab, ".verdict") == "That’s outside the clearing"
+}
