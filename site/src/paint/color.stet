@@ -13,6 +13,9 @@ pub const paper = hex(0xf6f1df)
 pub const old_leaves = hex(0x2b6a45)
 pub const vine = hex(0xb56ad0)
 
+// For the charts' scales and notes. style.css has it as --muted-foreground.
+pub const faint = hex(0xa3bbaf)
+
 // style.css has the same four, for the page's markup.
 pub table foliage(species: Species) -> Color {
   :trumpet   => hex(0xa5d66f)

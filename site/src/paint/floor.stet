@@ -1,7 +1,7 @@
 // The forest floor: fallen leaves, ferns, and the giant itself as it rots.
 import browser
 import math { tau }
-import ../rules/space { Vec, blend, heading }
+import ../rules/space { Vec, blend, golden_angle, heading }
 import ./brush { noise }
 import ./color { Color }
 import ./easel { Easel, Limb }
@@ -48,7 +48,7 @@ pub fn paint_undergrowth(easel: Easel, year: F64) {
 
 fn paint_fern(easel: Easel, index: Int) {
   depth = F64(index) / 170.0
-  point = heading(F64(index) * 2.4 + 0.3 * noise(index)).times(8.0 + 18.0 * depth)
+  point = heading(F64(index) * golden_angle + 0.3 * noise(index)).times(8.0 + 18.0 * depth)
   radius = 0.8 + 0.7 * noise(index, 1) + 1.8 * depth
   seen = easel.camera.sight(point)
   if not easel.camera.shows(seen, radius) or seen.distance < 6.0 { return }
@@ -111,7 +111,7 @@ fn paint_break(easel: Easel, log: Limb, wood: Color) {
 
 fn paint_stump(easel: Easel, radius: F64, bark: Color) {
   for splinter in 0..16 {
-    outward = heading(F64(splinter) * 2.4)
+    outward = heading(F64(splinter) * golden_angle)
     from = stump.plus(outward.times(1.3))
     to = stump.plus(outward.times(0.9)).at_height(radius * (4.2 - 0.16 * F64(splinter)))
     limb = Limb { from, bend: to.at_height(to.up * 0.6), to, radius: 0.5, tip_radius: 0.0 }

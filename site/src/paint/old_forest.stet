@@ -3,7 +3,7 @@ import browser
 import math { tau }
 import ../rules/canopy { Cover, roof_height, roof_radius }
 import ../rules/shape { Shape }
-import ../rules/space { Vec, heading }
+import ../rules/space { Vec, golden_angle, heading }
 import ./brush { noise }
 import ./color
 import ./easel { Easel, Limb }
@@ -62,7 +62,7 @@ fn is_in_the_way(easel: Easel, foot: Vec) -> Bool {
 fn paint_far_trunks(easel: Easel) {
   for index in reverse 0..90 {
     depth = F64(index) / 90.0
-    foot = heading(F64(index) * 2.4 + noise(index)).times(19.0 + 36.0 * depth)
+    foot = heading(F64(index) * golden_angle + noise(index)).times(19.0 + 36.0 * depth)
     if is_in_the_way(easel, foot) { continue }
     sway = heading(tau * noise(index, 1))
     radius = 0.2 + 0.3 * noise(index, 2)
@@ -82,7 +82,9 @@ fn paint_roof(easel: Easel) {
   for index in reverse 0..130 {
     depth = (F64(index) / 130.0).pow(1.5)
     radius = 3.8 + 6.0 * depth
-    point = heading(F64(index) * 2.4).times(roof_radius + 1.5 + 40.0 * depth).at_height(roof_height)
+    point = heading(F64(index) * golden_angle)
+      .times(roof_radius + 1.5 + 40.0 * depth)
+      .at_height(roof_height)
     easel.pen.global_alpha = 1.0 - 0.6 * depth
     paint_tuft(easel, point, radius, :deep, index)
   }
@@ -94,7 +96,7 @@ fn paint_roof(easel: Easel) {
 fn paint_crown(easel: Easel, crown: Shape, neighbor: Int) {
   for index in 0..tufts_per_crown {
     level = 0.45 - 1.4 * F64(index) / F64(tufts_per_crown)
-    outward = heading(F64(index) * 2.4 + F64(neighbor)).times((1.0 - level * level).sqrt())
+    outward = heading(F64(index) * golden_angle + F64(neighbor)).times((1.0 - level * level).sqrt())
     point = crown.in_crown(outward.at_height(level).times(0.7 + 0.14 * noise(index, neighbor)))
     is_lit = level > -0.3 and easel.sunshine_at(crown.in_crown(outward.times(1.1))) > 50
     tone: Tone = if is_lit { :sunlit } else if level > -0.65 { :shaded } else { :deep }

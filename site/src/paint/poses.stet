@@ -1,5 +1,5 @@
 // Where the camera stands.
-import ../rules/space { Vec, blend, heading }
+import ../rules/space { Vec, blend, golden_angle, heading }
 import ./camera { Pose }
 
 // From the edge of the gap. Over the years it backs away and climbs, to keep the crowns in view.
@@ -22,7 +22,8 @@ pub fn from_ground(year: F64, bearing: F64, place: Vec) -> Pose {
 
 // Of a few places near the middle, the one that's farthest from any stem.
 pub fn resting_place(stems: [Vec]) -> Vec {
-  places = List.filled_by(24, index => heading(F64(index) * 2.4).times(0.6 * F64(index).sqrt()))
+  places =
+    List.filled_by(24, index => heading(F64(index) * golden_angle).times(0.6 * F64(index).sqrt()))
   places.max_by(place => stems.map(stem => stem.minus(place).length().ordered_bits()).min() else 0)
     else Vec {}
 }

@@ -9,8 +9,6 @@ import ../words
 import ./brush { Frame, Pen, Point }
 import ./color
 
-const faint = color.hex(0xa3bbaf)
-
 // In meters. The picture reaches up to `top`, with a line at every `step` below that.
 data Scale { top: Int, step: Int }
 
@@ -46,7 +44,7 @@ pub fn paint(pen: Pen, frame: Frame, chart: RaceChart) {
     if history.is_alive {
       brush.disc(pen, tip, 3.5, ink)
     } else {
-      brush.label(pen, "×", tip, tint: faint)
+      brush.label(pen, "×", tip, tint: color.faint)
     }
 
     if is_chosen {
@@ -58,18 +56,24 @@ pub fn paint(pen: Pen, frame: Frame, chart: RaceChart) {
 fn paint_axes(pen: Pen, frame: Frame, scale: Scale) {
   for size in 0..scale.top by scale.step {
     left = place(frame, scale, 0, F64(size))
-    brush.line(pen, [left, place(frame, scale, last_year, F64(size))], faint.css(0.15), 1.0)
-    brush.label(pen, "{size} m", Point { x: 18.0, y: left.y }, tint: faint, size: 10)
+    brush.line(pen, [left, place(frame, scale, last_year, F64(size))], color.faint.css(0.15), 1.0)
+    brush.label(pen, "{size} m", Point { x: 18.0, y: left.y }, tint: color.faint, size: 10)
   }
 
   for year in 20..=last_year by 20 {
     at = Point { x: place(frame, scale, year, 0.0).x - 4.0, y: frame.height - 9.0 }
-    brush.label(pen, "year {year}", at, tint: faint, size: 10)
+    brush.label(pen, "year {year}", at, tint: color.faint, size: 10)
   }
 }
 
 fn paint_roof(pen: Pen, frame: Frame, scale: Scale) {
   roof = place(frame, scale, 0, roof_height)
-  brush.line(pen, [roof, place(frame, scale, last_year, roof_height)], faint.css(0.7), 1.0)
-  brush.label(pen, "the roof", Point { x: roof.x + 26.0, y: roof.y - 9.0 }, tint: faint, size: 10)
+  brush.line(pen, [roof, place(frame, scale, last_year, roof_height)], color.faint.css(0.7), 1.0)
+  brush.label(
+    pen,
+    "the roof",
+    Point { x: roof.x + 26.0, y: roof.y - 9.0 },
+    tint: color.faint,
+    size: 10,
+  )
 }

@@ -11,8 +11,6 @@ const shortest_bar = 4.0
 const room_for_mark = 24.0
 const half_label = 42.0
 
-const mark_color = color.hex(0xa3bbaf)
-
 // The first `years_waited` rings grew before the giant fell.
 pub data RingStrip { rings: List<Ring>, years_waited: Int }
 
@@ -48,8 +46,8 @@ fn mark_fall(pen: Pen, frame: Frame, tip: Point) {
     Point { x: tip.x - 4.0, y: tip.y + 7.0 },
     Point { x: tip.x + 4.0, y: tip.y + 7.0 },
   ])
-  pen.fill_style = mark_color.css()
+  pen.fill_style = color.faint.css()
   pen.fill()
   at = Point { x: min(max(tip.x, half_label), frame.width - half_label), y: tip.y + 15.0 }
-  brush.label(pen, "the giant fell", at, tint: mark_color, size: 10)
+  brush.label(pen, "the giant fell", at, tint: color.faint, size: 10)
 }

@@ -1,6 +1,7 @@
 // Small pictures of foliage, which are painted once and then stamped all over the scene.
 import browser
 import math { tau }
+import ../rules/space { golden_angle }
 import ../rules/species { Species }
 import ./brush { Pen, Point, noise }
 import ./color { Color }
@@ -86,7 +87,7 @@ fn picture(pattern: Pattern, tint: Color) -> HTMLCanvasElement {
 fn paint_tuft(pen: Pen, whorl: Whorl, tint: Color) {
   for index in reverse 0..30 {
     reach = (F64(index) / 30.0).sqrt() * (0.55 + 0.2 * noise(index))
-    at = Point { x: 0.0, y: 0.0 }.moved(F64(index) * 2.4, reach)
+    at = Point { x: 0.0, y: 0.0 }.moved(F64(index) * golden_angle, reach)
     paint_whorl(
       pen,
       whorl,

@@ -1,7 +1,7 @@
 // The shafts of sunlight, which are traced through the same crowns that make each leaf's sky.
 import browser
 import ../rules/canopy { Canopy, Crown, roof_height }
-import ../rules/space { Vec, heading }
+import ../rules/space { Vec, golden_angle, heading }
 import ./brush { noise }
 import ./color
 import ./easel { Easel, Limb }
@@ -19,7 +19,7 @@ pub fn trace(crowns: [Crown], sun: Vec) -> List<Ray> {
   if sun.up < 0.1 { return rays }
   for index in 0..ray_count {
     spread = opening_radius * (F64(index) / F64(ray_count)).sqrt()
-    entry = heading(F64(index) * 2.4).times(spread).at_height(roof_height)
+    entry = heading(F64(index) * golden_angle).times(spread).at_height(roof_height)
     landing = along(entry, sun, 0.0)
     patch = Canopy.over(landing, crowns).look(sun)
     met = crowns.filter(crown => crown.is_hit(landing, sun))

@@ -1,9 +1,10 @@
-// The gap as the giant left it.
+// The gap as the giant left it. A save holds only the gap's number, so saved races depend on each
+// number here, on `golden_angle`, and on the order of the random draws.
 import math { tau }
 import random { Rng }
 import ./neighbor { Neighbor }
 import ./plant { Plant, Ring, Spot }
-import ./space { heading }
+import ./space { golden_angle, heading }
 import ./species { Species }
 
 pub const seedling_count = 12
@@ -22,7 +23,7 @@ pub fn seedlings(seed: Int) -> List<Plant> {
   var plants = List<Plant>()
   for index in 0..seedling_count {
     distance = 165.0 * (F64(index) + 0.8).sqrt() + 30.0 * rng.float()
-    place = heading(first_bearing + 2.4 * F64(index) + 0.2 * rng.float()).times(distance)
+    place = heading(first_bearing + golden_angle * F64(index) + 0.2 * rng.float()).times(distance)
     spot = Spot { east: place.east.to_int_clamped(), north: place.north.to_int_clamped() }
     plants.push(seedling(kinds[index], spot, edit rng))
   }

@@ -24,6 +24,11 @@ pub fn Vec.at_height(self, up: F64) -> Vec { Vec { ..self, up } }
 // The level direction that's `angle` radians clockwise from north.
 pub fn heading(angle: F64) -> Vec { Vec { east: angle.sin(), north: angle.cos() } }
 
+// In radians. Things that each turn this far from the last never line up, so they spread evenly, as
+// a sunflower's seeds do. Don't make it more exact: it places the seedlings and the vines' strands,
+// so any change would regrow people's saved races differently.
+pub const golden_angle = 2.4
+
 pub fn meters(centimeters: Int) -> F64 { F64(centimeters) / 100.0 }
 
 // The value that's `share` of the way from one to the other.

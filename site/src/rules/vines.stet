@@ -1,6 +1,7 @@
-// The strands that vines draw across the sky of the plant that they climb.
+// The strands that vines draw across the sky of the plant that they climb. They decide how much
+// light it loses, so saved races depend on each number here, and on `golden_angle`.
 import ./dome
-import ./space { Vec, heading }
+import ./space { Vec, golden_angle, heading }
 
 const strand_count = 9
 
@@ -20,7 +21,7 @@ fn covering_load(direction: Vec) -> Int {
 
 // A strand is a wavy line that crosses the whole sky.
 fn distance_from(strand: Int, direction: Vec) -> F64 {
-  turn = F64(strand) * 2.4 + 0.5
+  turn = F64(strand) * golden_angle + 0.5
   along = direction.dot(heading(turn))
   across = direction.dot(heading(turn + 1.57))
   (across - 0.5 * (turn * 1.7).sin() - 0.13 * (along * 5.0 + turn).sin()).abs()
