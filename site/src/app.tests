@@ -1,7 +1,36 @@
 import test_tabs { BrowserTab, css, wait }
-import ./helpers { no_chores, open_page, open_saved, text_of, width_of }
+import ./helpers {
+  headlines, no_chores, open_page, open_saved, shown_light, shown_year, text_of, width_of,
+}
 
 with test_tabs
+
+test "the first game in README.md runs as shown" {
+  set_time_limit(400s)
+  tab = open_page()
+  tab.set_frame_rate(1)
+  tab.click("Juno")
+  expect text_of(tab, ".prospects")
+    .starts_with("Its five leaves average 21.3% of full daylight, and it needs 1.2%.")
+  tab.click("Let years run")
+  wait(5s)
+  expect shown_year(tab) == "8" and tab.is_visible("The years have stopped for Juno.")
+  expect tab.is_visible("Leans 12°, could snap")
+  tab.click("Stake")
+  expect headlines(tab).has("You staked Juno.")
+  tab.click("Let years run")
+  wait(5s)
+  expect shown_year(tab) == "15" and headlines(tab).has("A vine found Juno.")
+  expect shown_light(tab) == "15.0%"
+  tab.click("Clear vines")
+  expect shown_light(tab) == "16.7%"
+  tab.click("Let years run")
+  wait(31s)
+  expect shown_year(tab) == "80" and tab.is_visible("Juno closed the gap")
+  expect tab.is_visible("Left alone, it would have gone to Kit.")
+  tab.click("Replay from the ground")
+  expect shown_year(tab) == "0"
+}
 
 test "the page and its dialogs fit a phone" {
   set_time_limit(120s)

@@ -273,3 +273,11 @@ test "a save from before there were ticks has none, and goes on as it would have
   expect shown_year(tab) == "8" and headlines(tab).last() == "A vine found Faye."
   expect vines(tab) == ["Vines 20%"]
 }
+
+test "a save with no counts brings the notice even for a move that stood" {
+  set_time_limit(120s)
+  tab = open_page()
+  tab.click("Next year")
+  write_save(tab, no_chores(2, 2))
+  expect shown_year(tab) == "2" and has_notice(tab)
+}

@@ -40,3 +40,17 @@ test "starting over in the middle of a replay ends it" {
   expect shown_year(tab) == "0" and tab.count(css(".replay")) == 0
   expect not tab.is_disabled("Stake")
 }
+
+test "a click on Pause the replay that comes after its last year starts it again" {
+  set_time_limit(180s)
+  tab = open_saved(no_chores(2, 80))
+  tab.click("Replay from the ground")
+  tab.type("Year of the replay", "79")
+  tab.click("Play the replay")
+  tab.hover("Pause the replay")
+  tab.pointer_down()
+  wait(500ms)
+  expect shown_year(tab) == "80"
+  tab.pointer_up()
+  expect shown_year(tab) == "0" and tab.is_visible("Pause the replay")
+}
